@@ -1,0 +1,23 @@
+# Notes
+
+## Open questions about the spec
+- **When does a trading day end?** The spec doesn't say, so nothing resets by itself. One data
+  folder holds one run of sequence numbers, and a new day needs a new folder.
+- **What does a code that isn't in the matrix grant?** Nothing. The print is still recorded, so the
+  tape can cancel or correct it.
+- **Does an edited matrix apply to earlier prints?** No. A print keeps the rights that it was given
+  when it arrived, so a restart never changes a statistic. A correction is judged by the matrix
+  that's loaded when the correction arrives.
+- **What may a correction change?** The price, the size and the codes. It can't change the
+  instrument, the print's place on the tape or its out-of-sequence flag, so a print that was marked
+  out of sequence can never become last.
+- **Who opens the tape's connection?** The tape connects to the listener, as analysts do.
+
+## Rules that must always hold
+1. A print marked out of sequence may move high and low, but it never changes last.
+2. A print updates last, high-low or volume only if every one of its codes allows that.
+3. A print and then its cancel leave every statistic exactly as it was before the print.
+4. Volume is always the summed size of the eligible prints that haven't been cancelled.
+5. Last, high and low always come from the eligible prints that still stand, as last corrected.
+6. No print is counted twice, however often the tape sends it, and half a line is never a print.
+7. A restart loses nothing that the tape was told is saved, or that an analyst was shown.
