@@ -1,0 +1,42 @@
+// One instrument's prints, and the statistics that follow from them.
+import bytes { Bytes }
+import sorted { SortedMap }
+import ./message { Price, Quantity, Seq }
+
+// A print, as it counts toward the statistics.
+pub data Sale { price: Price, size: Quantity }
+
+// A price is none if no print is eligible to set it.
+pub data Statistics {
+  last: Price? = none,
+  high: Price? = none,
+  low: Price? = none,
+  volume: i128 = 0,
+}
+
+// It keeps every price that could be last, high or low, in order, and not just the current ones.
+// That's what lets any print be taken out again without going through the others.
+pub type Instrument {
+  last_prices: SortedMap<Seq, Price> = SortedMap.new(),
+  range_prices: SortedMap<(Price, Seq), ()> = SortedMap.new(),
+  volume: i128 = 0,
+}
+
+pub Instrument is Bytes
+
+pub fn Instrument.new() -> Instrument { Instrument {} }
+
+pub fn Instrument.statistics(self) -> Statistics {
+  Statistics {
+    last: @last_prices.last().map(entry => entry.value),
+    high: @range_prices.last().map(entry => entry.key.0),
+    low: @range_prices.first().map(entry => entry.key.0),
+    volume: @volume,
+  }
+}
+
+pub fn Instrument.add(edit self, seq: Seq, sale: Sale) {
+  _ = @last_prices.put(seq, sale.price)
+  _ = @range_prices.put((sale.price, seq), ())
+  @volume += sale.size
+}

@@ -1,0 +1,62 @@
+// last-sale --tape HOST:PORT --query HOST:PORT --data DIR
+//
+// Keeps each instrument's last price, high, low and volume as a tape reports them.
+import cli
+import net
+import system
+import tasks
+import server/listener
+import server/state_machine
+import ./engine { Engine }
+import ./query_port
+import ./tape_port
+
+data Options is cli.Cli {
+  tape: net.Address,   // where the tape connects
+  query: net.Address,  // where analysts connect
+  data: cli.File,      // the folder that holds what the tape has reported
+}
+
+// The exit code is 2 for a bad option, 3 if the data is in use, 4 if it's damaged, and 1 for any
+// other failure.
+fn main() {
+  system.private_file_modes()  // so that this machine's other users can't read what it saves
+  options = cli.read<Options>("last-sale")
+  with Engine = state_machine.new() {
+    engine.run(options.data.path(), () => {
+      _ = tasks.all(() => serve_tape(options.tape), () => serve_analysts(options.query))
+    })
+  }
+}
+
+fn serve_tape(address: net.Address) {
+  has_listened = listener.serve(
+    address.host,
+    address.port,
+    tape_port.options,
+    port => Console.line("tape on {address.line_with_port(port)}"),
+    connection => tape_port.handle_connection(edit connection),
+    send_goodbye,
+  )
+  if not has_listened { tasks.quit(1) }
+}
+
+fn serve_analysts(address: net.Address) {
+  has_listened = listener.serve(
+    address.host,
+    address.port,
+    query_port.options,
+    port => Console.line("queries on {address.line_with_port(port)}"),
+    connection => query_port.handle_connection(edit connection),
+    send_goodbye,
+  )
+  if not has_listened { tasks.quit(1) }
+}
+
+fn send_goodbye(socket: net.Conn, reason: listener.EndReason) {
+  match reason {
+    :full => _ = Net.write(socket, "ERR busy\n")
+    :too_long => _ = Net.write(socket, "ERR too_long\n")
+    :draining | :idle | :stopped(_) | :closed | :aborted => {}
+  }
+}

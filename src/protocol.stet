@@ -1,0 +1,54 @@
+// The lines that the two ports read and write. README.md describes them.
+import ./instrument { Statistics }
+import ./message { Message, Price, Print, Quantity, Seq, Symbol }
+import ./tape { Refusal }
+
+pub const max_line_size = 1024
+
+// A line is :malformed if it starts with a command and goes wrong later. It's :foreign if it
+// doesn't start with one, and then its sender may be speaking some other protocol.
+pub type TapeLine = message(Message) | malformed | foreign
+pub type AnalystLine = get(Symbol) | malformed | foreign
+
+pub fn parse_tape_line(line: [u8]) -> TapeLine {
+  text = line.utf8_lossy()
+  words = text.words().list()
+  message = match words {
+    ["PRINT", ..] => parse_print(words[1..])
+    else => return :foreign
+  }
+
+  :message(message else return :malformed)
+}
+
+fn parse_print(fields: [Str]) -> Message? {
+  [seq, symbol, price, size] = fields else return none
+  print = Print {
+    symbol: try Symbol.of(symbol),
+    price: try Price.read(price),
+    size: try Quantity.of(try size.parse_digits(10)),
+  }
+
+  Message { seq: try parse_seq(seq), print }
+}
+
+fn parse_seq(word: Str) -> Seq? { Seq.of(try word.parse_digits(10)) }
+
+pub fn parse_analyst_line(line: [u8]) -> AnalystLine {
+  text = line.utf8_lossy()
+  match text.words().list() {
+    ["GET", symbol] => :get(Symbol.of(symbol) else return :malformed)
+    ["GET", ..] => :malformed
+    else => :foreign
+  }
+}
+
+pub fn refusal_line(seq: Seq, refusal: Refusal) -> Text { "ERR {refusal.name} {seq}\n" }
+
+pub fn statistics_line(symbol: Symbol, statistics: Statistics) -> Text {
+  Statistics { last, high, low, volume } = statistics
+  prices = "last={price_text(last)} high={price_text(high)} low={price_text(low)}"
+  "STAT {symbol} {prices} volume={volume}\n"
+}
+
+fn price_text(price: Price?) -> Text { price?.text().without_trailing_zeros() else "-" }

@@ -1,0 +1,27 @@
+// Handles a connection from an analyst, who can only read.
+import error
+import server/listener
+import ./engine
+import ./protocol
+
+pub const options: listener.Options = listener.Options {
+  idle_timeout: 1h,
+  request_read_timeout: 1m,
+  shutdown_timeout: 4s,
+}
+
+pub fn handle_connection(edit connection: listener.Connection) {
+  loop {
+    connection.mark_idle()
+    reply = match protocol.parse_analyst_line(connection.read_line(protocol.max_line_size)) {
+      :get(symbol) => protocol.statistics_line(symbol, engine.statistics(symbol))
+      :malformed => "ERR malformed\n"
+      :foreign => return connection.send("ERR unknown_command\n")
+    } catch error.Error(failure) {
+      Log.line("can't answer an analyst: {failure}")
+      return connection.send("ERR down\n")
+    }
+
+    connection.send(reply)
+  }
+}
