@@ -3,10 +3,10 @@
 import error
 import server/state_machine
 import ./instrument { Statistics }
-import ./message { Message, Symbol }
-import ./tape { Refusal, Tape }
+import ./message { Symbol }
+import ./tape { Entry, Refusal, Tape }
 
-pub shared port Engine = state_machine.Machine<Tape, Message, Symbol, (), Refusal, Statistics>
+pub shared port Engine = state_machine.Machine<Tape, Entry, Symbol, (), Refusal, Statistics>
 
 // Restores what's in the folder, and then keeps it up to date for as long as `serve` runs.
 pub fn run(folder: Path, serve: concurrent fn() fails error.Error) {
@@ -14,12 +14,12 @@ pub fn run(folder: Path, serve: concurrent fn() fails error.Error) {
     Engine,
     folder,
     Tape.new,
-    execute: (state, message) => state.apply(message),
+    execute: (state, entry) => state.apply(entry),
     look_up: (state, symbol) => state.statistics(symbol),
     serve: serve,
   )
 }
 
-pub fn record(message: Message) { state_machine.execute(Engine, message) }
+pub fn record(entry: Entry) { state_machine.execute(Engine, entry) }
 
 pub fn statistics(symbol: Symbol) -> Statistics { state_machine.look_up(Engine, symbol) }

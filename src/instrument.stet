@@ -1,10 +1,13 @@
 // One instrument's prints, and the statistics that follow from them.
 import bytes { Bytes }
 import sorted { SortedMap }
+import ./matrix { Rights }
 import ./message { Price, Quantity, Seq }
 
 // A print, as it counts toward the statistics.
-pub data Sale { price: Price, size: Quantity }
+pub data Sale { price: Price, size: Quantity, rights: Rights, is_out_of_sequence: Bool }
+
+fn Sale.may_be_last(self) -> Bool { @rights.last and not @is_out_of_sequence }
 
 // A price is none if no print is eligible to set it.
 pub data Statistics {
@@ -36,7 +39,7 @@ pub fn Instrument.statistics(self) -> Statistics {
 }
 
 pub fn Instrument.add(edit self, seq: Seq, sale: Sale) {
-  _ = @last_prices.put(seq, sale.price)
-  _ = @range_prices.put((sale.price, seq), ())
-  @volume += sale.size
+  if sale.may_be_last() { _ = @last_prices.put(seq, sale.price) }
+  if sale.rights.high_low { _ = @range_prices.put((sale.price, seq), ()) }
+  if sale.rights.volume { @volume += sale.size }
 }

@@ -1,17 +1,22 @@
 // These tests run the real main on a simulated network, disk and clock.
-import server/scenarios { checkpoint, connect_to, send_sigterm, start, write_bytes }
+import server/scenarios {
+  checkpoint, connect_to, kill, run_command, send_sigterm, start, write_bytes,
+}
 
 with scenarios
 
-const arguments: List<Text> = [
-  "--tape=127.0.0.1:7001",
-  "--query=127.0.0.1:8090",
-  "--data=data",
-]
+const matrix_csv = """
+  code,last,high_low,volume
+  @,yes,yes,yes
+  P,no,yes,yes
+  T,no,no,yes
+  9,yes,yes,no
+  """
 
 // Starts the server, with a connection named "tape" to its tape port.
 fn with_server(scenario: fn()) {
-  scenarios.run(main, settings: arguments.map(argument => argument[..]), () => {
+  settings = ["--tape=127.0.0.1:7001", "--query=127.0.0.1:8090", "--matrix=m.csv", "--data=data"]
+  scenarios.run(main, settings: settings, files: [("m.csv", matrix_csv)], () => {
     connect_to("tape", 7001)
     scenario()
   })
@@ -30,7 +35,10 @@ fn statistics(symbol: Str) -> Text {
 
 test "each instrument's statistics follow its prints, and outlast a restart" {
   with_server(() => {
-    expect send("tape", "PRINT 1 ACME 10.50 100\nPRINT 2 BOLT 7 5\nPRINT 3 ACME 10.25 20\n") == ""
+    expect send(
+      "tape",
+      "PRINT 1 ACME 10.50 100 in\nPRINT 2 BOLT 7 5 in\nPRINT 3 ACME 10.25 20 in\n",
+    ) == ""
     expect send("ann", "GET ACME\n") == "STAT ACME last=10.25 high=10.5 low=10.25 volume=120\n"
 
     start([])
@@ -42,8 +50,9 @@ test "each instrument's statistics follow its prints, and outlast a restart" {
 
 test "the tape goes on after a message that's malformed or refused" {
   with_server(() => {
-    expect send("tape", "PRINT 1 ACME ten 100\n") == "ERR malformed\n"
-    expect send("tape", "PRINT 1 ACME 10 100\nPRINT 1 ACME 11 100\n") == "ERR number_in_use 1\n"
+    expect send("tape", "PRINT 1 ACME ten 100 in\n") == "ERR malformed\n"
+    expect send("tape", "PRINT 1 ACME 10 100 in\nPRINT 1 ACME 11 100 in\n")
+      == "ERR number_in_use 1\n"
     expect statistics("ACME") == "last=10 high=10 low=10 volume=100"
   })
 }
@@ -51,8 +60,8 @@ test "the tape goes on after a message that's malformed or refused" {
 test "each port takes only its own commands, and closes at anything else" {
   with_server(() => {
     for (connection, text) in [
-      ("tape", "GET ACME\nPRINT 1 ACME 10 100\n"),
-      ("ann", "PRINT 1 ACME 10 100\nGET ACME\n"),
+      ("tape", "GET ACME\nPRINT 1 ACME 10 100 in\n"),
+      ("ann", "PRINT 1 ACME 10 100 in\nGET ACME\n"),
     ] {
       reply = write_bytes(connection, text, 1s)
       expect reply.bytes() == "ERR unknown_command\n"
@@ -65,11 +74,52 @@ test "each port takes only its own commands, and closes at anything else" {
 
 test "a shutdown doesn't wait for an idle tape or analyst" {
   with_server(() => {
-    expect send("tape", "PRINT 1 ACME 10 100\n") == ""
+    expect send("tape", "PRINT 1 ACME 10 100 in\n") == ""
     expect send("ann", "GET\n") == "ERR malformed\n"
     since = checkpoint()
     send_sigterm()
     expect since.exit_codes() == [0]
     expect checkpoint().at - since.at < 1000
+  })
+}
+
+test "codes decide what a print updates, and one that's out of sequence is never last" {
+  with_server(() => {
+    for (line, expected) in [
+      ("PRINT 1 ACME 12 1 out", "last=- high=12 low=12 volume=1"),
+      ("PRINT 2 ACME 10 10 in @", "last=10 high=12 low=10 volume=11"),
+      ("PRINT 3 ACME 9 100 out @", "last=10 high=12 low=9 volume=111"),
+      ("PRINT 4 ACME 50 1000 in @ T", "last=10 high=12 low=9 volume=1111"),
+      ("PRINT 5 ACME 13 7 in P 9", "last=10 high=13 low=9 volume=1111"),
+      ("PRINT 6 ACME 11 7 in 9", "last=11 high=13 low=9 volume=1111"),
+      ("PRINT 7 ACME 1 7 in @ ?", "last=11 high=13 low=9 volume=1111"),
+      ("PRINT 8 ACME 1 10000 out T", "last=11 high=13 low=9 volume=11111"),
+    ] {
+      expect send("tape", "{line}\n") == ""
+      expect statistics("ACME") == expected
+    }
+  })
+}
+
+test "an edited matrix applies only to the prints that come after it" {
+  with_server(() => {
+    expect send("tape", "PRINT 1 ACME 10 1 in T\n") == ""
+    kill()
+    io.save("m.csv", "code,last,high_low,volume\nT,yes,yes,no\n")
+    start([])
+    expect statistics("ACME") == "last=- high=- low=- volume=1"
+
+    connect_to("tape", 7001)
+    expect send("tape", "PRINT 2 ACME 11 20 in T\n") == ""
+    expect statistics("ACME") == "last=11 high=11 low=11 volume=1"
+  })
+}
+
+test "the server doesn't start without a good matrix" {
+  scenarios.run(main, autostart: false, files: [("bad.csv", "{matrix_csv}\nT,no,no,no")], () => {
+    (file, reason) = each(("bad.csv", "the code T has more than one row"), ("gone.csv", "gone.csv"))
+    ended = run_command("--tape=127.0.0.1:7001 --query=127.0.0.1:8090 --matrix={file} --data=data")
+    expect ended.exit_code == 2
+    expect ended.stderr.contains(reason)
   })
 }

@@ -1,13 +1,17 @@
 // What the tape reports.
-import bytes { Bytes }
 
 pub type Seq = Int where it >= 0  // A sequence number, which names one message on the tape.
-pub type Symbol = Text where 1 <= it.size <= 64 and it.bytes.all(byte => byte is '!'..='~')
+pub type Symbol = Text where is_word(it), "must be 1 to 64 visible ASCII characters"
+pub type Code = Text where is_word(it), "must be 1 to 64 visible ASCII characters"
+pub type Codes = List<Code> where it.size <= 4
 pub type Price = Decimal(8)
 pub type Quantity = Int where it >= 1
 
-pub data Print { symbol: Symbol, price: Price, size: Quantity }
+fn is_word(text: Str) -> Bool {
+  1 <= text.size <= 64 and text.bytes.all(byte => byte is '!'..='~')
+}
+
+pub data Trade { price: Price, size: Quantity, codes: Codes }
+pub data Print { symbol: Symbol, is_out_of_sequence: Bool, trade: Trade }
 
 pub data Message { seq: Seq, print: Print }
-
-pub Message is Bytes

@@ -1,6 +1,6 @@
 // The lines that the two ports read and write. README.md describes them.
 import ./instrument { Statistics }
-import ./message { Message, Price, Print, Quantity, Seq, Symbol }
+import ./message { Code, Codes, Message, Price, Print, Quantity, Seq, Symbol, Trade }
 import ./tape { Refusal }
 
 pub const max_line_size = 1024
@@ -22,14 +22,29 @@ pub fn parse_tape_line(line: [u8]) -> TapeLine {
 }
 
 fn parse_print(fields: [Str]) -> Message? {
-  [seq, symbol, price, size] = fields else return none
+  [seq, symbol, price, size, flag, ..] = fields else return none
   print = Print {
     symbol: try Symbol.of(symbol),
-    price: try Price.read(price),
-    size: try Quantity.of(try size.parse_digits(10)),
+    is_out_of_sequence: match flag {
+      "in" => false
+      "out" => true
+      else => return none
+    },
+    trade: try parse_trade(price, size, fields[5..]),
   }
 
   Message { seq: try parse_seq(seq), print }
+}
+
+fn parse_trade(price: Str, size: Str, code_words: [Str]) -> Trade? {
+  var codes = List<Code>()
+  for word in code_words { codes.push(try Code.of(word)) }
+
+  Trade {
+    price: try Price.read(price),
+    size: try Quantity.of(try size.parse_digits(10)),
+    codes: try Codes.of(codes),
+  }
 }
 
 fn parse_seq(word: Str) -> Seq? { Seq.of(try word.parse_digits(10)) }

@@ -3,19 +3,20 @@
 import error
 import server/listener
 import ./engine
+import ./matrix { Matrix }
 import ./protocol
-import ./tape { Refusal }
+import ./tape { Entry, Refusal }
 
 pub const options: listener.Options = listener.Options {
   idle_timeout: forever,  // A market can be quiet for any length of time.
   shutdown_timeout: 4s,
 }
 
-pub fn handle_connection(edit connection: listener.Connection) {
+pub fn handle_connection(edit connection: listener.Connection, matrix: Matrix) {
   loop {
     connection.mark_idle()
     match protocol.parse_tape_line(connection.read_line(protocol.max_line_size)) {
-      :message(message) => engine.record(message) catch e {
+      :message(message) => engine.record(Entry.of(message, matrix)) catch e {
         match e {
           Refusal(refusal) => connection.send(protocol.refusal_line(message.seq, refusal))
           error.Error(failure) => {

@@ -1,0 +1,53 @@
+// The eligibility matrix, which says what a print with each condition code may update.
+import csv
+import ./message { Code }
+
+pub data Rights { last: Bool, high_low: Bool, volume: Bool }
+
+pub const all_rights = Rights { last: true, high_low: true, volume: true }
+pub const no_rights = Rights { last: false, high_low: false, volume: false }
+
+pub type Matrix { rows: Map<Code, Rights> }
+
+pub fn Matrix.has(self, code: Code) -> Bool { @rows.has(code) }
+
+// A print with no codes is a regular sale, and a code that the matrix lacks grants nothing.
+pub fn Matrix.rights(self, codes: [Code]) -> Rights {
+  var rights = all_rights
+  for code in codes {
+    granted = @rows.get(code) else no_rights
+    rights = Rights {
+      last: rights.last and granted.last,
+      high_low: rights.high_low and granted.high_low,
+      volume: rights.volume and granted.volume,
+    }
+  }
+
+  rights
+}
+
+// ## The file
+
+type Cell = yes | no
+data Row is csv.Csv { code: Code, last: Cell, high_low: Cell, volume: Cell }
+
+pub data RepeatedCode { code: Code }
+
+pub RepeatedCode is Shown {
+  fn text(self) -> LogLine { "the code {@code} has more than one row" }
+}
+
+// Reads CSV with a header. Other columns than a Row's are ignored.
+pub fn parse(text: Str) -> Matrix {
+  var rows = Map<Code, Rights>()
+  for row in csv.decode<Row>(text, ',', csv.RecordOptions { trim_cells: true }) {
+    if rows.has(row.code) { fail RepeatedCode { code: row.code } }
+    rows[row.code] = Rights {
+      last: row.last is :yes,
+      high_low: row.high_low is :yes,
+      volume: row.volume is :yes,
+    }
+  }
+
+  Matrix { rows }
+}
