@@ -20,6 +20,7 @@ pub data Statistics {
 // It keeps every price that could be last, high or low, in order, and not just the current ones.
 // That's what lets any print be taken out again without going through the others.
 pub type Instrument {
+  pub readonly sales: Map<Seq, Sale> = Map(),  // The prints that still stand.
   last_prices: SortedMap<Seq, Price> = SortedMap.new(),
   range_prices: SortedMap<(Price, Seq), ()> = SortedMap.new(),
   volume: i128 = 0,
@@ -39,7 +40,19 @@ pub fn Instrument.statistics(self) -> Statistics {
 }
 
 pub fn Instrument.add(edit self, seq: Seq, sale: Sale) {
+  require not @sales.has(seq)
+
+  @sales[seq] = sale
   if sale.may_be_last() { _ = @last_prices.put(seq, sale.price) }
   if sale.rights.high_low { _ = @range_prices.put((sale.price, seq), ()) }
   if sale.rights.volume { @volume += sale.size }
+}
+
+// Returns the sale that it took out, or none if there's no such sale.
+pub fn Instrument.remove(edit self, seq: Seq) -> Sale? {
+  sale = try @sales.swap_remove(seq)
+  _ = @last_prices.remove(seq)
+  _ = @range_prices.remove((sale.price, seq))
+  if sale.rights.volume { @volume -= sale.size }
+  sale
 }

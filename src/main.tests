@@ -123,3 +123,20 @@ test "the server doesn't start without a good matrix" {
     expect ended.stderr.contains(reason)
   })
 }
+
+test "a cancel rolls a print back, even after a restart" {
+  with_server(() => {
+    expect send("tape", "PRINT 1 ACME 10 1 in\nPRINT 2 ACME 9 10 out\n") == ""
+    before = statistics("ACME")
+    expect send("tape", "PRINT 3 ACME 99 100 in\n") == ""
+    expect statistics("ACME") == "last=99 high=99 low=9 volume=111"
+
+    start([])
+    connect_to("tape", 7001)
+    expect send("tape", "CANCEL 4 3\n") == ""
+    expect statistics("ACME") == before
+    expect send("tape", "CANCEL 5 3\nCANCEL 6 77\n")
+      == "ERR already_cancelled 5\nERR no_such_print 6\n"
+    expect statistics("ACME") == before
+  })
+}

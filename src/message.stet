@@ -14,4 +14,14 @@ fn is_word(text: Str) -> Bool {
 pub data Trade { price: Price, size: Quantity, codes: Codes }
 pub data Print { symbol: Symbol, is_out_of_sequence: Bool, trade: Trade }
 
-pub data Message { seq: Seq, print: Print }
+// A `target` is the sequence number of an earlier print.
+pub type Report = print(Print) | cancel(target: Seq)
+
+pub data Message { seq: Seq, report: Report }
+
+pub fn Message.codes(self) -> [Code] {
+  match @report {
+    :print(print) => print.trade.codes
+    :cancel(_) => []
+  }
+}

@@ -15,6 +15,7 @@ pub fn parse_tape_line(line: [u8]) -> TapeLine {
   words = text.words().list()
   message = match words {
     ["PRINT", ..] => parse_print(words[1..])
+    ["CANCEL", ..] => parse_cancel(words[1..])
     else => return :foreign
   }
 
@@ -33,7 +34,12 @@ fn parse_print(fields: [Str]) -> Message? {
     trade: try parse_trade(price, size, fields[5..]),
   }
 
-  Message { seq: try parse_seq(seq), print }
+  Message { seq: try parse_seq(seq), report: :print(print) }
+}
+
+fn parse_cancel(fields: [Str]) -> Message? {
+  [seq, target] = fields else return none
+  Message { seq: try parse_seq(seq), report: :cancel(try parse_seq(target)) }
 }
 
 fn parse_trade(price: Str, size: Str, code_words: [Str]) -> Trade? {

@@ -2,11 +2,14 @@ test "a print's fields are read exactly" {
   trade = Trade { price: 10.00000001, size: 300, codes: ["@", "F", "T", "I"] }
   print = Print { symbol: "BRK.A", is_out_of_sequence: true, trade }
   expect parse_tape_line("PRINT 7 BRK.A 10.00000001 300 out @ F T I")
-    == :message(Message { seq: 7, print })
+    == :message(Message { seq: 7, report: :print(print) })
 }
 
 test "a tape line with a bad field is malformed" {
   line = each(
+    "CANCEL 2",
+    "CANCEL 2 one",
+    "CANCEL 2 1 1",
     "PRINT",
     "PRINT 1 ACME 10 100",
     "PRINT 1 ACME 10 100 T",
