@@ -5,7 +5,13 @@ import ./matrix { Rights }
 import ./message { Price, Quantity, Seq }
 
 // A print, as it counts toward the statistics.
-pub data Sale { price: Price, size: Quantity, rights: Rights, is_out_of_sequence: Bool }
+pub data Sale {
+  price: Price,
+  size: Quantity,
+  rights: Rights,
+  is_out_of_sequence: Bool,
+  as_of: Seq,  // The print's own number, or that of its latest correction.
+}
 
 fn Sale.may_be_last(self) -> Bool { @rights.last and not @is_out_of_sequence }
 
@@ -48,11 +54,11 @@ pub fn Instrument.add(edit self, seq: Seq, sale: Sale) {
   if sale.rights.volume { @volume += sale.size }
 }
 
-// Returns the sale that it took out, or none if there's no such sale.
-pub fn Instrument.remove(edit self, seq: Seq) -> Sale? {
-  sale = try @sales.swap_remove(seq)
+pub fn Instrument.remove(edit self, seq: Seq) {
+  require @sales.has(seq)
+
+  sale = @sales.swap_remove(seq) else never
   _ = @last_prices.remove(seq)
   _ = @range_prices.remove((sale.price, seq))
   if sale.rights.volume { @volume -= sale.size }
-  sale
 }

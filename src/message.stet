@@ -15,7 +15,7 @@ pub data Trade { price: Price, size: Quantity, codes: Codes }
 pub data Print { symbol: Symbol, is_out_of_sequence: Bool, trade: Trade }
 
 // A `target` is the sequence number of an earlier print.
-pub type Report = print(Print) | cancel(target: Seq)
+pub type Report = print(Print) | cancel(target: Seq) | correct(target: Seq, trade: Trade)
 
 pub data Message { seq: Seq, report: Report }
 
@@ -23,5 +23,6 @@ pub fn Message.codes(self) -> [Code] {
   match @report {
     :print(print) => print.trade.codes
     :cancel(_) => []
+    :correct(_, trade) => trade.codes
   }
 }

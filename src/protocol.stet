@@ -16,6 +16,7 @@ pub fn parse_tape_line(line: [u8]) -> TapeLine {
   message = match words {
     ["PRINT", ..] => parse_print(words[1..])
     ["CANCEL", ..] => parse_cancel(words[1..])
+    ["CORRECT", ..] => parse_correction(words[1..])
     else => return :foreign
   }
 
@@ -40,6 +41,12 @@ fn parse_print(fields: [Str]) -> Message? {
 fn parse_cancel(fields: [Str]) -> Message? {
   [seq, target] = fields else return none
   Message { seq: try parse_seq(seq), report: :cancel(try parse_seq(target)) }
+}
+
+fn parse_correction(fields: [Str]) -> Message? {
+  [seq, target, price, size, ..] = fields else return none
+  trade = try parse_trade(price, size, fields[4..])
+  Message { seq: try parse_seq(seq), report: :correct(try parse_seq(target), trade) }
 }
 
 fn parse_trade(price: Str, size: Str, code_words: [Str]) -> Trade? {

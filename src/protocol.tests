@@ -10,6 +10,9 @@ test "a tape line with a bad field is malformed" {
     "CANCEL 2",
     "CANCEL 2 one",
     "CANCEL 2 1 1",
+    "CORRECT 2 1 10",
+    "CORRECT 2 1 10 0",
+    "CORRECT 2 1 10 5 A B C D E",
     "PRINT",
     "PRINT 1 ACME 10 100",
     "PRINT 1 ACME 10 100 T",

@@ -3,7 +3,7 @@ import bytes { Bytes }
 import sorted { SortedMap }
 import ./instrument { Instrument, Sale, Statistics }
 import ./matrix { Matrix, Rights }
-import ./message { Message, Seq, Symbol }
+import ./message { Message, Print, Seq, Symbol, Trade }
 
 // A message, with the rights that its codes had when it arrived. They're saved with it, so that an
 // edit to the matrix can't change what a restart restores.
@@ -16,6 +16,16 @@ pub fn Entry.of(take message: Message, matrix: Matrix) -> Entry {
   Entry { message, rights }
 }
 
+fn Entry.sale(self, trade: Trade, is_out_of_sequence: Bool) -> Sale {
+  Sale {
+    price: trade.price,
+    size: trade.size,
+    rights: @rights,
+    is_out_of_sequence,
+    as_of: @message.seq,
+  }
+}
+
 pub type Tape {
   journal: Map<Seq, Entry> = Map(),  // The messages that were applied, in the order they came.
   instruments: SortedMap<Symbol, Instrument> = SortedMap.new(),
@@ -24,9 +34,18 @@ pub type Tape {
 pub Tape is Bytes
 
 // Why a message was refused.
-pub type Refusal = number_in_use | no_such_print | already_cancelled
+pub type Refusal =
+  | number_in_use
+  | no_such_print
+  | already_cancelled
+  | outdated  // The correction has a lower number than what it would replace.
 
 pub fn Tape.new() -> Tape { Tape {} }
+
+// Returns none unless that print is of this instrument, and hasn't been cancelled.
+fn Tape.sale(self, symbol: Symbol, seq: Seq) -> Sale? {
+  (try @instruments.get(symbol)).sales.get(seq)
+}
 
 pub fn Tape.statistics(self, symbol: Symbol) -> Statistics {
   @instruments.get(symbol)?.statistics() else Statistics {}
@@ -37,28 +56,31 @@ pub fn Tape.apply(edit self, entry: Entry) fails Refusal {
   Message { seq, report } = entry.message
   if @journal.has(seq) { fail Refusal.number_in_use }
   match report {
-    :print(print) => {
-      sale = Sale {
-        price: print.trade.price,
-        size: print.trade.size,
-        rights: entry.rights,
-        is_out_of_sequence: print.is_out_of_sequence,
-      }
-
-      @instruments.get_or_insert(print.symbol, Instrument.new()).add(seq, sale)
+    :print(Print { symbol, is_out_of_sequence, trade }) => {
+      sale = entry.sale(trade, is_out_of_sequence)
+      @instruments.get_or_insert(symbol, Instrument.new()).add(seq, sale)
     }
     :cancel(target) => {
-      symbol = @symbol_of(target) else fail Refusal.no_such_print
-      edit instrument = @instruments.get(symbol) else panic("a print's instrument is kept")
-      if instrument.remove(target) is none { fail Refusal.already_cancelled }
+      (symbol, _) = @find_standing(target)
+      edit instrument = @instruments.get(symbol) else never
+      instrument.remove(target)
+    }
+    :correct(target, trade) => {
+      (symbol, sale) = @find_standing(target)
+      if seq < sale.as_of { fail Refusal.outdated }
+      edit instrument = @instruments.get(symbol) else never
+      instrument.remove(target)
+      instrument.add(target, entry.sale(trade, sale.is_out_of_sequence))
     }
   }
 
   @journal[seq] = entry
 }
 
-// Returns none unless `seq` is the number of a print, which may have been cancelled.
-fn Tape.symbol_of(self, seq: Seq) -> Symbol? {
-  :print(print) = (try @journal.get(seq)).message.report else return none
-  print.symbol
+// Finds the print that a cancel or a correction refers to.
+fn Tape.find_standing(self, target: Seq) -> (Symbol, Sale) fails Refusal {
+  entry = @journal.get(target) else fail Refusal.no_such_print
+  :print(print) = entry.message.report else fail Refusal.no_such_print
+  sale = @sale(print.symbol, target) else fail Refusal.already_cancelled
+  (print.symbol, sale)
 }
