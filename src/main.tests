@@ -110,7 +110,7 @@ test "an edited matrix applies only to the prints that come after it" {
     expect statistics("ACME") == "last=- high=- low=- volume=1"
 
     connect_to("tape", 7001)
-    expect send("tape", "PRINT 2 ACME 11 20 in T\n") == ""
+    expect send("tape", "PRINT 1 ACME 10 1 in T\nPRINT 2 ACME 11 20 in T\nSYNC\n") == "SAVED 2\n"
     expect statistics("ACME") == "last=11 high=11 low=11 volume=1"
   })
 }

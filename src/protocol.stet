@@ -7,7 +7,7 @@ pub const max_line_size = 1024
 
 // A line is :malformed if it starts with a command and goes wrong later. It's :foreign if it
 // doesn't start with one, and then its sender may be speaking some other protocol.
-pub type TapeLine = message(Message) | malformed | foreign
+pub type TapeLine = message(Message) | sync | malformed | foreign
 pub type AnalystLine = get(Symbol) | malformed | foreign
 
 pub fn parse_tape_line(line: [u8]) -> TapeLine {
@@ -17,6 +17,8 @@ pub fn parse_tape_line(line: [u8]) -> TapeLine {
     ["PRINT", ..] => parse_print(words[1..])
     ["CANCEL", ..] => parse_cancel(words[1..])
     ["CORRECT", ..] => parse_correction(words[1..])
+    ["SYNC"] => return :sync
+    ["SYNC", ..] => none
     else => return :foreign
   }
 
@@ -72,6 +74,10 @@ pub fn parse_analyst_line(line: [u8]) -> AnalystLine {
 }
 
 pub fn refusal_line(seq: Seq, refusal: Refusal) -> Text { "ERR {refusal.name} {seq}\n" }
+
+pub fn saved_line(highest: Seq?) -> Text {
+  if highest is some(seq) { "SAVED {seq}\n" } else { "SAVED -\n" }
+}
 
 pub fn statistics_line(symbol: Symbol, statistics: Statistics) -> Text {
   Statistics { last, high, low, volume } = statistics

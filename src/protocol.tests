@@ -13,6 +13,7 @@ test "a tape line with a bad field is malformed" {
     "CORRECT 2 1 10",
     "CORRECT 2 1 10 0",
     "CORRECT 2 1 10 5 A B C D E",
+    "SYNC 1",
     "PRINT",
     "PRINT 1 ACME 10 100",
     "PRINT 1 ACME 10 100 T",

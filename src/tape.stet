@@ -29,6 +29,7 @@ fn Entry.sale(self, trade: Trade, is_out_of_sequence: Bool) -> Sale {
 pub type Tape {
   journal: Map<Seq, Entry> = Map(),  // The messages that were applied, in the order they came.
   instruments: SortedMap<Symbol, Instrument> = SortedMap.new(),
+  pub readonly highest_seq: Seq? = none,
 }
 
 pub Tape is Bytes
@@ -51,10 +52,16 @@ pub fn Tape.statistics(self, symbol: Symbol) -> Statistics {
   @instruments.get(symbol)?.statistics() else Statistics {}
 }
 
-// A message that's refused changes nothing, and leaves its number free.
+// A message that's refused changes nothing, and leaves its number free. One that was applied before
+// is ignored, so a tape that isn't sure what arrived can send it again.
 pub fn Tape.apply(edit self, entry: Entry) fails Refusal {
   Message { seq, report } = entry.message
-  if @journal.has(seq) { fail Refusal.number_in_use }
+  if @journal.get(seq) is some(earlier) {
+    // The rights aren't compared, since the matrix may have been edited in between.
+    if earlier.message == entry.message { return }
+    fail Refusal.number_in_use
+  }
+
   match report {
     :print(Print { symbol, is_out_of_sequence, trade }) => {
       sale = entry.sale(trade, is_out_of_sequence)
@@ -75,6 +82,7 @@ pub fn Tape.apply(edit self, entry: Entry) fails Refusal {
   }
 
   @journal[seq] = entry
+  @highest_seq = max(seq, @highest_seq else seq)
 }
 
 // Finds the print that a cancel or a correction refers to.

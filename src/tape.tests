@@ -46,6 +46,7 @@ test "cancelling a print that added no volume takes none away" {
 test "a print that arrives after one with a higher number is counted, but isn't last" {
   tape = tape_after(["PRINT 5 A 10 1 in", "PRINT 4 A 11 1 in"])
   expect tape.statistics("A") == Statistics { last: 10, high: 11, low: 10, volume: 2 }
+  expect tape.highest_seq == 5
 }
 
 test "volume doesn't overflow at the largest sizes" {
@@ -72,6 +73,18 @@ test "a correction's codes can take rights away and give them back" {
 test "a print that's out of sequence stays so when it's corrected" {
   tape = tape_after(["PRINT 1 A 10 1 in", "PRINT 2 A 11 1 out", "CORRECT 3 2 12 1"])
   expect tape.statistics("A") == Statistics { last: 10, high: 12, low: 10, volume: 2 }
+}
+
+test "a tape that's sent again from any point changes nothing" {
+  lines = [
+    "PRINT 1 A 10 1 in", "PRINT 2 A 11 10 in", "CORRECT 3 1 7 2", "CORRECT 4 1 8 3", "CANCEL 5 2",
+  ]
+  var tape = tape_after(lines)
+  for line in lines[each(0..lines.size)..] {
+    tape.apply(entry(line))
+    expect tape.statistics("A") == Statistics { last: 8, high: 8, low: 8, volume: 3 }
+    expect tape.highest_seq == 5
+  }
 }
 
 test "a message that's refused is told why" {

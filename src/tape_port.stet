@@ -16,17 +16,15 @@ pub fn handle_connection(edit connection: listener.Connection, matrix: Matrix) {
   loop {
     connection.mark_idle()
     match protocol.parse_tape_line(connection.read_line(protocol.max_line_size)) {
-      :message(message) => engine.record(Entry.of(message, matrix)) catch e {
-        match e {
-          Refusal(refusal) => connection.send(protocol.refusal_line(message.seq, refusal))
-          error.Error(failure) => {
-            Log.line("can't save the tape: {failure}")
-            return connection.send("ERR down\n")
-          }
-        }
+      :message(message) => engine.record(Entry.of(message, matrix)) catch Refusal(refusal) {
+        connection.send(protocol.refusal_line(message.seq, refusal))
       }
+      :sync => connection.send(protocol.saved_line(engine.highest_seq()))
       :malformed => connection.send("ERR malformed\n")
       :foreign => return connection.send("ERR unknown_command\n")
+    } catch error.Error(failure) {
+      Log.line("can't save the tape: {failure}")
+      return connection.send("ERR down\n")
     }
   }
 }
