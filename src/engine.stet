@@ -1,26 +1,36 @@
 // Keeps the Tape on disk, and shares it among the connections. A call returns only when what it
 // changed or saw is saved.
+import bytes { Bytes }
 import error
 import server/state_machine
 import ./instrument { Statistics }
 import ./message { Seq, Symbol }
 import ./tape { Entry, Refusal, Tape }
 
+// A batch is one command, so a crash or a full disk keeps all of it or none.
+pub data Batch is Bytes { entries: List<Entry> }
+pub data Refused { seq: Seq, reason: Refusal }
+
+pub data NoRefusal {}  // A batch as a whole is never refused.
+
 pub type Query = statistics(Symbol) | highest_seq
 pub type Finding = statistics(Statistics) | highest_seq(Seq?)
 
-pub shared port Engine = state_machine.Machine<Tape, Entry, Query, (), Refusal, Finding>
+pub shared port Engine =
+  state_machine.Machine<Tape, Batch, Query, List<Refused>, NoRefusal, Finding>
 
 // Restores what's in the folder, and then keeps it up to date for as long as `serve` runs.
 pub fn run(folder: Path, serve: concurrent fn() fails error.Error) {
-  state_machine.run(
-    Engine,
-    folder,
-    Tape.new,
-    execute: (state, entry) => state.apply(entry),
-    look_up: look_up,
-    serve: serve,
-  )
+  state_machine.run(Engine, folder, Tape.new, execute: execute, look_up: look_up, serve: serve)
+}
+
+fn execute(edit state: Tape, batch: Batch) -> List<Refused> {
+  var refused = List<Refused>()
+  for entry in batch.entries {
+    state.apply(entry) catch reason { refused.push(Refused { seq: entry.message.seq, reason }) }
+  }
+
+  refused
 }
 
 fn look_up(state: Tape, query: Query) -> Finding {
@@ -30,7 +40,12 @@ fn look_up(state: Tape, query: Query) -> Finding {
   }
 }
 
-pub fn record(entry: Entry) { state_machine.execute(Engine, entry) }
+// Applies the entries in order, and returns those that were refused.
+pub fn record(take entries: List<Entry>) -> List<Refused> {
+  state_machine.execute(Engine, Batch { entries }) catch NoRefusal(_) {
+    panic("a batch is never refused")
+  }
+}
 
 pub fn statistics(symbol: Symbol) -> Statistics {
   :statistics(found) = state_machine.look_up(Engine, :statistics(symbol)) else wrong_finding()

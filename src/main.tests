@@ -1,6 +1,6 @@
 // These tests run the real main on a simulated network, disk and clock.
 import server/scenarios {
-  checkpoint, connect_to, kill, run_command, send_sigterm, start, write_bytes,
+  checkpoint, connect_to, kill, run_command, send_sigterm, start, wait, write_bytes,
 }
 
 with scenarios
@@ -138,5 +138,57 @@ test "a cancel rolls a print back, even after a restart" {
     expect send("tape", "CANCEL 5 3\nCANCEL 6 77\n")
       == "ERR already_cancelled 5\nERR no_such_print 6\n"
     expect statistics("ACME") == before
+  })
+}
+
+test "replies to a burst come in order, and whatever wasn't counted is logged" {
+  with_server(() => {
+    since = checkpoint()
+    burst =
+      "PRINT 1 ACME 10 1 in ?\r\nCANCEL 2 9\n\nPRINT 3 oops\nSYNC\nPRINT 4 ACME 9 5 in\nSYNC\n"
+    expect send("tape", burst) == "ERR no_such_print 2\nERR malformed\nSAVED 1\nSAVED 4\n"
+    expect send("ann", "\nGET ACME\r\n") == "STAT ACME last=9 high=9 low=9 volume=5\n"
+    expect since.was_logged(`code "?" of message 1 isn't in the matrix`)
+    expect since.was_logged("refused message 2 from the tape: no_such_print")
+    expect since.was_logged("PRINT 3 oops")
+  })
+}
+
+test "the prints before a line that ends the connection are kept" {
+  with_server(() => {
+    (ending, reply) =
+      each(("HELLO\n", "ERR unknown_command\n"), ("{"x".repeat(2000)}\n", "ERR too_long\n"))
+    expect send("tape", "PRINT 1 ACME 10 1 in\n{ending}PRINT 2 ACME 11 1 in\n") == reply
+    expect statistics("ACME") == "last=10 high=10 low=10 volume=1"
+  })
+}
+
+test "a tape may be quiet for a day, even in the middle of a line" {
+  with_server(() => {
+    expect send("tape", "PRINT 1 ACME 10 1 in\nPRINT 2 AC") == ""
+    wait(24h)
+    expect send("tape", "ME 11 1 in\nSYNC\n") == "SAVED 2\n"
+  })
+}
+
+test "when two tapes send the same messages at once, each counts once" {
+  with_server(() => {
+    connect_to("backup", 7001)
+    lines = "PRINT 1 ACME 10 1 in\nSYNC\nPRINT 2 ACME 11 10 in\nCANCEL 3 1\nSYNC\n"
+    (first, second, seen) = simulate(
+      only: [],
+      () => tasks.all(
+        () => send("tape", lines),
+        () => send("backup", lines),
+        () => statistics("ACME"),
+      ),
+    )
+    for reply in [first, second] {
+      expect ["SAVED 1\nSAVED 3\n", "SAVED 3\nSAVED 3\n"].has(reply)
+    }
+
+    expect statistics("ACME") == "last=11 high=11 low=11 volume=10"
+    expect seen is "last=- high=- low=- volume=0" | "last=10 high=10 low=10 volume=1"
+      | "last=11 high=11 low=11 volume=10"
   })
 }

@@ -7,8 +7,8 @@ pub const max_line_size = 1024
 
 // A line is :malformed if it starts with a command and goes wrong later. It's :foreign if it
 // doesn't start with one, and then its sender may be speaking some other protocol.
-pub type TapeLine = message(Message) | sync | malformed | foreign
-pub type AnalystLine = get(Symbol) | malformed | foreign
+pub type TapeLine = message(Message) | sync | blank | malformed | foreign
+pub type AnalystLine = get(Symbol) | blank | malformed | foreign
 
 pub fn parse_tape_line(line: [u8]) -> TapeLine {
   text = line.utf8_lossy()
@@ -19,6 +19,7 @@ pub fn parse_tape_line(line: [u8]) -> TapeLine {
     ["CORRECT", ..] => parse_correction(words[1..])
     ["SYNC"] => return :sync
     ["SYNC", ..] => none
+    [] => return :blank
     else => return :foreign
   }
 
@@ -69,6 +70,7 @@ pub fn parse_analyst_line(line: [u8]) -> AnalystLine {
   match text.words().list() {
     ["GET", symbol] => :get(Symbol.of(symbol) else return :malformed)
     ["GET", ..] => :malformed
+    [] => :blank
     else => :foreign
   }
 }

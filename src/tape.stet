@@ -9,8 +9,6 @@ import ./message { Message, Print, Seq, Symbol, Trade }
 // edit to the matrix can't change what a restart restores.
 pub data Entry { message: Message, rights: Rights }
 
-pub Entry is Bytes
-
 pub fn Entry.of(take message: Message, matrix: Matrix) -> Entry {
   rights = matrix.rights(message.codes())
   Entry { message, rights }

@@ -1,30 +1,79 @@
-// Handles a connection from the tape. A message that's applied gets no reply, so a tape doesn't
-// have to read.
+// Handles a connection from the tape. A message that's applied gets no reply, so a tape that wants
+// to know what's saved sends SYNC.
 import error
 import server/listener
 import ./engine
 import ./matrix { Matrix }
-import ./protocol
-import ./tape { Entry, Refusal }
+import ./message { Code }
+import ./protocol { TapeLine, max_line_size }
+import ./tape { Entry }
+
+const max_batch_size = 4096
 
 pub const options: listener.Options = listener.Options {
   idle_timeout: forever,  // A market can be quiet for any length of time.
   shutdown_timeout: 4s,
 }
 
+// The connection is closed once something can't be saved. If it went on, a later message could be
+// saved without that one, and SYNC would tell the tape to carry on from beyond the gap.
 pub fn handle_connection(edit connection: listener.Connection, matrix: Matrix) {
+  serve(edit connection, matrix) catch error.Error(failure) {
+    Log.line("can't save the tape: {failure}")
+    connection.send("ERR down\n")
+  }
+}
+
+// Messages that arrive together are saved together, so that they share one wait for the disk.
+fn serve(edit connection: listener.Connection, matrix: Matrix) {
+  var batch = List<Entry>()
   loop {
-    connection.mark_idle()
-    match protocol.parse_tape_line(connection.read_line(protocol.max_line_size)) {
-      :message(message) => engine.record(Entry.of(message, matrix)) catch Refusal(refusal) {
-        connection.send(protocol.refusal_line(message.seq, refusal))
-      }
+    if batch.is_empty() { connection.mark_idle() }
+    text = connection.read_line(max_line_size)
+    line = protocol.parse_tape_line(text)
+    if line is :message(message) {
+      batch.push(Entry.of(message, matrix))
+      if batch.size < max_batch_size and has_whole_line(connection) { continue }
+    }
+
+    if not batch.is_empty() { save(edit connection, replace(edit batch, []), matrix) }
+    match line {
+      :message(_) | :blank => {}
       :sync => connection.send(protocol.saved_line(engine.highest_seq()))
-      :malformed => connection.send("ERR malformed\n")
-      :foreign => return connection.send("ERR unknown_command\n")
-    } catch error.Error(failure) {
-      Log.line("can't save the tape: {failure}")
-      return connection.send("ERR down\n")
+      :malformed => {
+        Log.line("skipped a malformed line from the tape: {text.utf8_lossy()}")
+        connection.send("ERR malformed\n")
+      }
+      :foreign => {
+        Log.line("closed the tape's connection at a line that isn't a command: {text.utf8_lossy()}")
+        return connection.send("ERR unknown_command\n")
+      }
+    }
+  }
+}
+
+// Says whether the next line can be read without waiting, and without being too long.
+fn has_whole_line(connection: listener.Connection) -> Bool {
+  connection.buffered().first_items(max_line_size).has('\n')
+}
+
+fn save(edit connection: listener.Connection, take batch: List<Entry>, matrix: Matrix) {
+  log_unlisted_codes(batch, matrix)
+  for refused in engine.record(batch) {
+    Log.line("refused message {refused.seq} from the tape: {refused.reason.name}")
+    connection.send(protocol.refusal_line(refused.seq, refused.reason))
+  }
+}
+
+fn log_unlisted_codes(batch: [Entry], matrix: Matrix) {
+  var logged = Set<Code>()
+  for entry in batch {
+    for code in entry.message.codes() {
+      if not matrix.has(code) and logged.add(code) {
+        Log.line(
+          "code {code} of message {entry.message.seq} isn't in the matrix, and grants nothing"
+        )
+      }
     }
   }
 }
