@@ -7,36 +7,68 @@ import ./instrument { Statistics }
 import ./message { Seq, Symbol }
 import ./tape { Entry, Refusal, Tape }
 
+pub type State {
+  tape: Tape,
+  snapshot_position: Size = 0,  // The next row of the snapshot that's being written.
+  snapshot_size: Size = 0,
+}
+
+fn State.new() -> State { State { tape: Tape.new() } }
+
+// A snapshot is just the journal, from which everything else is rebuilt. The journal only grows at
+// its end, so it can be written a little at a time while the tape goes on.
+pub State is state_machine.InRows {
+  Row = Entry
+
+  fn each_row(self, _save: fn(take Entry)) {}
+
+  fn begin_rows(edit self) {
+    @snapshot_position = 0
+    @snapshot_size = @tape.journal.size
+  }
+
+  fn next_row(edit self) -> Entry? {
+    if @snapshot_position >= @snapshot_size { return none }
+    @snapshot_position += 1
+    @tape.journal.value_at(@snapshot_position - 1)
+  }
+
+  fn restore(edit self, entry: Entry) {
+    @tape.apply(entry) catch _ { panic("the journal has only messages that were applied") }
+  }
+}
+
 // A batch is one command, so a crash or a full disk keeps all of it or none.
 pub data Batch is Bytes { entries: List<Entry> }
 pub data Refused { seq: Seq, reason: Refusal }
-
 pub data NoRefusal {}  // A batch as a whole is never refused.
 
 pub type Query = statistics(Symbol) | highest_seq
 pub type Finding = statistics(Statistics) | highest_seq(Seq?)
 
 pub shared port Engine =
-  state_machine.Machine<Tape, Batch, Query, List<Refused>, NoRefusal, Finding>
+  state_machine.Machine<State, Batch, Query, List<Refused>, NoRefusal, Finding>
 
 // Restores what's in the folder, and then keeps it up to date for as long as `serve` runs.
 pub fn run(folder: Path, serve: concurrent fn() fails error.Error) {
-  state_machine.run(Engine, folder, Tape.new, execute: execute, look_up: look_up, serve: serve)
+  state_machine.run(Engine, folder, State.new, execute: execute, look_up: look_up, serve: serve)
 }
 
-fn execute(edit state: Tape, batch: Batch) -> List<Refused> {
+fn execute(edit state: State, batch: Batch) -> List<Refused> {
   var refused = List<Refused>()
   for entry in batch.entries {
-    state.apply(entry) catch reason { refused.push(Refused { seq: entry.message.seq, reason }) }
+    state.tape.apply(entry) catch reason {
+      refused.push(Refused { seq: entry.message.seq, reason })
+    }
   }
 
   refused
 }
 
-fn look_up(state: Tape, query: Query) -> Finding {
+fn look_up(state: State, query: Query) -> Finding {
   match query {
-    :statistics(symbol) => :statistics(state.statistics(symbol))
-    :highest_seq => :highest_seq(state.highest_seq)
+    :statistics(symbol) => :statistics(state.tape.statistics(symbol))
+    :highest_seq => :highest_seq(state.tape.highest_seq)
   }
 }
 

@@ -1,5 +1,4 @@
 // One instrument's prints, and the statistics that follow from them.
-import bytes { Bytes }
 import sorted { SortedMap }
 import ./matrix { Rights }
 import ./message { Price, Quantity, Seq }
@@ -31,8 +30,6 @@ pub type Instrument {
   range_prices: SortedMap<(Price, Seq), ()> = SortedMap.new(),
   volume: i128 = 0,
 }
-
-pub Instrument is Bytes
 
 pub fn Instrument.new() -> Instrument { Instrument {} }
 

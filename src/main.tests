@@ -1,6 +1,7 @@
 // These tests run the real main on a simulated network, disk and clock.
 import server/scenarios {
-  checkpoint, connect_to, kill, run_command, send_sigterm, start, wait, write_bytes,
+  checkpoint, connect_to, kill, power_loss, run_command, send_sigterm, set_disk_fault, start, wait,
+  write_bytes,
 }
 
 with scenarios
@@ -190,5 +191,79 @@ test "when two tapes send the same messages at once, each counts once" {
     expect statistics("ACME") == "last=11 high=11 low=11 volume=10"
     expect seen is "last=- high=- low=- volume=0" | "last=10 high=10 low=10 volume=1"
       | "last=11 high=11 low=11 volume=10"
+  })
+}
+
+// ## Restarts and failures
+
+const morning = "PRINT 1 ACME 10 1 in\nPRINT 2 ACME 12 10 out\nPRINT 3 ACME 8 100 in\nSYNC\n"
+const noon = "CORRECT 4 1 11 2\nCANCEL 5 3\nPRINT 6 ACME 7 1000 in P\nSYNC\n"
+
+// The statistics once the tape has been applied up to a sequence number.
+table statistics_after(seq: Int) -> Str {
+  3    => "last=8 high=12 low=8 volume=111"
+  4    => "last=8 high=12 low=8 volume=112"
+  5    => "last=11 high=12 low=11 volume=12"
+  6    => "last=11 high=12 low=7 volume=1012"
+  else => "nothing that the tape reported"
+}
+
+// Sends the text on a new connection to the tape port.
+fn send_tape(text: Str) -> Text {
+  connect_to("tape", 7001)
+  send("tape", text)
+}
+
+test "every kind of restart restores the statistics, and what cancels and resends need" {
+  with_server(() => {
+    expect send_tape(morning + noon) == "SAVED 3\nSAVED 6\n"
+    match each("shutdown", "kill", "power loss") {
+      "shutdown" => send_sigterm()
+      "kill" => kill()
+      else => power_loss()
+    }
+
+    start([])
+    expect statistics("ACME") == statistics_after(6)
+    expect send_tape(morning + noon) == "SAVED 6\nSAVED 6\n"
+    expect send_tape("CANCEL 7 3\nCANCEL 8 1\n") == "ERR already_cancelled 7\n"
+    expect statistics("ACME") == "last=- high=12 low=7 volume=1010"
+  })
+}
+
+test "a full disk closes the tape's connection, and analysts see only what's saved" {
+  with_server(() => {
+    expect send_tape(morning) == "SAVED 3\n"
+    set_disk_fault(:full)
+    reply = write_bytes("tape", noon, 1m)
+    expect reply.bytes() == "ERR down\n" and reply.is_closed()
+    expect statistics("ACME") == statistics_after(3)
+
+    set_disk_fault(:ok)
+    wait(10s)
+    expect send_tape("SYNC\n{noon}") == "SAVED 3\nSAVED 6\n"
+    expect statistics("ACME") == statistics_after(6)
+  })
+}
+
+// This runs many times, with a crash, a power loss or a disk fault at each write and sync. The
+// restart inside it writes a snapshot.
+test "whatever fails, what was confirmed or shown is kept, and the tape can go on from SYNC" {
+  with_server(() => {
+    expect send_tape(morning) == "SAVED 3\n"
+    (reply, shown) = simulate(() => {
+      heard = (send_tape(noon), statistics("ACME"))
+      start([])
+      heard
+    })
+
+    power_loss()
+    start([])
+    saved = send_tape("SYNC\n").trim_prefix("SAVED ").trim().to_int() else panic("no reply to SYNC")
+    expect statistics("ACME") == statistics_after(saved)
+    if reply == "SAVED 6\n" or shown == statistics_after(6) { expect saved == 6 }
+
+    expect send_tape("{noon.lines()[saved - 3..].join("\n")}\n") == "SAVED 6\n"
+    expect statistics("ACME") == statistics_after(6)
   })
 }

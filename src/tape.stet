@@ -7,7 +7,7 @@ import ./message { Message, Print, Seq, Symbol, Trade }
 
 // A message, with the rights that its codes had when it arrived. They're saved with it, so that an
 // edit to the matrix can't change what a restart restores.
-pub data Entry { message: Message, rights: Rights }
+pub data Entry is Bytes { message: Message, rights: Rights }
 
 pub fn Entry.of(take message: Message, matrix: Matrix) -> Entry {
   rights = matrix.rights(message.codes())
@@ -25,12 +25,11 @@ fn Entry.sale(self, trade: Trade, is_out_of_sequence: Bool) -> Sale {
 }
 
 pub type Tape {
-  journal: Map<Seq, Entry> = Map(),  // The messages that were applied, in the order they came.
+  // The messages that were applied, in the order they came.
+  pub readonly journal: Map<Seq, Entry> = Map(),
   instruments: SortedMap<Symbol, Instrument> = SortedMap.new(),
   pub readonly highest_seq: Seq? = none,
 }
-
-pub Tape is Bytes
 
 // Why a message was refused.
 pub type Refusal =
