@@ -5,7 +5,9 @@ import error
 import server/state_machine
 import ./instrument { Statistics }
 import ./message { Seq, Symbol }
-import ./tape { Entry, Refusal, Tape }
+import ./tape { Entry, Page, Refusal, Tape }
+
+const max_page_rows = 1000  // The tape waits while a page is made.
 
 pub type State {
   tape: Tape,
@@ -43,8 +45,8 @@ pub data Batch is Bytes { entries: List<Entry> }
 pub data Refused { seq: Seq, reason: Refusal }
 pub data NoRefusal {}  // A batch as a whole is never refused.
 
-pub type Query = statistics(Symbol) | highest_seq
-pub type Finding = statistics(Statistics) | highest_seq(Seq?)
+pub type Query = statistics(Symbol) | page(start: Symbol?) | highest_seq
+pub type Finding = statistics(Statistics) | page(Page) | highest_seq(Seq?)
 
 pub shared port Engine =
   state_machine.Machine<State, Batch, Query, List<Refused>, NoRefusal, Finding>
@@ -68,6 +70,7 @@ fn execute(edit state: State, batch: Batch) -> List<Refused> {
 fn look_up(state: State, query: Query) -> Finding {
   match query {
     :statistics(symbol) => :statistics(state.tape.statistics(symbol))
+    :page(start) => :page(state.tape.page(start, max_page_rows))
     :highest_seq => :highest_seq(state.tape.highest_seq)
   }
 }
@@ -81,6 +84,11 @@ pub fn record(take entries: List<Entry>) -> List<Refused> {
 
 pub fn statistics(symbol: Symbol) -> Statistics {
   :statistics(found) = state_machine.look_up(Engine, :statistics(symbol)) else wrong_finding()
+  found
+}
+
+pub fn page(start: Symbol?) -> Page {
+  :page(found) = state_machine.look_up(Engine, :page(start)) else wrong_finding()
   found
 }
 

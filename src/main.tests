@@ -194,6 +194,19 @@ test "when two tapes send the same messages at once, each counts once" {
   })
 }
 
+test "LIST gives the instruments that have prints, in order, a thousand at a time" {
+  with_server(() => {
+    expect send("ann", "LIST\nLIST A B\n") == "END\nERR malformed\n"
+    prints = List.filled_by(1003, i => "PRINT {i} S{(1002 - i).zero_pad(4)} 5 1 in T\n").join("")
+    expect send("tape", "{prints}CANCEL 2000 1002\nCANCEL 2001 0\nSYNC\n") == "SAVED 2001\n"
+
+    rows = List.filled_by(1001, i => "STAT S{(i + 1).zero_pad(4)} last=- high=- low=- volume=1\n")
+    expect send("ann", "LIST\n") == "{rows[..1000].join("")}MORE S1001\n"
+    expect send("ann", "LIST S1001\n") == "{rows[1000]}END\n"
+    expect send("ann", "LIST S0002\n") == "{rows[1..].join("")}END\n"
+  })
+}
+
 // ## Restarts and failures
 
 const morning = "PRINT 1 ACME 10 1 in\nPRINT 2 ACME 12 10 out\nPRINT 3 ACME 8 100 in\nSYNC\n"

@@ -1,14 +1,14 @@
 // The lines that the two ports read and write. README.md describes them.
 import ./instrument { Statistics }
 import ./message { Code, Codes, Message, Price, Print, Quantity, Seq, Symbol, Trade }
-import ./tape { Refusal }
+import ./tape { Page, Refusal }
 
 pub const max_line_size = 1024
 
 // A line is :malformed if it starts with a command and goes wrong later. It's :foreign if it
 // doesn't start with one, and then its sender may be speaking some other protocol.
 pub type TapeLine = message(Message) | sync | blank | malformed | foreign
-pub type AnalystLine = get(Symbol) | blank | malformed | foreign
+pub type AnalystLine = get(Symbol) | list(start: Symbol?) | blank | malformed | foreign
 
 pub fn parse_tape_line(line: [u8]) -> TapeLine {
   text = line.utf8_lossy()
@@ -69,7 +69,9 @@ pub fn parse_analyst_line(line: [u8]) -> AnalystLine {
   text = line.utf8_lossy()
   match text.words().list() {
     ["GET", symbol] => :get(Symbol.of(symbol) else return :malformed)
-    ["GET", ..] => :malformed
+    ["LIST"] => :list(none)
+    ["LIST", start] => :list(Symbol.of(start) else return :malformed)
+    ["GET" | "LIST", ..] => :malformed
     [] => :blank
     else => :foreign
   }
@@ -85,6 +87,11 @@ pub fn statistics_line(symbol: Symbol, statistics: Statistics) -> Text {
   Statistics { last, high, low, volume } = statistics
   prices = "last={price_text(last)} high={price_text(high)} low={price_text(low)}"
   "STAT {symbol} {prices} volume={volume}\n"
+}
+
+pub fn page_lines(page: Page) -> Text {
+  lines = page.rows.map(((symbol, statistics)) => statistics_line(symbol, statistics)).join("")
+  if page.next is some(symbol) { "{lines}MORE {symbol}\n" } else { "{lines}END\n" }
 }
 
 fn price_text(price: Price?) -> Text { price?.text().without_trailing_zeros() else "-" }

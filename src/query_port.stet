@@ -15,6 +15,7 @@ pub fn handle_connection(edit connection: listener.Connection) {
     connection.mark_idle()
     reply = match protocol.parse_analyst_line(connection.read_line(protocol.max_line_size)) {
       :get(symbol) => protocol.statistics_line(symbol, engine.statistics(symbol))
+      :list(start) => protocol.page_lines(engine.page(start))
       :blank => continue
       :malformed => "ERR malformed\n"
       :foreign => return connection.send("ERR unknown_command\n")

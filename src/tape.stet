@@ -49,6 +49,23 @@ pub fn Tape.statistics(self, symbol: Symbol) -> Statistics {
   @instruments.get(symbol)?.statistics() else Statistics {}
 }
 
+// Part of the list of instruments. If there are more, `next` is the symbol that they start at.
+pub data Page { rows: List<(Symbol, Statistics)>, next: Symbol? }
+
+// Lists the instruments in order, from `start` on. One whose prints were all cancelled is left out,
+// as it was before they came.
+pub fn Tape.page(self, start: Symbol?, max_rows: Size) -> Page {
+  var rows = List<(Symbol, Statistics)>(), remaining = @instruments.iter()
+  if start is some(symbol) { remaining = remaining.at_least(symbol) }
+  for (symbol, instrument) in remaining.pairs() {
+    if instrument.sales.is_empty() { continue }
+    if rows.size == max_rows { return Page { rows, next: symbol } }
+    rows.push((symbol, instrument.statistics()))
+  }
+
+  Page { rows, next: none }
+}
+
 // A message that's refused changes nothing, and leaves its number free. One that was applied before
 // is ignored, so a tape that isn't sure what arrived can send it again.
 pub fn Tape.apply(edit self, entry: Entry) fails Refusal {
