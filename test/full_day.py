@@ -1,0 +1,143 @@
+#!/usr/bin/env python3
+"""Feeds the built server a long tape, kills it partway, and compares every instrument's statistics
+with those worked out here. PROGRAM is the server, PORT is the first of two free ports, and an
+argument sets the number of messages."""
+import csv
+import os
+import random
+import socket
+import subprocess
+import sys
+import threading
+import time
+from decimal import Decimal
+from pathlib import Path
+
+COUNT = int(sys.argv[1]) if len(sys.argv) > 1 else 300_000
+TAPE_PORT = int(os.environ["PORT"])
+QUERY_PORT = TAPE_PORT + 1
+MATRIX_FILE = Path(__file__).resolve().parent.parent / "matrix.csv"
+MATRIX = {row["code"]: row for row in csv.DictReader(MATRIX_FILE.open())}
+
+
+def make_tape():
+    """Returns the tape's lines, and the prints that stand at its end. Half are of one instrument."""
+    rng, codes = random.Random(1), list(MATRIX)
+    symbols = ["HOT"] * 2500 + [f"S{i}" for i in range(2500)]
+    lines, standing = [], {}
+    for seq in range(COUNT):
+        price, size = rng.randint(1, 9_999_999), rng.randint(1, 10_000)
+        conditions = rng.sample(codes, rng.choice([0, 0, 0, 1, 1, 2, 4]))
+        terms, words = f"{price // 10_000}.{price % 10_000:04} {size}", " ".join(conditions)
+        target, dice = rng.randint(0, seq), rng.random()
+        if dice < 0.1 and target in standing:
+            del standing[target]
+            lines.append(f"CANCEL {seq} {target}\n")
+        elif dice < 0.2 and target in standing:
+            standing[target] = (*standing[target][:2], price, size, conditions)
+            lines.append(f"CORRECT {seq} {target} {terms} {words}\n")
+        else:
+            symbol, flag = rng.choice(symbols), "out" if rng.random() < 0.1 else "in"
+            standing[seq] = (symbol, flag, price, size, conditions)
+            lines.append(f"PRINT {seq} {symbol} {terms} {flag} {words}\n")
+    return lines, standing
+
+
+def expected_listing(standing):
+    by_symbol = {}
+    for symbol, *rest in standing.values():
+        by_symbol.setdefault(symbol, []).append(rest)
+
+    def allows(conditions, right):
+        return all(MATRIX[code][right] == "yes" for code in conditions)
+
+    def show(price):
+        return "-" if price is None else f"{(Decimal(price) / 10_000).normalize():f}"
+
+    listing = []
+    for symbol, prints in sorted(by_symbol.items()):
+        lasts = [price for flag, price, _, codes in prints if flag == "in" and allows(codes, "last")]
+        prices = [price for _, price, _, codes in prints if allows(codes, "high_low")]
+        volume = sum(size for _, _, size, codes in prints if allows(codes, "volume"))
+        listing.append(
+            f"STAT {symbol} last={show(lasts[-1] if lasts else None)} "
+            f"high={show(max(prices, default=None))} low={show(min(prices, default=None))} "
+            f"volume={volume}\n")
+    return listing
+
+
+class Client:
+    def __init__(self, port):
+        self.socket = socket.create_connection(("127.0.0.1", port), timeout=120)
+        self.replies = self.socket.makefile()
+
+    def ask(self, text):
+        self.socket.sendall(text.encode())
+        return self.replies.readline()
+
+
+def listing():
+    analyst, rows, start = Client(QUERY_PORT), [], ""
+    while True:
+        line = analyst.ask(f"LIST {start}\n")
+        while line.startswith("STAT "):
+            rows.append(line)
+            line = analyst.replies.readline()
+        if line == "END\n":
+            return rows
+        start = line.split()[1]
+
+
+def start_server():
+    global server
+    began = time.monotonic()
+    server = subprocess.Popen(
+        [os.environ["PROGRAM"], f"--tape=127.0.0.1:{TAPE_PORT}", f"--query=127.0.0.1:{QUERY_PORT}",
+         f"--matrix={MATRIX_FILE}", "--data=data"], stdout=subprocess.PIPE)
+    assert server.stdout.readline() and server.stdout.readline(), "the server didn't start"
+    print(f"started in {time.monotonic() - began:.1f} s")
+
+
+def send_while_analysts_ask(lines):
+    """Sends the lines, and keeps a hundred analysts asking until they're saved."""
+    tape, replies, slowest = Client(TAPE_PORT), [], 0
+    analysts = [Client(QUERY_PORT) for _ in range(100)]
+    text = "".join(lines) + "SYNC\n"
+    sender = threading.Thread(target=lambda: replies.append(tape.ask(text)))
+    began = time.monotonic()
+    sender.start()
+    while sender.is_alive():
+        asked = time.monotonic()
+        for analyst in analysts:
+            analyst.socket.sendall(b"GET HOT\n")
+        assert all(analyst.replies.readline().startswith("STAT HOT ") for analyst in analysts)
+        slowest = max(slowest, time.monotonic() - asked)
+    assert replies == [f"SAVED {COUNT - 1}\n"], replies
+    print(f"{len(lines)} messages in {time.monotonic() - began:.1f} s, slowest query {slowest:.2f} s")
+
+
+lines, standing = make_tape()
+expected = expected_listing(standing)
+try:
+    start_server()
+    tape, confirmed = Client(TAPE_PORT), COUNT // 4
+    assert tape.ask("".join(lines[:confirmed + 1]) + "SYNC\n") == f"SAVED {confirmed}\n"
+    tape.socket.sendall("".join(lines[confirmed + 1:COUNT // 2]).encode())
+    server.kill()
+    server.wait()
+
+    start_server()
+    saved = int(Client(TAPE_PORT).ask("SYNC\n").split()[1])
+    assert saved >= confirmed
+    send_while_analysts_ask(lines[saved + 1:])
+    assert listing() == expected
+    server.terminate()
+    assert server.wait(60) == 0
+
+    start_server()
+    assert listing() == expected
+    send_while_analysts_ask(lines)  # The whole day again, which has to change nothing.
+    assert listing() == expected
+finally:
+    server.kill()
+    server.wait()
