@@ -22,6 +22,48 @@ pub data Statistics {
   volume: i128 = 0,
 }
 
+// ## What the statistics mean
+
+pub spec fn are_official(statistics: Statistics, sales: Map<Seq, Sale>) -> Bool {
+  is_last(statistics.last, sales)
+    and is_high(statistics.high, sales)
+    and is_low(statistics.low, sales)
+    and statistics.volume == eligible_volume(sales)
+}
+
+pub spec fn sets_last(sale: Sale) -> Bool { sale.rights.last and not sale.is_out_of_sequence }
+
+pub spec fn is_last(last: Price?, sales: Map<Seq, Sale>) -> Bool {
+  price = last else return every _, sale in sales { not sets_last(sale) }
+  any seq, sale in sales {
+    sets_last(sale)
+      and sale.price == price
+      and every later, other in sales { later <= seq or not sets_last(other) }
+  }
+}
+
+pub spec fn is_high(high: Price?, sales: Map<Seq, Sale>) -> Bool {
+  price = high else return every _, sale in sales { not sale.rights.high_low }
+  (any _, sale in sales { sale.rights.high_low and sale.price == price })
+    and every _, sale in sales {
+      if sale.rights.high_low { sale.price <= price }
+    }
+}
+
+pub spec fn is_low(low: Price?, sales: Map<Seq, Sale>) -> Bool {
+  price = low else return every _, sale in sales { not sale.rights.high_low }
+  (any _, sale in sales { sale.rights.high_low and sale.price == price })
+    and every _, sale in sales {
+      if sale.rights.high_low { sale.price >= price }
+    }
+}
+
+pub spec fn eligible_volume(sales: Map<Seq, Sale>) -> Int {
+  sales.values().sum(sale => if sale.rights.volume { Int(sale.size) } else { 0 })
+}
+
+// ## Keeping them up to date
+
 // It keeps every price that could be last, high or low, in order, and not just the current ones.
 // That's what lets any print be taken out again without going through the others.
 pub type Instrument {
@@ -30,10 +72,30 @@ pub type Instrument {
   range_prices: SortedMap<(Price, Seq), ()> = SortedMap.new(),
   volume: i128 = 0,
 }
+  claim @last_prices.is_valid() and @range_prices.is_valid()
+  claim every seq, sale in @sales {
+    if sets_last(sale) { @last_prices.get(seq) == sale.price }
+  }
+  claim every entry in @last_prices.entries() {
+    @sales.get(entry.key) is some(sale) and sets_last(sale)
+  }
+  claim every seq, sale in @sales {
+    if sale.rights.high_low { @range_prices.has((sale.price, seq)) }
+  }
+  claim every entry in @range_prices.entries() {
+    @sales.get(entry.key.1) is some(sale) and sale.rights.high_low and sale.price == entry.key.0
+  }
+  claim @volume == eligible_volume(@sales)
 
-pub fn Instrument.new() -> Instrument { Instrument {} }
+pub fn Instrument.new() -> Instrument {
+  claim result.sales.is_empty()
+
+  Instrument {}
+}
 
 pub fn Instrument.statistics(self) -> Statistics {
+  claim are_official(result, @sales)
+
   Statistics {
     last: @last_prices.last().map(entry => entry.value),
     high: @range_prices.last().map(entry => entry.key.0),
@@ -42,8 +104,17 @@ pub fn Instrument.statistics(self) -> Statistics {
   }
 }
 
-pub fn Instrument.add(edit self, seq: Seq, sale: Sale) {
-  require not @sales.has(seq)
+// Adds the print `seq` or replaces it, or takes it out if `sale` is none.
+pub fn Instrument.set(edit self, seq: Seq, sale: Sale?) {
+  claim @sales.get(seq) == sale
+  claim every other: Seq { other == seq or @sales.get(other) == (old @sales).get(other) }
+
+  @remove(seq)
+  if sale is some(added) { @add(seq, added) }
+}
+
+fn Instrument.add(edit self, seq: Seq, sale: Sale) {
+  proved require not @sales.has(seq)
 
   @sales[seq] = sale
   if sale.may_be_last() { _ = @last_prices.put(seq, sale.price) }
@@ -51,10 +122,8 @@ pub fn Instrument.add(edit self, seq: Seq, sale: Sale) {
   if sale.rights.volume { @volume += sale.size }
 }
 
-pub fn Instrument.remove(edit self, seq: Seq) {
-  require @sales.has(seq)
-
-  sale = @sales.swap_remove(seq) else never
+fn Instrument.remove(edit self, seq: Seq) {
+  sale = @sales.swap_remove(seq) else return
   _ = @last_prices.remove(seq)
   _ = @range_prices.remove((sale.price, seq))
   if sale.rights.volume { @volume -= sale.size }

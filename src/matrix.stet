@@ -7,12 +7,16 @@ pub data Rights { last: Bool, high_low: Bool, volume: Bool }
 pub const all_rights = Rights { last: true, high_low: true, volume: true }
 pub const no_rights = Rights { last: false, high_low: false, volume: false }
 
-pub type Matrix { rows: Map<Code, Rights> }
+pub type Matrix { pub readonly rows: Map<Code, Rights> }
 
 pub fn Matrix.has(self, code: Code) -> Bool { @rows.has(code) }
 
 // A print with no codes is a regular sale, and a code that the matrix lacks grants nothing.
 pub fn Matrix.rights(self, codes: [Code]) -> Rights {
+  claim result.last == every code in codes { @rows.get(code) is some(row) and row.last }
+  claim result.high_low == every code in codes { @rows.get(code) is some(row) and row.high_low }
+  claim result.volume == every code in codes { @rows.get(code) is some(row) and row.volume }
+
   var rights = all_rights
   for code in codes {
     granted = @rows.get(code) else no_rights

@@ -69,34 +69,38 @@ pub fn Tape.page(self, start: Symbol?, max_rows: Size) -> Page {
 // A message that's refused changes nothing, and leaves its number free. One that was applied before
 // is ignored, so a tape that isn't sure what arrived can send it again.
 pub fn Tape.apply(edit self, entry: Entry) fails Refusal {
-  Message { seq, report } = entry.message
+  seq = entry.message.seq
   if @journal.get(seq) is some(earlier) {
     // The rights aren't compared, since the matrix may have been edited in between.
     if earlier.message == entry.message { return }
     fail Refusal.number_in_use
   }
 
+  change = @change_for(entry)
+  @instruments.get_or_insert(change.symbol, Instrument.new()).set(change.print, change.sale)
+  @journal[seq] = entry
+  @highest_seq = max(seq, @highest_seq else seq)
+}
+
+// Each message changes one print, which counts as `sale` from then on.
+data Change { symbol: Symbol, print: Seq, sale: Sale? }
+
+fn Tape.change_for(self, entry: Entry) -> Change fails Refusal {
+  Message { seq, report } = entry.message
   match report {
     :print(Print { symbol, is_out_of_sequence, trade }) => {
-      sale = entry.sale(trade, is_out_of_sequence)
-      @instruments.get_or_insert(symbol, Instrument.new()).add(seq, sale)
+      Change { symbol, print: seq, sale: entry.sale(trade, is_out_of_sequence) }
     }
     :cancel(target) => {
       (symbol, _) = @find_standing(target)
-      edit instrument = @instruments.get(symbol) else never
-      instrument.remove(target)
+      Change { symbol, print: target, sale: none }
     }
     :correct(target, trade) => {
       (symbol, sale) = @find_standing(target)
       if seq < sale.as_of { fail Refusal.outdated }
-      edit instrument = @instruments.get(symbol) else never
-      instrument.remove(target)
-      instrument.add(target, entry.sale(trade, sale.is_out_of_sequence))
+      Change { symbol, print: target, sale: entry.sale(trade, sale.is_out_of_sequence) }
     }
   }
-
-  @journal[seq] = entry
-  @highest_seq = max(seq, @highest_seq else seq)
 }
 
 // Finds the print that a cancel or a correction refers to.
