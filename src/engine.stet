@@ -4,8 +4,9 @@ import bytes { Bytes }
 import error
 import server/state_machine
 import ./instrument { Statistics }
+import ./market { Page }
 import ./message { Seq, Symbol }
-import ./tape { Entry, Page, Refusal, Tape }
+import ./tape { Entry, Refusal, Tape }
 
 const max_page_rows = 1000  // The tape waits while a page is made.
 
@@ -69,8 +70,8 @@ fn execute(edit state: State, batch: Batch) -> List<Refused> {
 
 fn look_up(state: State, query: Query) -> Finding {
   match query {
-    :statistics(symbol) => :statistics(state.tape.statistics(symbol))
-    :page(start) => :page(state.tape.page(start, max_page_rows))
+    :statistics(symbol) => :statistics(state.tape.market.statistics(symbol))
+    :page(start) => :page(state.tape.market.page(start, max_page_rows))
     :highest_seq => :highest_seq(state.tape.highest_seq)
   }
 }

@@ -19,6 +19,7 @@ test "a snapshot holds the tape as it was at its start, though messages come whi
     expect execute(edit state, batch(["CANCEL 7 2", "PRINT 1 A 99 100 in"])).is_empty()
   }
 
-  expect restored.tape.statistics("A") == Statistics { last: 9, high: 11, low: 9, volume: 12 }
+  expect restored.tape.market.statistics("A")
+    == Statistics { last: 9, high: 11, low: 9, volume: 12 }
   expect restored.tape.highest_seq == 6
 }

@@ -1,7 +1,8 @@
 // The lines that the two ports read and write. README.md describes them.
 import ./instrument { Statistics }
+import ./market { Page }
 import ./message { Code, Codes, Message, Price, Print, Quantity, Seq, Symbol, Trade }
-import ./tape { Page, Refusal }
+import ./tape { Refusal }
 
 pub const max_line_size = 1024
 

@@ -1,7 +1,7 @@
 // Everything that the tape has reported, and the rules for taking in one more message.
 import bytes { Bytes }
-import sorted { SortedMap }
-import ./instrument { Instrument, Sale, Statistics }
+import ./instrument { Sale }
+import ./market { Market }
 import ./matrix { Matrix, Rights }
 import ./message { Message, Print, Seq, Symbol, Trade }
 
@@ -27,7 +27,7 @@ fn Entry.sale(self, trade: Trade, is_out_of_sequence: Bool) -> Sale {
 pub type Tape {
   // The messages that were applied, in the order they came.
   pub readonly journal: Map<Seq, Entry> = Map(),
-  instruments: SortedMap<Symbol, Instrument> = SortedMap.new(),
+  pub readonly market: Market = Market.new(),
   pub readonly highest_seq: Seq? = none,
 }
 
@@ -40,32 +40,6 @@ pub type Refusal =
 
 pub fn Tape.new() -> Tape { Tape {} }
 
-// Returns none unless that print is of this instrument, and hasn't been cancelled.
-fn Tape.sale(self, symbol: Symbol, seq: Seq) -> Sale? {
-  (try @instruments.get(symbol)).sales.get(seq)
-}
-
-pub fn Tape.statistics(self, symbol: Symbol) -> Statistics {
-  @instruments.get(symbol)?.statistics() else Statistics {}
-}
-
-// Part of the list of instruments. If there are more, `next` is the symbol that they start at.
-pub data Page { rows: List<(Symbol, Statistics)>, next: Symbol? }
-
-// Lists the instruments in order, from `start` on. One whose prints were all cancelled is left out,
-// as it was before they came.
-pub fn Tape.page(self, start: Symbol?, max_rows: Size) -> Page {
-  var rows = List<(Symbol, Statistics)>(), remaining = @instruments.iter()
-  if start is some(symbol) { remaining = remaining.at_least(symbol) }
-  for (symbol, instrument) in remaining.pairs() {
-    if instrument.sales.is_empty() { continue }
-    if rows.size == max_rows { return Page { rows, next: symbol } }
-    rows.push((symbol, instrument.statistics()))
-  }
-
-  Page { rows, next: none }
-}
-
 // A message that's refused changes nothing, and leaves its number free. One that was applied before
 // is ignored, so a tape that isn't sure what arrived can send it again.
 pub fn Tape.apply(edit self, entry: Entry) fails Refusal {
@@ -77,7 +51,7 @@ pub fn Tape.apply(edit self, entry: Entry) fails Refusal {
   }
 
   change = @change_for(entry)
-  @instruments.get_or_insert(change.symbol, Instrument.new()).set(change.print, change.sale)
+  @market.set(change.symbol, change.print, change.sale)
   @journal[seq] = entry
   @highest_seq = max(seq, @highest_seq else seq)
 }
@@ -107,6 +81,6 @@ fn Tape.change_for(self, entry: Entry) -> Change fails Refusal {
 fn Tape.find_standing(self, target: Seq) -> (Symbol, Sale) fails Refusal {
   entry = @journal.get(target) else fail Refusal.no_such_print
   :print(print) = entry.message.report else fail Refusal.no_such_print
-  sale = @sale(print.symbol, target) else fail Refusal.already_cancelled
+  sale = @market.sale(print.symbol, target) else fail Refusal.already_cancelled
   (print.symbol, sale)
 }

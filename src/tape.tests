@@ -1,3 +1,4 @@
+import ./instrument { Statistics }
 import ./matrix
 import ./protocol
 
@@ -14,7 +15,7 @@ fn tape_after(lines: [Str]) -> Tape {
 }
 
 test "cancelling an instrument's only print leaves it with no statistics" {
-  expect tape_after(["PRINT 1 A 10 5 in", "CANCEL 2 1"]).statistics("A") == Statistics {}
+  expect tape_after(["PRINT 1 A 10 5 in", "CANCEL 2 1"]).market.statistics("A") == Statistics {}
 }
 
 test "when last is cancelled, it goes back past every print that couldn't be last" {
@@ -27,52 +28,52 @@ test "when last is cancelled, it goes back past every print that couldn't be las
     "CANCEL 6 2",
     "CANCEL 7 5",
   ])
-  expect tape.statistics("A") == Statistics { last: 10, high: 12, low: 10, volume: 1101 }
+  expect tape.market.statistics("A") == Statistics { last: 10, high: 12, low: 10, volume: 1101 }
 }
 
 test "a high that two prints share stays until both are cancelled" {
   var tape =
     tape_after(["PRINT 1 A 20 1 in", "PRINT 2 A 20 1 in", "PRINT 3 A 5 1 in", "CANCEL 4 1"])
-  expect tape.statistics("A").high == 20
+  expect tape.market.statistics("A").high == 20
   tape.apply(entry("CANCEL 5 2"))
-  expect tape.statistics("A").high == 5
+  expect tape.market.statistics("A").high == 5
 }
 
 test "cancelling a print that added no volume takes none away" {
   tape = tape_after(["PRINT 1 A 10 5 in", "PRINT 2 A 11 3 in 9", "CANCEL 3 2"])
-  expect tape.statistics("A").volume == 5
+  expect tape.market.statistics("A").volume == 5
 }
 
 test "a print that arrives after one with a higher number is counted, but isn't last" {
   tape = tape_after(["PRINT 5 A 10 1 in", "PRINT 4 A 11 1 in"])
-  expect tape.statistics("A") == Statistics { last: 10, high: 11, low: 10, volume: 2 }
+  expect tape.market.statistics("A") == Statistics { last: 10, high: 11, low: 10, volume: 2 }
   expect tape.highest_seq == 5
 }
 
 test "volume doesn't overflow at the largest sizes" {
   tape = tape_after(["PRINT 1 A 1 {Int.max_value()} in", "PRINT 2 A 1 {Int.max_value()} in"])
-  expect tape.statistics("A").volume == i128(Int.max_value()) * 2
+  expect tape.market.statistics("A").volume == i128(Int.max_value()) * 2
 }
 
 test "a corrected print keeps its place on the tape" {
   var tape = tape_after(["PRINT 1 A 100 1 in", "PRINT 2 A 11 10 in", "CORRECT 3 1 12 2"])
-  expect tape.statistics("A") == Statistics { last: 11, high: 12, low: 11, volume: 12 }
+  expect tape.market.statistics("A") == Statistics { last: 11, high: 12, low: 11, volume: 12 }
   tape.apply(entry("CANCEL 4 2"))
-  expect tape.statistics("A") == Statistics { last: 12, high: 12, low: 12, volume: 2 }
+  expect tape.market.statistics("A") == Statistics { last: 12, high: 12, low: 12, volume: 2 }
   tape.apply(entry("CANCEL 5 1"))
-  expect tape.statistics("A") == Statistics {}
+  expect tape.market.statistics("A") == Statistics {}
 }
 
 test "a correction's codes can take rights away and give them back" {
   var tape = tape_after(["PRINT 1 A 10 1 in", "PRINT 2 A 11 10 in", "CORRECT 3 2 11 10 T"])
-  expect tape.statistics("A") == Statistics { last: 10, high: 10, low: 10, volume: 11 }
+  expect tape.market.statistics("A") == Statistics { last: 10, high: 10, low: 10, volume: 11 }
   tape.apply(entry("CORRECT 4 2 11 10 9"))
-  expect tape.statistics("A") == Statistics { last: 11, high: 11, low: 10, volume: 1 }
+  expect tape.market.statistics("A") == Statistics { last: 11, high: 11, low: 10, volume: 1 }
 }
 
 test "a print that's out of sequence stays so when it's corrected" {
   tape = tape_after(["PRINT 1 A 10 1 in", "PRINT 2 A 11 1 out", "CORRECT 3 2 12 1"])
-  expect tape.statistics("A") == Statistics { last: 10, high: 12, low: 10, volume: 2 }
+  expect tape.market.statistics("A") == Statistics { last: 10, high: 12, low: 10, volume: 2 }
 }
 
 test "a tape that's sent again from any point changes nothing" {
@@ -82,7 +83,7 @@ test "a tape that's sent again from any point changes nothing" {
   var tape = tape_after(lines)
   for line in lines[each(0..lines.size)..] {
     tape.apply(entry(line))
-    expect tape.statistics("A") == Statistics { last: 8, high: 8, low: 8, volume: 3 }
+    expect tape.market.statistics("A") == Statistics { last: 8, high: 8, low: 8, volume: 3 }
     expect tape.highest_seq == 5
   }
 }
@@ -102,7 +103,7 @@ test "a message that's refused is told why" {
     ("CORRECT 6 1 1 1", Refusal.outdated),
   )
   expect tape.apply(entry(line)) fails e and e == refusal
-  expect tape.statistics("A") == Statistics { last: 10, high: 10, low: 10, volume: 5 }
+  expect tape.market.statistics("A") == Statistics { last: 10, high: 10, low: 10, volume: 5 }
 }
 
 // ## A plain model
@@ -183,7 +184,8 @@ test "the statistics agree with a plain model after every message" (steps: List<
     }
 
     for symbol in ["A", "B"] {
-      expect protocol.statistics_line(symbol, tape.statistics(symbol)) == model_line(prints, symbol)
+      expect protocol.statistics_line(symbol, tape.market.statistics(symbol))
+        == model_line(prints, symbol)
     }
   }
 }
