@@ -1,7 +1,7 @@
 // Everything that the tape has reported, and the rules for taking in one more message.
 import bytes { Bytes }
 import ./instrument { Sale }
-import ./market { Market }
+import ./market { Market, differs_only_by }
 import ./matrix { Matrix, Rights }
 import ./message { Message, Print, Seq, Symbol, Trade }
 
@@ -10,6 +10,8 @@ import ./message { Message, Print, Seq, Symbol, Trade }
 pub data Entry is Bytes { message: Message, rights: Rights }
 
 pub fn Entry.of(take message: Message, matrix: Matrix) -> Entry {
+  claim result.message == old message and result.rights == matrix.rights((old message).codes())
+
   rights = matrix.rights(message.codes())
   Entry { message, rights }
 }
@@ -30,6 +32,17 @@ pub type Tape {
   pub readonly market: Market = Market.new(),
   pub readonly highest_seq: Seq? = none,
 }
+  // Whatever counts toward an instrument was printed for it, and still has the flag it came with.
+  claim every symbol: Symbol {
+    every seq: Seq {
+      if @market.standing(symbol).get(seq) is some(sale) {
+        @journal.get(seq) is some(entry)
+          and entry.message.report is :print(print)
+          and print.symbol == symbol
+          and print.is_out_of_sequence == sale.is_out_of_sequence
+      }
+    }
+  }
 
 // Why a message was refused.
 pub type Refusal =
@@ -38,11 +51,23 @@ pub type Refusal =
   | already_cancelled
   | outdated  // The correction has a lower number than what it would replace.
 
-pub fn Tape.new() -> Tape { Tape {} }
+pub fn Tape.new() -> Tape {
+  claim result.journal.is_empty()
+
+  Tape {}
+}
 
 // A message that's refused changes nothing, and leaves its number free. One that was applied before
 // is ignored, so a tape that isn't sure what arrived can send it again.
 pub fn Tape.apply(edit self, entry: Entry) fails Refusal {
+  spec number = entry.message.seq
+  claim if fails or (old @journal).has(number) { identical(self, old self) }
+  claim if not (old @journal).has(number) { takes_effect(old self, self, entry, succeeds) }
+  claim if succeeds { @journal.get(number)?.message == entry.message }
+  claim every other: Seq {
+    other == number or @journal.get(other) == (old @journal).get(other)
+  }
+
   seq = entry.message.seq
   if @journal.get(seq) is some(earlier) {
     // The rights aren't compared, since the matrix may have been edited in between.
@@ -83,4 +108,42 @@ fn Tape.find_standing(self, target: Seq) -> (Symbol, Sale) fails Refusal {
   :print(print) = entry.message.report else fail Refusal.no_such_print
   sale = @market.sale(print.symbol, target) else fail Refusal.already_cancelled
   (print.symbol, sale)
+}
+
+// ## What a message means
+
+// Says when a message with a new number is accepted, and what it then does.
+pub spec fn takes_effect(before: Tape, after: Tape, entry: Entry, is_accepted: Bool) -> Bool {
+  match entry.message.report {
+    :print(print) => {
+      sale = sale_of(entry, print.trade, print.is_out_of_sequence)
+      is_accepted
+        and differs_only_by(before.market, after.market, print.symbol, entry.message.seq, sale)
+    }
+    :cancel(target) => {
+      (symbol, _) = standing_print(before, target) else return not is_accepted
+      is_accepted and differs_only_by(before.market, after.market, symbol, target, none)
+    }
+    :correct(target, trade) => {
+      (symbol, earlier) = standing_print(before, target) else return not is_accepted
+      if entry.message.seq < earlier.as_of { return not is_accepted }
+      sale = sale_of(entry, trade, earlier.is_out_of_sequence)
+      is_accepted and differs_only_by(before.market, after.market, symbol, target, sale)
+    }
+  }
+}
+
+spec fn sale_of(entry: Entry, trade: Trade, is_out_of_sequence: Bool) -> Sale {
+  Sale {
+    price: trade.price,
+    size: trade.size,
+    rights: entry.rights,
+    is_out_of_sequence,
+    as_of: entry.message.seq,
+  }
+}
+
+spec fn standing_print(tape: Tape, seq: Seq) -> (Symbol, Sale)? {
+  :print(print) = (try tape.journal.get(seq)).message.report else return none
+  (print.symbol, try tape.market.standing(print.symbol).get(seq))
 }
