@@ -10,7 +10,10 @@ import ./message { Message, Print, Seq, Symbol, Trade }
 pub data Entry is Bytes { message: Message, rights: Rights }
 
 pub fn Entry.of(take message: Message, matrix: Matrix) -> Entry {
-  claim result.message == old message and result.rights == matrix.rights((old message).codes())
+  claim result.message == old message
+  claim if result.message.report is :print(Print { trade, .. }) | :correct(_, trade) {
+    result.rights == matrix.rights(trade.codes)
+  }
 
   rights = matrix.rights(message.codes())
   Entry { message, rights }
@@ -63,6 +66,10 @@ pub fn Tape.apply(edit self, entry: Entry) fails Refusal {
   spec number = entry.message.seq
   claim if fails or (old @journal).has(number) { identical(self, old self) }
   claim if not (old @journal).has(number) { takes_effect(old self, self, entry, succeeds) }
+  claim if (old @journal).get(number) is some(earlier) {
+    succeeds == (earlier.message == entry.message)
+  }
+
   claim if succeeds { @journal.get(number)?.message == entry.message }
   claim every other: Seq {
     other == number or @journal.get(other) == (old @journal).get(other)

@@ -1,0 +1,78 @@
+// What must never go wrong for an analyst, stated on the statistics that they're shown. The server
+// doesn't call these functions. Each is proved to return true for every tape and every instrument.
+import ./instrument { Sale, Statistics, are_official, eligible_volume, is_last, sets_last }
+import ./message { Seq, Symbol }
+import ./tape { Entry, Tape }
+
+// A new print and its cancel are both accepted, and leave every statistic as it was.
+pub fn cancel_undoes_print(take tape: Tape, print: Entry, cancel: Entry, symbol: Symbol) -> Bool {
+  require print.message.report is :print(_) and cancel.message.report == :cancel(print.message.seq)
+  require not tape.journal.has(print.message.seq) and not tape.journal.has(cancel.message.seq)
+  require cancel.message.seq != print.message.seq
+  claim succeeds and result
+
+  spec sales_before = tape.market.standing(symbol)
+  before = tape.market.statistics(symbol)
+  tape.apply(print)
+  tape.apply(cancel)
+  after = tape.market.statistics(symbol)
+  proof same_statistics(before, sales_before, after, tape.market.standing(symbol))
+  after == before
+}
+
+// A print that's out of sequence doesn't change last, and nor does its cancel or its correction.
+pub fn out_of_sequence_keeps_last(take tape: Tape, entry: Entry, symbol: Symbol) -> Bool {
+  proved require concerns_out_of_sequence_print(tape, entry)
+  claim result
+
+  spec sales_before = tape.market.standing(symbol)
+  before = tape.market.statistics(symbol)
+  tape.apply(entry) catch _ {}
+  after = tape.market.statistics(symbol)
+  proof same_last(before, sales_before, after, tape.market.standing(symbol))
+  after.last == before.last
+}
+
+spec fn concerns_out_of_sequence_print(tape: Tape, entry: Entry) -> Bool {
+  match entry.message.report {
+    :print(print) => print.is_out_of_sequence
+    :cancel(target) | :correct(target, _) => {
+      tape.journal.get(target) is some(earlier)
+        and earlier.message.report is :print(print)
+        and print.is_out_of_sequence
+    }
+  }
+}
+
+// ## Lemmas
+
+proof fn same_last(a: Statistics, a_sales: Map<Seq, Sale>, b: Statistics, b_sales: Map<Seq, Sale>) {
+  require is_last(a.last, a_sales) and is_last(b.last, b_sales)
+  require every seq, sale in a_sales {
+    if sets_last(sale) { b_sales.get(seq) == sale }
+  }
+
+  require every seq, sale in b_sales {
+    if sets_last(sale) { a_sales.get(seq) == sale }
+  }
+
+  claim a.last == b.last
+}
+
+proof fn same_statistics(
+  a: Statistics,
+  a_sales: Map<Seq, Sale>,
+  b: Statistics,
+  b_sales: Map<Seq, Sale>,
+) {
+  require are_official(a, a_sales) and are_official(b, b_sales)
+  require every seq: Seq { a_sales.get(seq) == b_sales.get(seq) }
+  claim a == b
+
+  same_last(a, a_sales, b, b_sales)
+  prove a_sales == b_sales
+  permutation_of_equal_maps(a_sales, b_sales)
+  prove eligible_volume(a_sales) == eligible_volume(b_sales)
+  prove a.high == b.high
+  prove a.low == b.low
+}
