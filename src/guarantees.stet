@@ -69,10 +69,7 @@ proof fn same_statistics(
   require every seq: Seq { a_sales.get(seq) == b_sales.get(seq) }
   claim a == b
 
-  same_last(a, a_sales, b, b_sales)
-  prove a_sales == b_sales
   permutation_of_equal_maps(a_sales, b_sales)
-  prove eligible_volume(a_sales) == eligible_volume(b_sales)
   prove a.high == b.high
   prove a.low == b.low
 }
