@@ -116,6 +116,18 @@ def send_while_analysts_ask(lines):
     print(f"{len(lines)} messages in {time.monotonic() - began:.1f} s, slowest query {slowest:.2f} s")
 
 
+def try_widest_lines():
+    """Sends the longest lines, with the longest symbols and numbers, and lists their instruments."""
+    largest, price = 2**63 - 1, "-92233720368.54775807"
+    symbols = [f"~{i:063}" for i in range(5000)]
+    prints = [f"PRINT {largest - i} {symbol} {price} {largest} in @ F O 6".ljust(1024) + "\n"
+              for i, symbol in enumerate(symbols * 2)]
+    assert Client(TAPE_PORT).ask("".join(prints) + "SYNC\n") == f"SAVED {largest}\n"
+    assert listing()[-len(symbols):] == [
+        f"STAT {symbol} last={price} high={price} low={price} volume={2 * largest}\n"
+        for symbol in symbols]
+
+
 lines, standing = make_tape()
 expected = expected_listing(standing)
 try:
@@ -138,6 +150,7 @@ try:
     assert listing() == expected
     send_while_analysts_ask(lines)  # The whole day again, which has to change nothing.
     assert listing() == expected
+    try_widest_lines()
 finally:
     server.kill()
     server.wait()
