@@ -21,3 +21,18 @@
 5. Last, high and low always come from the eligible prints that still stand, as last corrected.
 6. No print is counted twice, however often the tape sends it, and half a line is never a print.
 7. A restart loses nothing that the tape was told is saved, or that an analyst was shown.
+
+## Other rules that a user would notice
+- Sequence numbers start anywhere from 0, may have gaps and may arrive in any order. A gap isn't
+  reported, and SYNC's number doesn't say that every lower one has come.
+- A cancel or a correction that arrives before its print is refused and not remembered, so the tape
+  has to send it again. A refused message leaves its number free.
+- Cancels and corrections name the print's own number, and never that of an earlier correction.
+- A symbol or a code is 1 to 64 visible ASCII characters, and case matters, as it does in commands.
+- A price may be zero or negative, and is within about 92 billion of zero. It's never rounded, so
+  one with a ninth decimal place is malformed. It's shown without trailing zeros.
+- GET answers for an unknown symbol as it does for one whose prints were all cancelled, and LIST
+  leaves both out. Each page of a listing is of one moment, but the tape goes on between pages.
+- A line ends with LF or CR LF. A blank one is ignored, so it can serve as a heartbeat.
+- Several tapes may be connected at once, and they share one run of sequence numbers.
+- A tape may be silent for any length of time. An analyst is disconnected after an idle hour.

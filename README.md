@@ -1,3 +1,88 @@
 # Last Sale Eligibility
 
-Listens to a tape of trades, and keeps each instrument's last price, high, low and volume.
+A server that listens to a tape of trades, and keeps each instrument's official last price, high,
+low and volume. Each print's condition codes decide which of those it may update. Cancels and
+corrections are applied exactly, and a restart restores everything.
+
+## Running it
+
+    stet build
+    tmp/main --tape 127.0.0.1:7001 --query 127.0.0.1:7002 --matrix matrix.csv --data data
+
+Then, in bash, play the tape and ask as an analyst:
+
+    exec 3<>/dev/tcp/127.0.0.1/7001 4<>/dev/tcp/127.0.0.1/7002
+    printf '%s\n' 'PRINT 1 ACME 10.25 100 in' 'PRINT 2 ACME 11 50 out' \
+      'PRINT 3 ACME 9 200 in F' 'CANCEL 4 3' SYNC >&3
+    head -1 <&3          # SAVED 4
+    echo 'GET ACME' >&4
+    head -1 <&4          # STAT ACME last=10.25 high=11 low=10.25 volume=150
+
+- There's no sign-in. Whoever can reach the tape port can report trades, so keep it private.
+- A data folder holds one trading day. Start each day with a new one.
+- Every message stays in memory, at about 250 bytes each. On the machine that this was written on,
+  a day of five million messages came in at about 70,000 a second, and took 18 s to restore.
+- Stop it with SIGTERM before you upgrade, since another build won't start on the log of a crash.
+
+## The matrix
+It's a CSV file with the columns `code`, `last`, `high_low` and `volume`, and `yes` or `no` for each
+right. Other columns are ignored. It's read at startup, and a bad one ends the program with exit
+code 2. matrix.csv is a sample, and not any exchange's official table.
+
+A print has a right only if all of its codes grant it, so one with no codes has all three. A code
+that isn't in the matrix grants nothing, and is logged.
+
+## The tape port
+
+    PRINT seq symbol price size in|out [code …]     out means out of sequence
+    CANCEL seq print-seq
+    CORRECT seq print-seq price size [code …]       replaces the price, the size and the codes
+    SYNC                                            answers SAVED seq, or SAVED - if there's none
+
+Each message has a sequence number of its own. A price has up to eight decimal places, a size is a
+whole number from 1 up, and there are at most four codes. Last is the price of the eligible print
+with the highest sequence number.
+
+A message that's applied gets no reply. SYNC is answered once everything before it is on disk, with
+the highest number that was applied. After a disconnect, send SYNC and go on from there. It's safe
+to go back further, since a message that was already applied is ignored.
+
+Any other message changes nothing, is logged, and gets one of these replies, which the tape should
+read:
+
+| Reply | Why |
+|-|-|
+| `ERR malformed` | A field is missing or invalid |
+| `ERR number_in_use seq` | A different message has that number |
+| `ERR no_such_print seq` | No print has the number that it refers to |
+| `ERR already_cancelled seq` | That print was cancelled |
+| `ERR outdated seq` | The correction's number is lower than the print's, or its latest correction's |
+
+## The query port
+
+    GET symbol        answers STAT symbol last=… high=… low=… volume=…, with - for no price
+    LIST [symbol]     answers a STAT line for each instrument in order, from that symbol on
+
+A listing ends with `END`, or after 1,000 lines with `MORE symbol`, which is where to ask from next.
+A command with bad fields gets `ERR malformed`.
+
+Either port closes the connection after `ERR unknown_command`, `ERR too_long` (a line of over 1,024
+bytes), `ERR busy` (too many connections) or `ERR down` (it can't save, as when the disk or memory
+is full). After `ERR down`, a tape should connect again and send SYNC.
+
+## What's proved
+These hold for every tape, from a parsed message to the statistics in memory:
+- A print that's out of sequence never changes last, and nor does its cancel or its correction.
+- A print's codes give it a right exactly when every one of them has it in the loaded matrix.
+- A new print and then its cancel are both accepted, and leave every instrument's statistics as
+  they were.
+- Volume is the summed size of the eligible prints that haven't been cancelled. Last, high and low
+  are the latest, highest and lowest price of the uncancelled prints that are eligible for each.
+  A corrected print counts as it was last corrected.
+- A message changes only the print that it's about. One that's repeated or refused changes nothing.
+
+## What's only tested
+- Reading the matrix, parsing and writing lines, LIST, and the number that SYNC gives.
+- That half a line is never applied, and that a tape can go on after a disconnect.
+- That a restart restores whatever was confirmed by SYNC or shown to an analyst, through kills,
+  power failures and disk faults.
