@@ -30,7 +30,9 @@
 - Cancels and corrections name the print's own number, and never that of an earlier correction.
 - A symbol or a code is 1 to 64 visible ASCII characters, and case matters, as it does in commands.
 - A price may be zero or negative, and is within about 92 billion of zero. It's never rounded, so
-  one with a ninth decimal place is malformed. It's shown without trailing zeros.
+  one with a ninth decimal place is malformed, even if that's a 0. It's shown without trailing zeros.
+- A price has digits on both sides of any point, and no plus sign or exponent. So `.5`, `5.`, `+5`
+  and `1e3` are malformed.
 - GET answers for an unknown symbol as it does for one whose prints were all cancelled, and LIST
   leaves both out. Each page of a listing is of one moment, but the tape goes on between pages.
 - A line ends with LF or CR LF. A blank one is ignored, so it can serve as a heartbeat.

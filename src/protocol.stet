@@ -58,10 +58,22 @@ fn parse_trade(price: Str, size: Str, code_words: [Str]) -> Trade? {
   for word in code_words { codes.push(try Code.of(word)) }
 
   Trade {
-    price: try Price.read(price),
+    price: try parse_price(price),
     size: try Quantity.of(try size.parse_digits(10)),
     codes: try Codes.of(codes),
   }
+}
+
+// `Price.read` alone would also take 1e3, +5, .5, 5. and any number of trailing zeros.
+fn parse_price(word: Str) -> Price? {
+  (whole, fraction) = word.trim_prefix("-").cut('.')
+  if not is_digits(whole) { return none }
+  if fraction is some(places) and (not is_digits(places) or places.size > 8) { return none }
+  Price.read(word)
+}
+
+fn is_digits(text: Str) -> Bool {
+  not text.is_empty() and text.bytes.all(byte => byte.is_digit())
 }
 
 fn parse_seq(word: Str) -> Seq? { Seq.of(try word.parse_digits(10)) }

@@ -33,6 +33,42 @@ test "a tape line with a bad field is malformed" {
   expect parse_tape_line(line) is :malformed
 }
 
+test parse_price {
+  "5"                     => 5
+  "-37.63"                => -37.63
+  "-0"                    => 0
+  "007.50"                => 7.5
+  "1.50000000"            => 1.5
+  "92233720368.54775807"  => 92233720368.54775807
+  "-92233720368.54775807" => -92233720368.54775807
+  "92233720368.54775808"  => none
+}
+
+test "a price that isn't plain digits, with at most eight decimal places, is malformed" {
+  price = each("1.500000000", "1e3", "1.5E1", "+5", ".5", "-.5", "5.", "-", "--5", "1.2.3", "1.-2")
+  expect parse_tape_line("PRINT 1 ACME {price} 100 in") is :malformed
+  expect parse_tape_line("CORRECT 2 1 {price} 100") is :malformed
+}
+
+test "any price that an analyst is shown reads back the same" (price: Price) {
+  expect parse_price(price_text(price)) == price
+}
+
+test "any message reads back from its line" (message: Message) {
+  line = match message.report {
+    :print(Print { symbol, is_out_of_sequence, trade }) => {
+      flag = if is_out_of_sequence { "out" } else { "in" }
+      "PRINT {message.seq} {symbol} {trade.price} {trade.size} {flag} {trade.codes.join(" ")}"
+    }
+    :cancel(target) => "CANCEL {message.seq} {target}"
+    :correct(target, trade) => {
+      "CORRECT {message.seq} {target} {trade.price} {trade.size} {trade.codes.join(" ")}"
+    }
+  }
+
+  expect parse_tape_line(line) == :message(message)
+}
+
 test "statistics are written exactly, without trailing zeros" {
   statistics = Statistics { last: 100, high: 100.00000001, low: -37.63, volume: 1 << 70 }
   expect statistics_line("CL", statistics)
