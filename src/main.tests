@@ -1,7 +1,7 @@
 // These tests run the real main on a simulated network, disk and clock.
 import server/scenarios {
-  checkpoint, connect_to, kill, power_loss, run_command, send_sigterm, set_disk_fault, start, wait,
-  write_bytes,
+  checkpoint, close, connect_to, kill, power_loss, run_command, send_sigterm, set_disk_fault, start,
+  wait, write_bytes,
 }
 
 with scenarios
@@ -32,6 +32,10 @@ fn send(connection: Str, text: Str) -> Text {
 fn statistics(symbol: Str) -> Text {
   connect_to("analyst", 8090)
   send("analyst", "GET {symbol}\n").trim_prefix("STAT {symbol} ").trim_end()
+}
+
+fn saved_number(reply: Str) -> Int {
+  reply.trim_prefix("SAVED ").trim().to_int() else panic("no reply to SYNC")
 }
 
 test "each instrument's statistics follow its prints, and outlast a restart" {
@@ -164,6 +168,38 @@ test "the prints before a line that ends the connection are kept" {
   })
 }
 
+test "the log says where a tape was cut off, unless it closed at the end of a line" {
+  with_server(() => {
+    ending: Text = each("", "PRINT 8 ACME 11 1 in", "x".repeat(2000))
+    since = checkpoint()
+    _ = send("tape", "PRINT 7 ACME 10 1 in\n{ending}")
+    close("tape")
+    expect statistics("ACME") == "last=10 high=10 low=10 volume=1"
+    expect since.was_logged("nothing after its message 7 was counted") == (ending != "")
+  })
+}
+
+test "a tape that never reads is cut off once its replies back up, and can go on from SYNC" {
+  with_server(() => {
+    since = checkpoint()
+
+    // Each print is followed by many lines that are answered.
+    lines = List.filled_by(100, seq => "PRINT {seq} ACME 10 1 in\n{"PRINT\n".repeat(150)}")
+    _ = write_bytes("tape", lines.join(""), 0s)
+    wait(5m)
+
+    connect_to("again", 7001)
+    saved = saved_number(send("again", "SYNC\n"))
+    expect saved < 99
+    expect since.was_logged("nothing after its message {saved} was counted")
+    expect statistics("ACME") == "last=10 high=10 low=10 volume={saved + 1}"
+
+    rest = List.filled_by(99 - saved, i => "PRINT {saved + 1 + i} ACME 10 1 in\n")
+    expect send("again", "{rest.join("")}SYNC\n") == "SAVED 99\n"
+    expect statistics("ACME") == "last=10 high=10 low=10 volume=100"
+  })
+}
+
 test "a tape may be quiet for a day, even in the middle of a line" {
   with_server(() => {
     expect send("tape", "PRINT 1 ACME 10 1 in\nPRINT 2 AC") == ""
@@ -272,7 +308,7 @@ test "whatever fails, what was confirmed or shown is kept, and the tape can go o
 
     power_loss()
     start([])
-    saved = send_tape("SYNC\n").trim_prefix("SAVED ").trim().to_int() else panic("no reply to SYNC")
+    saved = saved_number(send_tape("SYNC\n"))
     expect statistics("ACME") == statistics_after(saved)
     if reply == "SAVED 6\n" or shown == statistics_after(6) { expect saved == 6 }
 

@@ -4,7 +4,7 @@ import error
 import server/listener
 import ./engine
 import ./matrix { Matrix }
-import ./message { Code }
+import ./message { Code, Seq }
 import ./protocol { TapeLine, max_line_size }
 import ./tape { Entry }
 
@@ -15,17 +15,40 @@ pub const options: listener.Options = listener.Options {
   shutdown_timeout: 4s,
 }
 
+type Session {
+  last_seq: Seq? = none,  // The latest message of this connection that was applied or refused.
+}
+
 // The connection is closed once something can't be saved. If it went on, a later message could be
 // saved without that one, and SYNC would tell the tape to carry on from beyond the gap.
 pub fn handle_connection(edit connection: listener.Connection, matrix: Matrix) {
-  serve(edit connection, matrix) catch error.Error(failure) {
-    Log.line("can't save the tape: {failure}")
-    connection.send("ERR down\n")
+  var session = Session {}
+  session.serve(edit connection, matrix) catch failure {
+    match failure {
+      error.Error(cause) => {
+        Log.line("can't save the tape: {cause}")
+        connection.send("ERR down\n")
+      }
+      listener.EndReason(reason) => {
+        is_complete = reason is :closed and connection.buffered_size() == 0
+        if not is_complete { session.log_cut_off(reason) }
+        fail reason
+      }
+    }
+  }
+}
+
+// There's no telling how much was lost, since a reset also drops what the tape had yet to transmit.
+fn Session.log_cut_off(self, reason: listener.EndReason) {
+  if @last_seq is some(seq) {
+    Log.line("the tape was cut off ({reason}), and nothing after its message {seq} was counted")
+  } else {
+    Log.line("the tape was cut off ({reason}) before its first message")
   }
 }
 
 // Messages that arrive together are saved together, so that they share one wait for the disk.
-fn serve(edit connection: listener.Connection, matrix: Matrix) {
+fn Session.serve(edit self, edit connection: listener.Connection, matrix: Matrix) {
   var batch = List<Entry>()
   loop {
     if batch.is_empty() { connection.mark_idle() }
@@ -36,7 +59,7 @@ fn serve(edit connection: listener.Connection, matrix: Matrix) {
       if batch.size < max_batch_size and has_whole_line(connection) { continue }
     }
 
-    if not batch.is_empty() { save(edit connection, replace(edit batch, []), matrix) }
+    if not batch.is_empty() { @save(edit connection, replace(edit batch, []), matrix) }
     match line {
       :message(_) | :blank => {}
       :sync => connection.send(protocol.saved_line(engine.highest_seq()))
@@ -57,9 +80,17 @@ fn has_whole_line(connection: listener.Connection) -> Bool {
   connection.buffered().first_items(max_line_size).has('\n')
 }
 
-fn save(edit connection: listener.Connection, take batch: List<Entry>, matrix: Matrix) {
+fn Session.save(
+  edit self,
+  edit connection: listener.Connection,
+  take batch: List<Entry>,
+  matrix: Matrix,
+) {
   log_unlisted_codes(batch, matrix)
-  for refused in engine.record(batch) {
+  last_seq = batch.last()?.message.seq
+  refusals = engine.record(batch)
+  @last_seq = last_seq
+  for refused in refusals {
     Log.line("refused message {refused.seq} from the tape: {refused.reason.name}")
     connection.send(protocol.refusal_line(refused.seq, refused.reason))
   }
