@@ -12,6 +12,9 @@
   instrument, the print's place on the tape or its out-of-sequence flag, so a print that was marked
   out of sequence can never become last.
 - **Who opens the tape's connection?** The tape connects to the listener, as analysts do.
+- **Does the tape read what it's sent?** The spec doesn't say. It's told of each refusal, so one that
+  never reads can lose prints as it closes, as README.md explains. Answering nothing but SYNC would
+  rule that out, but a tape that never sends SYNC would then never hear of a refusal.
 
 ## Rules that must always hold
 1. A print marked out of sequence may move high and low, but it never changes last.

@@ -47,8 +47,7 @@ A message that's applied gets no reply. SYNC is answered once everything before 
 the highest number that was applied. After a disconnect, send SYNC and go on from there. It's safe
 to go back further, since a message that was already applied is ignored.
 
-Any other message changes nothing, is logged, and gets one of these replies, which the tape should
-read:
+Any other message changes nothing, is logged, and gets one of these replies:
 
 | Reply | Why |
 |-|-|
@@ -57,6 +56,16 @@ read:
 | `ERR no_such_print seq` | No print has the number that it refers to |
 | `ERR already_cancelled seq` | That print was cancelled |
 | `ERR outdated seq` | The correction's number is lower than the print's, or its latest correction's |
+
+**A tape has to read its replies, or it can lose prints.** If it closes with one unread, its own
+system resets the connection and drops whatever was still on its way, which can be thousands of
+prints. If it lets them pile up until the network's buffers are full, it's disconnected a minute
+later. Either way the log says that it was cut off, and after which message. To be sure of
+everything, end with SYNC, and read up to `SAVED` before you close.
+
+Until a connection's first SYNC, its replies are held back while it's busy sending. They go out when
+it pauses for 100 ms or ends, or when they pass 64 KB. So a file that's poured in without a pause,
+and closed without reading, isn't cut short by a few refusals. After a SYNC, they go out at once.
 
 ## The query port
 

@@ -200,6 +200,14 @@ test "a tape that never reads is cut off once its replies back up, and can go on
   })
 }
 
+test "a shutdown sends the replies that were held back" {
+  with_server(() => {
+    expect write_bytes("tape", "CANCEL 1 0\n", 50ms).bytes() == ""
+    send_sigterm()
+    expect send("tape", "") == "ERR no_such_print 1\n"
+  })
+}
+
 test "a tape may be quiet for a day, even in the middle of a line" {
   with_server(() => {
     expect send("tape", "PRINT 1 ACME 10 1 in\nPRINT 2 AC") == ""

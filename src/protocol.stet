@@ -6,6 +6,9 @@ import ./tape { Refusal }
 
 pub const max_line_size = 1024
 
+// Says whether the next line can be read without waiting, and without being too long.
+pub fn has_whole_line(buffered: [u8]) -> Bool { buffered.first_items(max_line_size).has('\n') }
+
 // A line is :malformed if it starts with a command and goes wrong later. It's :foreign if it
 // doesn't start with one, and then its sender may be speaking some other protocol.
 pub type TapeLine = message(Message) | sync | blank | malformed | foreign

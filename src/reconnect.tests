@@ -68,3 +68,50 @@ test "a tape that's cut off in the middle of a line sends again, and nothing is 
     "analyst: STAT ACME last=10 high=12 low=10 volume=1011",
   ]
 }
+
+// ## When replies are sent
+
+// Returns how long after its first line a tape hears of a refusal. The tape goes on to send a print
+// every 10 ms for a second, each of which ends with half of the next.
+fn delay_of_refusal(opening: Str) -> Int {
+  var steps: List<Step> = [dial(1000, 7001), send(0, "{opening}CANCEL 1 0\nPRINT")]
+  for seq in 2..102 { steps.push(send(10, " {seq} ACME 10 1 in\nPRINT")) }
+
+  var heard_at = List<Int>()
+  _ = with_peers(
+    10s,
+    [],
+    [Client { name: "tape", steps }],
+    (event, received) => {
+      while test_peers.read_line(edit received) is some(line) {
+        if line == "ERR no_such_print 1" { heard_at.push(event.at_ms) }
+      }
+
+      []
+    },
+    () => main.main(),
+  )
+  expect heard_at.size == 1
+  heard_at[0] - 1000
+}
+
+test "a tape that hasn't sent SYNC isn't answered until it pauses" {
+  expect 1100 <= delay_of_refusal("") < 1150
+}
+
+test "a tape that has sent SYNC is answered at once" { expect delay_of_refusal("SYNC\n") < 50 }
+
+test "replies that were held back are sent, however the tape ends" {
+  (ending, goodbye): (test_peers.Action, List<Text>) = each(
+    (:shutdown, []),
+    (send(0, "HELLO\n").action, ["tape: ERR unknown_command"]),
+    (send(0, "x".repeat(2000)).action, ["tape: ERR too_long"]),
+  )
+  steps: List<Step> = [
+    dial(1000, 7001),
+    send(10, "CANCEL 1 0\nPRINT\n"),
+    Step { after_ms: 10, action: ending },
+  ]
+  expect lines_heard([Client { name: "tape", steps }])
+    == ["tape: ERR no_such_print 1", "tape: ERR malformed"] + goodbye
+}

@@ -5,7 +5,8 @@ import server/listener
 import ./engine
 import ./matrix { Matrix }
 import ./message { Code, Seq }
-import ./protocol { TapeLine, max_line_size }
+import ./protocol { TapeLine, has_whole_line, max_line_size }
+import ./replies { Replies }
 import ./tape { Entry }
 
 const max_batch_size = 4096
@@ -16,6 +17,7 @@ pub const options: listener.Options = listener.Options {
 }
 
 type Session {
+  replies: Replies = Replies.new(),
   last_seq: Seq? = none,  // The latest message of this connection that was applied or refused.
 }
 
@@ -27,15 +29,22 @@ pub fn handle_connection(edit connection: listener.Connection, matrix: Matrix) {
     match failure {
       error.Error(cause) => {
         Log.line("can't save the tape: {cause}")
-        connection.send("ERR down\n")
+        session.replies.add(edit connection, "ERR down\n")
       }
       listener.EndReason(reason) => {
         is_complete = reason is :closed and connection.buffered_size() == 0
         if not is_complete { session.log_cut_off(reason) }
+        if reason is not :aborted {
+          session.replies.send_held(edit connection)
+          connection.mark_idle()  // Otherwise the listener takes them for half a reply, and resets.
+        }
+
         fail reason
       }
     }
   }
+
+  session.replies.send_held(edit connection)
 }
 
 // There's no telling how much was lost, since a reset also drops what the tape had yet to transmit.
@@ -52,32 +61,31 @@ fn Session.serve(edit self, edit connection: listener.Connection, matrix: Matrix
   var batch = List<Entry>()
   loop {
     if batch.is_empty() { connection.mark_idle() }
+    @replies.send_if_paused(edit connection)
     text = connection.read_line(max_line_size)
     line = protocol.parse_tape_line(text)
     if line is :message(message) {
       batch.push(Entry.of(message, matrix))
-      if batch.size < max_batch_size and has_whole_line(connection) { continue }
+      if batch.size < max_batch_size and has_whole_line(connection.buffered()) { continue }
     }
 
     if not batch.is_empty() { @save(edit connection, replace(edit batch, []), matrix) }
     match line {
       :message(_) | :blank => {}
-      :sync => connection.send(protocol.saved_line(engine.highest_seq()))
+      :sync => {
+        @replies.expect_reading()
+        @replies.add(edit connection, protocol.saved_line(engine.highest_seq()))
+      }
       :malformed => {
         Log.line("skipped a malformed line from the tape: {text.utf8_lossy()}")
-        connection.send("ERR malformed\n")
+        @replies.add(edit connection, "ERR malformed\n")
       }
       :foreign => {
         Log.line("closed the tape's connection at a line that isn't a command: {text.utf8_lossy()}")
-        return connection.send("ERR unknown_command\n")
+        return @replies.add(edit connection, "ERR unknown_command\n")
       }
     }
   }
-}
-
-// Says whether the next line can be read without waiting, and without being too long.
-fn has_whole_line(connection: listener.Connection) -> Bool {
-  connection.buffered().first_items(max_line_size).has('\n')
 }
 
 fn Session.save(
@@ -92,7 +100,7 @@ fn Session.save(
   @last_seq = last_seq
   for refused in refusals {
     Log.line("refused message {refused.seq} from the tape: {refused.reason.name}")
-    connection.send(protocol.refusal_line(refused.seq, refused.reason))
+    @replies.add(edit connection, protocol.refusal_line(refused.seq, refused.reason))
   }
 }
 
