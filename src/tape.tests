@@ -1,5 +1,6 @@
 import ./instrument { Statistics }
 import ./matrix
+import ./model { Model, Step }
 import ./protocol
 
 fn entry(line: Str) -> Entry {
@@ -106,86 +107,25 @@ test "a message that's refused is told why" {
   expect tape.market.statistics("A") == Statistics { last: 10, high: 10, low: 10, volume: 5 }
 }
 
-// ## A plain model
-// It's written from the spec's words, and works every statistic out again from a list of prints.
+test "the tape agrees with a plain model after every message" (steps: List<Step>) {
+  var tape = Tape.new(), model = Model.new()
+  for step in steps {
+    (line, expected_reply) = model.take_step(step)
+    if line.is_empty() { continue }
 
-type Few = Int where 0 <= it <= 3  // With so few values, prices tie and cancels find their prints.
-type ModelCode = regular | no_last | no_high_low | no_volume | unlisted
-type ModelCodes = List<ModelCode> where it.size <= 4
-data Terms { price: Few, size: Few, codes: ModelCodes }
-data ModelPrint { seq: Int, symbol: Text, is_late: Bool, terms: Terms }
-
-type Step =
-  | print(is_a: Bool, is_late: Bool, terms: Terms)
-  | cancel(back: Few)
-  | correct(back: Few, terms: Terms)
-
-const model_matrix = """
-  code,last,high_low,volume
-  regular,yes,yes,yes
-  no_last,no,yes,yes
-  no_high_low,yes,no,yes
-  no_volume,yes,yes,no
-  """
-
-fn ModelPrint.lacks(self, code: ModelCode) -> Bool {
-  not @terms.codes.has(code) and not @terms.codes.has(:unlisted)
-}
-
-fn model_line(prints: [ModelPrint], symbol: Str) -> Text {
-  own = prints.filter(print => print.symbol == symbol)
-  lasts = own.filter(print => print.lacks(:no_last) and not print.is_late)
-  prices = own.filter(print => print.lacks(:no_high_low)).map(print => Int(print.terms.price))
-  volume = own.filter(print => print.lacks(:no_volume)).sum(print => print.terms.size + 1)
-  last = lasts.last().map(print => "{print.terms.price}") else "-"
-  high = prices.max().map(price => "{price}") else "-"
-  low = prices.min().map(price => "{price}") else "-"
-  "STAT {symbol} last={last} high={high} low={low} volume={volume}\n"
-}
-
-// Takes the step in the model, and returns its line and whether that should be applied.
-fn model_step(edit prints: List<ModelPrint>, seq: Int, step: Step) -> (Text, Bool) {
-  match step {
-    :print(is_a, is_late, terms) => {
-      symbol: Text = if is_a { "A" } else { "B" }
-      prints.push(ModelPrint { seq, symbol, is_late, terms })
-      ("PRINT {seq} {symbol} {terms.words(if is_late { "out" } else { "in" })}", true)
-    }
-    :cancel(back) => {
-      target = seq - 1 - back
-      line = "CANCEL {seq} {target}"
-      _ = prints.remove(prints.find_where(print => print.seq == target) else return (line, false))
-      (line, true)
-    }
-    :correct(back, terms) => {
-      target = seq - 1 - back
-      line = "CORRECT {seq} {target} {terms.words("")}"
-      at = prints.find_where(print => print.seq == target) else return (line, false)
-      prints[at].terms = terms
-      (line, true)
-    }
-  }
-}
-
-fn Terms.words(self, flag: Str) -> Text {
-  "{@price} {@size + 1} {flag} {@codes.map(code => code.name).join(" ")}"
-}
-
-test "the statistics agree with a plain model after every message" (steps: List<Step>) {
-  eligibility = matrix.parse(model_matrix)
-  var tape = Tape.new(), prints = List<ModelPrint>()
-  for index, step in steps {
-    (line, should_apply) = model_step(edit prints, index + 10, step)
     :message(message) = protocol.parse_tape_line(line) else panic("the line is malformed")
-    if should_apply {
-      tape.apply(Entry.of(message, eligibility))
-    } else {
-      expect tape.apply(Entry.of(message, eligibility)) fails _
+    eligibility = matrix.parse(model.matrix_csv())
+    var reply = ""
+    tape.apply(Entry.of(message, eligibility)) catch reason {
+      reply = protocol.refusal_line(message.seq, reason)
     }
 
+    expect reply == expected_reply
+    expect protocol.saved_line(tape.highest_seq) == model.reply_to_sync()
+    expect protocol.page_lines(tape.market.page(none, 2)) == model.reply_to_list()
     for symbol in ["A", "B"] {
       expect protocol.statistics_line(symbol, tape.market.statistics(symbol))
-        == model_line(prints, symbol)
+        == model.reply_to_get(symbol)
     }
   }
 }

@@ -1,0 +1,172 @@
+// A plain model of the server, and the steps that tapes are drawn from. It's written from the words
+// of the spec and README.md, shares no code with the server, and works every statistic out again
+// from a list of prints.
+
+pub type Few = Int where 0 <= it <= 3  // With so few values, prices tie and numbers collide.
+pub type ModelCode = regular | a | b | c | unlisted
+pub type ModelCodes = List<ModelCode> where it.size <= 4
+pub data Terms { price: Few, size: Few, codes: ModelCodes }
+
+// A message's number is counted from the highest that was sent before it.
+pub type Number = next | after_gap(Few) | lower(Few)
+
+// A cancel or a correction counts back through the prints that were sent, or through all numbers.
+pub type Target = print(back: Few) | number(back: Few)
+
+pub type Step =
+  | print(number: Number, is_a: Bool, is_late: Bool, terms: Terms)
+  | cancel(number: Number, target: Target)
+  | correct(number: Number, target: Target, terms: Terms)
+  | repeat(back: Few)
+  | edit_matrix
+
+type Report = print(symbol: Text, is_late: Bool, terms: Terms) | cancel(Int) | correct(Int, Terms)
+data Sent { seq: Int, report: Report }
+
+data ModelPrint {
+  seq: Int,
+  symbol: Text,
+  is_late: Bool,
+  terms: Terms,
+  edition: Int,  // Which matrix judged it.
+  as_of: Int,
+  is_cancelled: Bool = false,
+}
+
+pub type Model {
+  sent: List<Sent> = [],
+  applied: List<Sent> = [],
+  prints: List<ModelPrint> = [],
+  edition: Int = 0,
+}
+
+pub fn Model.new() -> Model { Model {} }
+
+// ## The matrix
+
+// Each of the codes a, b and c withholds one right, and each edit moves them on to the next.
+fn code_without(right: Int, edition: Int) -> ModelCode {
+  [ModelCode.a, :b, :c][(right + edition) % 3]
+}
+
+pub fn Model.matrix_csv(self) -> Text {
+  """
+    code,last,high_low,volume
+    regular,yes,yes,yes
+    {code_without(0, @edition).name},no,yes,yes
+    {code_without(1, @edition).name},yes,no,yes
+    {code_without(2, @edition).name},yes,yes,no
+    """
+}
+
+fn ModelPrint.has_right(self, right: Int) -> Bool {
+  not @terms.codes.has(code_without(right, @edition)) and not @terms.codes.has(:unlisted)
+}
+
+// ## The tape
+
+// Takes the step, and returns the line to send for it, if any, and the reply that it should get.
+pub fn Model.take_step(edit self, step: Step) -> (Text, Text) {
+  sent = match step {
+    :print(number, is_a, is_late, terms) => {
+      Sent { seq: @seq(number), report: :print(if is_a { "A" } else { "B" }, is_late, terms) }
+    }
+    :cancel(number, target) => Sent { seq: @seq(number), report: :cancel(@target_seq(target)) }
+    :correct(number, target, terms) => {
+      Sent { seq: @seq(number), report: :correct(@target_seq(target), terms) }
+    }
+    :repeat(back) => @sent.get(@sent.size - 1 - back) else return ("", "")
+    :edit_matrix => {
+      @edition += 1
+      return ("", "")
+    }
+  }
+
+  @sent.push(sent)
+  (sent.line(), @receive(sent).map(reason => "ERR {reason} {sent.seq}\n") else "")
+}
+
+fn Model.highest_sent(self) -> Int { @sent.map(sent => sent.seq).max() else 9 }
+
+fn Model.seq(self, number: Number) -> Int {
+  match number {
+    :next => @highest_sent() + 1
+    :after_gap(gap) => @highest_sent() + 2 + gap
+    :lower(by) => max(@highest_sent() - by, 0)
+  }
+}
+
+fn Model.target_seq(self, target: Target) -> Int {
+  match target {
+    :print(back) => {
+      prints = @sent.filter(sent => sent.report is :print(_, _, _))
+      if prints.is_empty() { 10 } else { prints[prints.size - 1 - back % prints.size].seq }
+    }
+    :number(back) => max(@highest_sent() - back, 0)
+  }
+}
+
+fn Sent.line(self) -> Text {
+  match @report {
+    :print(symbol, is_late, terms) => {
+      "PRINT {@seq} {symbol} {terms.words(if is_late { "out" } else { "in" })}\n"
+    }
+    :cancel(target) => "CANCEL {@seq} {target}\n"
+    :correct(target, terms) => "CORRECT {@seq} {target} {terms.words("")}\n"
+  }
+}
+
+fn Terms.words(self, flag: Str) -> Text {
+  "{@price} {@size + 1} {flag} {@codes.map(code => code.name).join(" ")}"
+}
+
+// Returns why the message is refused, if it is.
+fn Model.receive(edit self, sent: Sent) -> Text? {
+  if @applied.has(sent) { return none }
+  if @applied.any(earlier => earlier.seq == sent.seq) { return "number_in_use" }
+
+  match sent.report {
+    :print(symbol, is_late, terms) => {
+      seq = sent.seq
+      @prints.push(ModelPrint { seq, symbol, is_late, terms, edition: @edition, as_of: seq })
+    }
+    :cancel(target) | :correct(target, _) => {
+      at = @prints.find_where(print => print.seq == target) else return "no_such_print"
+      if @prints[at].is_cancelled { return "already_cancelled" }
+      if sent.report is :correct(_, terms) {
+        if sent.seq < @prints[at].as_of { return "outdated" }
+        @prints[at] = ModelPrint { ..@prints[at], terms, edition: @edition, as_of: sent.seq }
+      } else {
+        @prints[at].is_cancelled = true
+      }
+    }
+  }
+
+  @applied.push(sent)
+  none
+}
+
+// ## The answers
+
+pub fn Model.reply_to_sync(self) -> Text { "SAVED {shown(@applied.map(sent => sent.seq).max())}\n" }
+
+pub fn Model.reply_to_get(self, symbol: Str) -> Text {
+  own = @standing(symbol)
+  lasts = own.filter(print => print.has_right(0) and not print.is_late)
+  last = lasts.max_by(print => print.seq).map(print => Int(print.terms.price))
+  prices = own.filter(print => print.has_right(1)).map(print => Int(print.terms.price))
+  volume = own.filter(print => print.has_right(2)).sum(print => print.terms.size + 1)
+  range = "high={shown(prices.max())} low={shown(prices.min())}"
+  "STAT {symbol} last={shown(last)} {range} volume={volume}\n"
+}
+
+pub fn Model.reply_to_list(self) -> Text {
+  symbols = ["A", "B"].filter(symbol => not @standing(symbol).is_empty())
+  "{symbols.map(symbol => @reply_to_get(symbol)).join("")}END\n"
+}
+
+fn Model.standing(self, symbol: Str) -> List<ModelPrint> {
+  @prints.filter(print => print.symbol == symbol and not print.is_cancelled)
+}
+
+fn shown(number: Int?) -> Text { number.map(value => "{value}") else "-" }
