@@ -3,6 +3,7 @@ import server/scenarios {
   checkpoint, close, connect_to, kill, power_loss, run_command, send_sigterm, set_disk_fault, start,
   wait, write_bytes,
 }
+import ./model { Model, Step }
 
 with scenarios
 
@@ -74,6 +75,18 @@ test "each port takes only its own commands, and closes at anything else" {
     }
 
     expect statistics("ACME") == "last=- high=- low=- volume=0"
+  })
+}
+
+test "an analyst is disconnected after a line that's too long, or an idle hour" {
+  with_server(() => {
+    expect send("ann", "LIST É\nGET É\n") == "ERR malformed\nERR malformed\n"
+    expect not write_bytes("ann", "", 59m).is_closed()
+    expect write_bytes("ann", "", 5m).is_closed()
+
+    expect send("bo", "GET A".pad_end(1024) + "\n").starts_with("STAT A ")
+    reply = write_bytes("bo", "GET A".pad_end(1025) + "\n", 1s)
+    expect reply.bytes() == "ERR too_long\n" and reply.is_closed()
   })
 }
 
@@ -271,15 +284,20 @@ fn send_tape(text: Str) -> Text {
   send("tape", text)
 }
 
+type Stop = shutdown | kill | power_loss
+
+fn stop(how: Stop) {
+  match how {
+    :shutdown => send_sigterm()
+    :kill => kill()
+    :power_loss => power_loss()
+  }
+}
+
 test "every kind of restart restores the statistics, and what cancels and resends need" {
   with_server(() => {
     expect send_tape(morning + noon) == "SAVED 3\nSAVED 6\n"
-    match each("shutdown", "kill", "power loss") {
-      "shutdown" => send_sigterm()
-      "kill" => kill()
-      else => power_loss()
-    }
-
+    stop(each(Stop.all))
     start([])
     expect statistics("ACME") == statistics_after(6)
     expect send_tape(morning + noon) == "SAVED 6\nSAVED 6\n"
@@ -322,5 +340,57 @@ test "whatever fails, what was confirmed or shown is kept, and the tape can go o
 
     expect send_tape("{noon.lines()[saved - 3..].join("\n")}\n") == "SAVED 6\n"
     expect statistics("ACME") == statistics_after(6)
+  })
+}
+
+// ## Drawn tapes
+
+// A run of the server, from a start to a stop. Each burst is sent in one write.
+type Burst = List<Step> where it.size <= 12
+type Bursts = List<Burst> where it.size <= 3
+data Run { bursts: Bursts, stop: Stop }
+type Runs = List<Run> where 1 <= it.size <= 4
+
+fn expect_answers_of(model: Model) {
+  expect send_tape("SYNC\n") == model.reply_to_sync()
+  connect_to("analyst", 8090)
+  expect send("analyst", "GET A\nGET B\nLIST\n")
+    == model.reply_to_get("A") + model.reply_to_get("B") + model.reply_to_list()
+}
+
+// The server only reads the matrix as it starts, so an edit brings a restart of its own.
+fn restart_with_matrix_of(model: Model, how: Stop) {
+  stop(how)
+  io.save("m.csv", model.matrix_csv())
+  start([])
+  expect_answers_of(model)
+}
+
+fn play(edit model: Model, burst: Burst, how: Stop) {
+  var lines = "", replies = ""
+  for step in burst {
+    (line, reply) = model.take_step(step)
+    lines.add(line)
+    replies.add(reply)
+    if step is :edit_matrix {
+      expect send_tape(replace(edit lines, "")) == replace(edit replies, "")
+      restart_with_matrix_of(model, how)
+    }
+  }
+
+  expect send_tape(lines) == replies
+  expect_answers_of(model)
+}
+
+test "the server agrees with a plain model, through restarts and edits to the matrix" (runs: Runs) {
+  set_time_limit(120s)
+  with_server(() => {
+    var model = Model.new()
+    restart_with_matrix_of(model, :shutdown)
+    for run in runs {
+      for burst in run.bursts { play(edit model, burst, run.stop) }
+
+      restart_with_matrix_of(model, run.stop)
+    }
   })
 }
