@@ -35,6 +35,10 @@ pub type Tape {
   pub readonly market: Market = Market.new(),
   pub readonly highest_seq: Seq? = none,
 }
+  // A tape resumes after this number, so it's always that of a message that was applied.
+  claim if @highest_seq is some(highest) { @journal.has(highest) }
+  claim every seq, _ in @journal { @highest_seq is some(highest) and seq <= highest }
+
   // Whatever counts toward an instrument was printed for it, and still has the flag it came with.
   claim every symbol: Symbol {
     every seq: Seq {
