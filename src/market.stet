@@ -58,12 +58,69 @@ pub spec fn differs_only_by(
 // Part of the list of instruments. If there are more, `next` is the symbol that they start at.
 pub data Page { rows: List<(Symbol, Statistics)>, next: Symbol? }
 
-// Lists the instruments in order, from `start` on. One whose prints were all cancelled is left out,
-// as it was before they came.
+// One whose prints were all cancelled is left out, as it was before they came.
+pub spec fn Market.is_listed(self, symbol: Symbol, start: Symbol?) -> Bool {
+  not @standing(symbol).is_empty() and if start is some(first) { first <= symbol }
+}
+
+// Says that the page has every instrument from `start` up to its `next`, in order, and no other.
+pub spec fn Market.is_page(self, page: Page, start: Symbol?, max_rows: Size) -> Bool {
+  (every row in page.rows {
+    @is_listed(row.0, start)
+      and are_official(row.1, @standing(row.0))
+      and if page.next is some(next) { row.0 < next }
+  })
+    and (every symbol: Symbol {
+      if @is_listed(symbol, start) {
+        (page.next is some(next) and next <= symbol) or any row in page.rows { row.0 == symbol }
+      }
+    })
+    and (every j in 0..page.rows.size {
+      every i in 0..j { page.rows[i].0 < page.rows[j].0 }
+    })
+    and page.rows.size <= max_rows
+    and if page.next is some(next) { @is_listed(next, start) and page.rows.size == max_rows }
+}
+
+// Lists the instruments in order, from `start` on.
 pub fn Market.page(self, start: Symbol?, max_rows: Size) -> Page {
+  claim @is_page(result, start, max_rows)
+  claim every row in result.rows { row.1 == @statistics(row.0) }
+
   var rows = List<(Symbol, Statistics)>(), remaining = @instruments.iter()
   if start is some(symbol) { remaining = remaining.at_least(symbol) }
-  for (symbol, instrument) in remaining.pairs() {
+  spec all = remaining.entries()
+  proof remaining.is_ascending_when_valid()
+  prove every j in 0..all.size {
+    every i in 0..j { all[i].key < all[j].key }
+  }
+
+  prove every entry in all {
+    if start is some(first) { first <= entry.key }
+  }
+
+  prove every entry in all { identical(@instruments.get(entry.key), some(entry.value)) }
+  prove every name: Symbol {
+    if @is_listed(name, start) {
+      any entry in all { entry.key == name }
+    }
+  }
+
+  for at, (symbol, instrument) in remaining.pairs() {
+    invariant identical(_rest.remaining(), all[at..].map(entry => (entry.key, entry.value)))
+    invariant rows.size <= max_rows
+    invariant every row in rows { @is_listed(row.0, start) and row.1 == @statistics(row.0) }
+    invariant every row in rows { are_official(row.1, @standing(row.0)) }
+    invariant at == all.size or every row in rows { row.0 < all[at].key }
+    invariant every j in 0..rows.size {
+      every i in 0..j { rows[i].0 < rows[j].0 }
+    }
+
+    invariant every i in 0..at {
+      all[i].value.sales.is_empty() or any row in rows { row.0 == all[i].key }
+    }
+
+    prove symbol == all[at].key and identical(instrument, all[at].value)
     if instrument.sales.is_empty() { continue }
     if rows.size == max_rows { return Page { rows, next: symbol } }
     rows.push((symbol, instrument.statistics()))
