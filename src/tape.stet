@@ -1,5 +1,6 @@
 // Everything that the tape has reported, and the rules for taking in one more message.
 import bytes { Bytes }
+import ./history { numbered, refusal_after, sale_after, with_entry }
 import ./instrument { Sale }
 import ./market { Market, differs_only_by }
 import ./matrix { Matrix, Rights }
@@ -39,6 +40,14 @@ pub type Tape {
   claim if @highest_seq is some(highest) { @journal.has(highest) }
   claim every seq, _ in @journal { @highest_seq is some(highest) and seq <= highest }
 
+  // The prints that stand follow from the journal alone.
+  claim every seq: Seq { @journal.get(seq) == numbered(@journal.values(), seq) }
+  claim every symbol: Symbol {
+    every seq: Seq {
+      @market.standing(symbol).get(seq) == sale_after(@journal.values(), symbol, seq)
+    }
+  }
+
   // Whatever counts toward an instrument was printed for it, and still has the flag it came with.
   claim every symbol: Symbol {
     every seq: Seq {
@@ -77,6 +86,13 @@ pub fn Tape.apply(edit self, entry: Entry) fails Refusal {
   claim if succeeds { @journal.get(number)?.message == entry.message }
   claim every other: Seq {
     other == number or @journal.get(other) == (old @journal).get(other)
+  }
+
+  claim @journal.values() == with_entry((old @journal).values(), entry)
+  claim if refusal_after((old @journal).values(), entry) is some(reason) {
+    fails e and e == reason
+  } else {
+    succeeds
   }
 
   seq = entry.message.seq
@@ -144,7 +160,7 @@ pub spec fn takes_effect(before: Tape, after: Tape, entry: Entry, is_accepted: B
   }
 }
 
-spec fn sale_of(entry: Entry, trade: Trade, is_out_of_sequence: Bool) -> Sale {
+pub spec fn sale_of(entry: Entry, trade: Trade, is_out_of_sequence: Bool) -> Sale {
   Sale {
     price: trade.price,
     size: trade.size,
