@@ -3,7 +3,8 @@
 import bytes { Bytes }
 import error
 import server/state_machine
-import ./instrument { Statistics }
+import ./history { refusal_after, with_entries }
+import ./instrument { Statistics, are_official }
 import ./market { Page }
 import ./message { Seq, Symbol }
 import ./tape { Entry, Refusal, Tape }
@@ -58,8 +59,16 @@ pub fn run(folder: Path, serve: concurrent fn() fails error.Error) {
 }
 
 fn execute(edit state: State, batch: Batch) -> List<Refused> {
+  spec before = (old state).tape.journal.values()
+  claim state.tape.journal.values() == with_entries(before, batch.entries)
+  claim result == refusals(before, batch.entries)
+  claim identical(state, State { ..old state, tape: state.tape })
+
   var refused = List<Refused>()
-  for entry in batch.entries {
+  for at, entry in batch.entries {
+    invariant state.tape.journal.values() == with_entries(before, batch.entries[..at])
+    invariant refused == refusals(before, batch.entries[..at])
+
     state.tape.apply(entry) catch reason {
       refused.push(Refused { seq: entry.message.seq, reason })
     }
@@ -68,7 +77,25 @@ fn execute(edit state: State, batch: Batch) -> List<Refused> {
   refused
 }
 
+// Those of the entries that are refused when their turn comes, in order.
+spec fn refusals(history: [Entry], entries: [Entry]) -> [Refused] {
+  last = entries.last() else return []
+  earlier = entries[..entries.size - 1]
+  reason =
+    refusal_after(with_entries(history, earlier), last) else return refusals(history, earlier)
+  refusals(history, earlier) + [Refused { seq: last.message.seq, reason }]
+}
+
 fn look_up(state: State, query: Query) -> Finding {
+  spec market = state.tape.market
+  claim match query {
+    :statistics(symbol) => {
+      result is :statistics(found) and are_official(found, market.standing(symbol))
+    }
+    :page(start) => result is :page(found) and market.is_page(found, start, 1000)
+    :highest_seq => result == :highest_seq(state.tape.highest_seq)
+  }
+
   match query {
     :statistics(symbol) => :statistics(state.tape.market.statistics(symbol))
     :page(start) => :page(state.tape.market.page(start, max_page_rows))

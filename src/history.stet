@@ -50,3 +50,11 @@ pub spec fn is_applied_after(history: [Entry], entry: Entry) -> Bool {
 pub spec fn with_entry(history: [Entry], entry: Entry) -> [Entry] {
   if is_applied_after(history, entry) { history + [entry] } else { history }
 }
+
+// The history once each of the entries has come, in order.
+pub spec fn with_entries(history: [Entry], entries: [Entry]) -> [Entry] {
+  claim history.is_prefix_of(result)
+
+  last = entries.last() else return history
+  with_entry(with_entries(history, entries[..entries.size - 1]), last)
+}
