@@ -3,7 +3,7 @@
 import bytes { Bytes }
 import error
 import server/state_machine
-import ./history { refusal_after, with_entries }
+import ./history { refusal_after, with_entries, with_entry }
 import ./instrument { Statistics, are_official }
 import ./market { Page }
 import ./message { Seq, Symbol }
@@ -12,12 +12,13 @@ import ./tape { Entry, Refusal, Tape }
 const max_page_rows = 1000  // The tape waits while a page is made.
 
 pub type State {
-  tape: Tape,
-  snapshot_position: Size = 0,  // The next row of the snapshot that's being written.
-  snapshot_size: Size = 0,
+  pub readonly tape: Tape,
+  pub readonly snapshot_position: Size = 0,  // The next row of the snapshot that's being written.
+  pub readonly snapshot_size: Size = 0,
 }
+  claim @snapshot_position <= @snapshot_size <= @tape.journal.size
 
-fn State.new() -> State { State { tape: Tape.new() } }
+pub fn State.new() -> State { State { tape: Tape.new() } }
 
 // A snapshot is just the journal, from which everything else is rebuilt. The journal only grows at
 // its end, so it can be written a little at a time while the tape goes on.
@@ -38,9 +39,11 @@ pub State is state_machine.InRows {
   }
 
   fn restore(edit self, entry: Entry) {
-    @tape.apply(entry) catch _ { panic("the journal has only messages that were applied") }
+    @tape.apply(entry) catch _ { refused_on_restore() }
   }
 }
+
+pub fn refused_on_restore() -> never { panic("the journal has only messages that were applied") }
 
 // A batch is one command, so a crash or a full disk keeps all of it or none.
 pub data Batch is Bytes { entries: List<Entry> }
@@ -58,7 +61,7 @@ pub fn run(folder: Path, serve: concurrent fn() fails error.Error) {
   state_machine.run(Engine, folder, State.new, execute: execute, look_up: look_up, serve: serve)
 }
 
-fn execute(edit state: State, batch: Batch) -> List<Refused> {
+pub fn execute(edit state: State, batch: Batch) -> List<Refused> {
   spec before = (old state).tape.journal.values()
   claim state.tape.journal.values() == with_entries(before, batch.entries)
   claim result == refusals(before, batch.entries)

@@ -1,5 +1,6 @@
 // What must never go wrong for an analyst, stated on the statistics that they're shown. The server
 // doesn't call these functions. Each is proved to return true for every tape and every instrument.
+import ./engine { Batch, State }
 import ./instrument { Sale, Statistics, are_official, eligible_volume, is_last, sets_last }
 import ./message { Seq, Symbol }
 import ./tape { Entry, Tape }
@@ -42,6 +43,40 @@ spec fn concerns_out_of_sequence_print(tape: Tape, entry: Entry) -> Bool {
         and print.is_out_of_sequence
     }
   }
+}
+
+// A snapshot restores the journal, the statistics and SYNC's number as they were at its start,
+// whatever batches come between its rows. None of its rows is refused.
+pub fn snapshot_restores_tape(take state: State, batches: [Batch], symbol: Symbol) -> Bool {
+  claim engine.refused_on_restore never called
+  claim result
+
+  original = copy state.tape
+  spec saved = original.journal.values()
+  var restored = State.new()
+  state.begin_rows()
+  while state.next_row() is some(row) {
+    invariant state.snapshot_size == saved.size and saved.is_prefix_of(state.tape.journal.values())
+    invariant restored.tape.journal.values() == saved[..state.snapshot_position]
+
+    if batches.get(restored.tape.journal.size) is some(batch) {
+      _ = engine.execute(edit state, batch)
+    }
+
+    restored.restore(row)
+  }
+
+  before = original.market.statistics(symbol)
+  after = restored.tape.market.statistics(symbol)
+  proof same_statistics(
+    before,
+    original.market.standing(symbol),
+    after,
+    restored.tape.market.standing(symbol),
+  )
+  after == before
+    and restored.tape.highest_seq == original.highest_seq
+    and restored.tape.journal.values() == original.journal.values()
 }
 
 // ## Lemmas

@@ -58,3 +58,8 @@ pub spec fn with_entries(history: [Entry], entries: [Entry]) -> [Entry] {
   last = entries.last() else return history
   with_entry(with_entries(history, entries[..entries.size - 1]), last)
 }
+
+// Says that each message would be applied again, if they all came again in the same order.
+pub spec fn can_be_replayed(history: [Entry]) -> Bool {
+  every at in 0..history.size { is_applied_after(history[..at], history[at]) }
+}

@@ -1,6 +1,6 @@
 // Everything that the tape has reported, and the rules for taking in one more message.
 import bytes { Bytes }
-import ./history { numbered, refusal_after, sale_after, with_entry }
+import ./history { can_be_replayed, numbered, refusal_after, sale_after, with_entry }
 import ./instrument { Sale }
 import ./market { Market, differs_only_by }
 import ./matrix { Matrix, Rights }
@@ -47,6 +47,8 @@ pub type Tape {
       @market.standing(symbol).get(seq) == sale_after(@journal.values(), symbol, seq)
     }
   }
+
+  claim can_be_replayed(@journal.values())
 
   // Whatever counts toward an instrument was printed for it, and still has the flag it came with.
   claim every symbol: Symbol {
