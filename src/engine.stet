@@ -114,18 +114,32 @@ pub fn record(take entries: List<Entry>) -> List<Refused> {
 }
 
 pub fn statistics(symbol: Symbol) -> Statistics {
-  :statistics(found) = state_machine.look_up(Engine, :statistics(symbol)) else wrong_finding()
+  claim if succeeds {
+    last ask(:statistics(symbol)) returned found and found == :statistics(result)
+  }
+
+  :statistics(found) = ask(:statistics(symbol)) else wrong_finding()
   found
 }
 
 pub fn page(start: Symbol?) -> Page {
-  :page(found) = state_machine.look_up(Engine, :page(start)) else wrong_finding()
+  claim if succeeds {
+    last ask(:page(start)) returned found and found == :page(result)
+  }
+
+  :page(found) = ask(:page(start)) else wrong_finding()
   found
 }
 
 pub fn highest_seq() -> Seq? {
-  :highest_seq(found) = state_machine.look_up(Engine, :highest_seq) else wrong_finding()
+  claim if succeeds {
+    last ask(Query.highest_seq) returned found and found == :highest_seq(result)
+  }
+
+  :highest_seq(found) = ask(:highest_seq) else wrong_finding()
   found
 }
+
+fn ask(query: Query) -> Finding { state_machine.look_up(Engine, query) }
 
 fn wrong_finding() -> never { panic("a query's finding has the same case as the query") }

@@ -11,6 +11,15 @@ pub const options: listener.Options = listener.Options {
 }
 
 pub fn handle_connection(edit connection: listener.Connection) {
+  // The engine is asked just what the analyst asked.
+  claim before engine.statistics(symbol) {
+    last protocol.parse_analyst_line returned line and line == :get(symbol)
+  }
+
+  claim before engine.page(start) {
+    last protocol.parse_analyst_line returned line and line == :list(start)
+  }
+
   loop {
     connection.mark_idle()
     reply = match protocol.parse_analyst_line(connection.read_line(protocol.max_line_size)) {

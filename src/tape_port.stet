@@ -24,6 +24,18 @@ type Session {
 // The connection is closed once something can't be saved. If it went on, a later message could be
 // saved without that one, and SYNC would tell the tape to carry on from beyond the gap.
 pub fn handle_connection(edit connection: listener.Connection, matrix: Matrix) {
+  claim before engine.record(_) { engine.record never failed }
+  claim before engine.highest_seq() { engine.record never failed }
+
+  // SYNC is answered with the engine's number, once every message that was read has been saved.
+  claim before engine.highest_seq() {
+    after Entry.of(_, _) returned _ { engine.record returned _ }
+  }
+
+  claim before protocol.saved_line(seq) {
+    last engine.highest_seq returned highest and highest == seq
+  }
+
   var session = Session {}
   session.serve(edit connection, matrix) catch failure {
     match failure {
