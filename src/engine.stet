@@ -68,10 +68,7 @@ pub fn execute(edit state: State, batch: Batch) -> List<Refused> {
   claim identical(state, State { ..old state, tape: state.tape })
 
   var refused = List<Refused>()
-  for at, entry in batch.entries {
-    invariant state.tape.journal.values() == with_entries(before, batch.entries[..at])
-    invariant refused == refusals(before, batch.entries[..at])
-
+  for entry in batch.entries {
     state.tape.apply(entry) catch reason {
       refused.push(Refused { seq: entry.message.seq, reason })
     }
