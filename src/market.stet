@@ -1,5 +1,5 @@
 // All of the instruments, by symbol.
-import sorted { SortedMap }
+import sorted { Iter, SortedMap }
 import ./instrument { Instrument, Sale, Statistics, are_official }
 import ./message { Seq, Symbol }
 
@@ -90,27 +90,10 @@ pub fn Market.page(self, start: Symbol?, max_rows: Size) -> Page {
   var rows = List<(Symbol, Statistics)>(), remaining = @instruments.iter()
   if start is some(symbol) { remaining = remaining.at_least(symbol) }
   spec all = remaining.entries()
-  proof remaining.is_ascending_when_valid()
-  prove every j in 0..all.size {
-    every i in 0..j { all[i].key < all[j].key }
-  }
-
-  prove every entry in all {
-    if start is some(first) { first <= entry.key }
-  }
-
-  prove every entry in all { identical(@instruments.get(entry.key), some(entry.value)) }
-  prove every name: Symbol {
-    if @is_listed(name, start) {
-      any entry in all { entry.key == name }
-    }
-  }
-
+  proof entries_to_list(self, start, remaining)
   for at, (symbol, instrument) in remaining.pairs() {
     invariant identical(_rest.remaining(), all[at..].map(entry => (entry.key, entry.value)))
-    invariant rows.size <= max_rows
     invariant every row in rows { @is_listed(row.0, start) and row.1 == @statistics(row.0) }
-    invariant every row in rows { are_official(row.1, @standing(row.0)) }
     invariant at == all.size or every row in rows { row.0 < all[at].key }
     invariant every j in 0..rows.size {
       every i in 0..j { rows[i].0 < rows[j].0 }
@@ -120,11 +103,38 @@ pub fn Market.page(self, start: Symbol?, max_rows: Size) -> Page {
       all[i].value.sales.is_empty() or any row in rows { row.0 == all[i].key }
     }
 
-    prove symbol == all[at].key and identical(instrument, all[at].value)
     if instrument.sales.is_empty() { continue }
     if rows.size == max_rows { return Page { rows, next: symbol } }
     rows.push((symbol, instrument.statistics()))
   }
 
   Page { rows, next: none }
+}
+
+// What a page's loop needs to know of the instruments that it goes through.
+proof fn entries_to_list(market: Market, start: Symbol?, remaining: Iter<Symbol, Instrument>) {
+  spec whole = market.instruments.iter()
+  spec all = remaining.entries()
+
+  require identical(remaining, if start is some(first) { whole.at_least(first) } else { whole })
+
+  claim every j in 0..all.size {
+    every i in 0..j { all[i].key < all[j].key }
+  }
+
+  claim every entry in all {
+    if start is some(first) { first <= entry.key }
+  }
+
+  claim every entry in all {
+    identical(market.instruments.get(entry.key), some(entry.value))
+  }
+
+  claim every name: Symbol {
+    if market.is_listed(name, start) {
+      any entry in all { entry.key == name }
+    }
+  }
+
+  remaining.is_ascending_when_valid()  // Without this, the search takes over a minute.
 }
