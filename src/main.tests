@@ -321,6 +321,31 @@ test "a full disk closes the tape's connection, and analysts see only what's sav
   })
 }
 
+test "neither an analyst nor another tape hears of a print until the disk has it" {
+  with_server(() => {
+    expect send_tape(morning) == "SAVED 3\n"
+    connect_to("backup", 7001)
+    set_disk_fault(:slow(10s))
+    expect send_tape(noon) == ""
+    expect send("ann", "GET ACME\n") == "" and send("backup", "SYNC\n") == ""
+
+    set_disk_fault(:ok)
+    wait(1m)
+    expect send("ann", "") == "STAT ACME {statistics_after(6)}\n"
+    expect send("backup", "") == "SAVED 6\n"
+  })
+}
+
+test "an analyst is told that the server is down, and not shown a print that can't be synced" {
+  with_server(() => {
+    expect send_tape(morning) == "SAVED 3\n"
+    set_disk_fault(:error)
+    _ = send_tape(noon)
+    reply = write_bytes("ann", "GET ACME\n", 5m)
+    expect reply.bytes() == "ERR down\n" and reply.is_closed()
+  })
+}
+
 // This runs many times, with a crash, a power loss or a disk fault at each write and sync. The
 // restart inside it writes a snapshot.
 test "whatever fails, what was confirmed or shown is kept, and the tape can go on from SYNC" {
