@@ -39,13 +39,14 @@ that isn't in the matrix grants nothing, and is logged.
     CORRECT seq print-seq price size [code …]       replaces the price, the size and the codes
     SYNC                                            answers SAVED seq, or SAVED - if there's none
 
-Each message has a sequence number of its own. A price has up to eight decimal places, a size is a
-whole number from 1 up, and there are at most four codes. Last is the price of the eligible print
-with the highest sequence number.
+Each message has a sequence number of its own. A price is plain digits with up to eight decimal
+places, such as `10` or `-0.25`. A size is a whole number from 1 up, and there are at most four
+codes. Last is the price of the eligible print with the highest sequence number.
 
 A message that's applied gets no reply. SYNC is answered once everything before it is on disk, with
 the highest number that was applied. After a disconnect, send SYNC and go on from there. It's safe
-to go back further, since a message that was already applied is ignored.
+to go back further, since a message that was already applied is ignored. A tape whose numbers don't
+always rise, or that shares them with another, has to go back to its own last confirmed SYNC.
 
 Any other message changes nothing, is logged, and gets one of these replies:
 
@@ -80,7 +81,7 @@ bytes), `ERR busy` (too many connections) or `ERR down` (it can't save, as when 
 is full). After `ERR down`, a tape should connect again and send SYNC.
 
 ## What's proved
-These hold for every tape, from a parsed message to the statistics in memory:
+These hold for every tape, from a batch of parsed messages to the figures that a query finds:
 - A print that's out of sequence never changes last, and nor does its cancel or its correction.
 - A print's codes give it a right exactly when every one of them has it in the loaded matrix.
 - A new print and then its cancel are both accepted, and leave every instrument's statistics as
@@ -89,9 +90,35 @@ These hold for every tape, from a parsed message to the statistics in memory:
   are the latest, highest and lowest price of the uncancelled prints that are eligible for each.
   A corrected print counts as it was last corrected.
 - A message changes only the print that it's about. One that's repeated or refused changes nothing.
+- Every message of a batch is taken in order, and just the refused ones are reported, each with the
+  reason in the table above.
+- GET finds the statistics of the symbol that was asked for.
+- A page of LIST has every instrument with an uncancelled print, from its start up to its `MORE`
+  symbol or the end, once each and in order, and with the figures that GET would find just then.
+  Only a page of 1,000 has a `MORE`.
+- SYNC's number is the highest that was applied, and it has none only if nothing was. It isn't
+  answered until a save has succeeded since the last message on its connection. Once a save has
+  failed, that connection saves and confirms nothing more.
+- A snapshot's rows restore the messages, the statistics and SYNC's number as they were when it
+  began, even if more messages come while it's written. None of its rows is refused.
+
+The proofs stop at the text of a line on one side, and at Stet's state_machine library on the other,
+which carries batches and queries to the rules, and writes the log and the snapshots. They don't say
+that the server never panics or runs out of memory.
 
 ## What's only tested
-- Reading the matrix, parsing and writing lines, LIST, and the number that SYNC gives.
+- Reading the matrix, and parsing and writing lines.
+- That each line of a connection goes into a batch once and in order, and that each reply is sent.
 - That half a line is never applied, and that a tape can go on after a disconnect.
+- What happens to a tape that doesn't read its replies, and what's logged.
 - That a restart restores whatever was confirmed by SYNC or shown to an analyst, through kills,
   power failures and disk faults.
+- That the whole server agrees with a plain model on random tapes, with repeated and late numbers,
+  restarts and edits to the matrix.
+
+`ERR busy`, and `ERR down` for lack of memory, are neither proved nor tested.
+
+## What's checked as it runs
+Symbols, codes, sizes and numbers are checked against their limits as they're read, from a line or
+from the disk. A restart stops if a saved message is refused, which would take a snapshot that these
+rules didn't write.
