@@ -12,9 +12,9 @@
   instrument, the print's place on the tape or its out-of-sequence flag, so a print that was marked
   out of sequence can never become last.
 - **Who opens the tape's connection?** The tape connects to the listener, as analysts do.
-- **Does the tape read what it's sent?** The spec doesn't say. It's told of each refusal, so one that
-  never reads can lose prints as it closes, as README.md explains. Answering nothing but SYNC would
-  rule that out, but a tape that never sends SYNC would then never hear of a refusal.
+- **Does the tape read what it's sent?** The spec doesn't say. It's told of each refusal, so one
+  that never reads can lose prints as it closes, as README.md explains. Answering nothing but SYNC
+  would rule that out, but a tape that never sends SYNC would then never hear of a refusal.
 
 ## Rules that must always hold
 1. A print marked out of sequence may move high and low, but it never changes last.
@@ -33,7 +33,8 @@
 - Cancels and corrections name the print's own number, and never that of an earlier correction.
 - A symbol or a code is 1 to 64 visible ASCII characters, and case matters, as it does in commands.
 - A price may be zero or negative, and is within about 92 billion of zero. It's never rounded, so
-  one with a ninth decimal place is malformed, even if that's a 0. It's shown without trailing zeros.
+  one with a ninth decimal place is malformed, even if that's a 0. It's shown without trailing
+  zeros.
 - A price has digits on both sides of any point, and no plus sign or exponent. So `.5`, `5.`, `+5`
   and `1e3` are malformed.
 - GET answers for an unknown symbol as it does for one whose prints were all cancelled, and LIST

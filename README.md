@@ -56,7 +56,8 @@ Any other message changes nothing, is logged, and gets one of these replies:
 | `ERR number_in_use seq` | A different message has that number |
 | `ERR no_such_print seq` | No print has the number that it refers to |
 | `ERR already_cancelled seq` | That print was cancelled |
-| `ERR outdated seq` | The correction's number is lower than the print's, or its latest correction's |
+| `ERR outdated seq` | The correction's number is lower than the print's, or its latest correction's
+|
 
 **A tape has to read its replies, or it can lose prints.** If it closes with one unread, its own
 system resets the connection and drops whatever was still on its way, which can be thousands of
@@ -103,8 +104,9 @@ These hold for every tape, from a batch of parsed messages to the figures that a
   began, even if more messages come while it's written. None of its rows is refused.
 
 The proofs stop at the text of a line on one side, and at Stet's state_machine library on the other,
-which carries batches and queries to the rules, and writes the log and the snapshots. They don't say
-that the server never panics or runs out of memory.
+which carries batches and queries to the rules, and writes the log and the snapshots. The calls
+that hand those to it are only tested. No proof says that the server never panics or runs out of
+memory.
 
 ## What's only tested
 - Reading the matrix, and parsing and writing lines.
