@@ -92,6 +92,10 @@ pub fn Market.page(self, start: Symbol?, max_rows: Size) -> Page {
   spec all = remaining.entries()
   proof entries_to_list(self, start, remaining)
   for at, (symbol, instrument) in remaining.pairs() {
+    // These two, and the step below, aren't essential, but they make the proof quick and steady.
+    invariant _rest.is_valid()
+    invariant every row in rows { are_official(row.1, @standing(row.0)) }
+
     invariant identical(_rest.remaining(), all[at..].map(entry => (entry.key, entry.value)))
     invariant every row in rows { @is_listed(row.0, start) and row.1 == @statistics(row.0) }
     invariant at == all.size or every row in rows { row.0 < all[at].key }
@@ -103,6 +107,8 @@ pub fn Market.page(self, start: Symbol?, max_rows: Size) -> Page {
       all[i].value.sales.is_empty() or any row in rows { row.0 == all[i].key }
     }
 
+    // The pair is the entry at this position.
+    prove symbol == all[at].key and identical(instrument, all[at].value)
     if instrument.sales.is_empty() { continue }
     if rows.size == max_rows { return Page { rows, next: symbol } }
     rows.push((symbol, instrument.statistics()))
