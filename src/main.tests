@@ -159,6 +159,16 @@ test "a cancel rolls a print back, even after a restart" {
   })
 }
 
+test "a cancel of a number that's still to come doesn't cancel that print when it's sent again" {
+  with_server(() => {
+    lines = "PRINT 1 ACME 10 1 in\nCANCEL 2 3\nPRINT 3 ACME 99 100 in\nSYNC\n"
+    expect send("tape", lines) == "ERR no_such_print 2\nSAVED 3\n"
+    reply = send_tape(lines)
+    expect statistics("ACME") == "last=99 high=99 low=10 volume=101"
+    expect reply == "ERR outdated 2\nSAVED 3\n"
+  })
+}
+
 test "replies to a burst come in order, and whatever wasn't counted is logged" {
   with_server(() => {
     since = checkpoint()
