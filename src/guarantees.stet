@@ -1,6 +1,7 @@
 // What must never go wrong for an analyst, stated on the statistics that they're shown. The server
 // doesn't call these functions. Each is proved to return true for every tape and every instrument.
 import ./engine { Batch, State }
+import ./history { is_applied_after }
 import ./instrument { Sale, Statistics, are_official, eligible_volume, is_last, sets_last }
 import ./message { Seq, Symbol }
 import ./tape { Entry, Tape }
@@ -43,6 +44,30 @@ spec fn concerns_out_of_sequence_print(tape: Tape, entry: Entry) -> Bool {
         and print.is_out_of_sequence
     }
   }
+}
+
+// A tape whose numbers rise can go back as far as it likes. Whether a message was applied or
+// refused the first time, it changes nothing when it comes again, even under another matrix.
+pub fn resending_changes_nothing(
+  take tape: Tape,
+  first: Entry,
+  later: [Entry],
+  again: Entry,
+) -> Bool {
+  proved require again.message == first.message
+  proved require every entry in later { entry.message.seq > first.message.seq }
+  claim result
+
+  tape.apply(first) catch _ {}
+  for entry in later {
+    invariant not is_applied_after(tape.journal.values(), again)
+
+    tape.apply(entry) catch _ {}
+  }
+
+  before = tape.journal.values()
+  tape.apply(again) catch _ {}
+  tape.journal.values() == before
 }
 
 // A snapshot restores the journal, the statistics and SYNC's number as they were at its start,
