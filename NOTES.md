@@ -23,6 +23,7 @@
 4. Volume is always the summed size of the eligible prints that haven't been cancelled.
 5. Last, high and low always come from the eligible prints that still stand, as last corrected.
 6. No print is counted twice, however often the tape sends it, and half a line is never a print.
+   A tape whose numbers rise changes nothing by sending any message again.
 7. A restart loses nothing that the tape was told is saved, or that an analyst was shown.
 
 ## Other rules that a user would notice

@@ -56,7 +56,7 @@ Any other message changes nothing, is logged, and gets one of these replies:
 | `ERR number_in_use seq` | A different message has that number |
 | `ERR no_such_print seq` | No print has the number that it refers to |
 | `ERR already_cancelled seq` | That print was cancelled |
-| `ERR outdated seq` | The correction's number is lower than the print's, or its latest correction's |
+| `ERR outdated seq` | Its number is lower than its print's, or a correction's is lower than the latest one's |
 
 **A tape has to read its replies, or it can lose prints.** If it closes with one unread, its own
 system resets the connection and drops whatever was still on its way, which can be thousands of

@@ -39,7 +39,7 @@ pub State is state_machine.InRows {
   }
 
   fn restore(edit self, entry: Entry) {
-    @tape.apply(entry) catch _ { refused_on_restore() }
+    @tape.append(entry) catch _ { refused_on_restore() }
   }
 }
 

@@ -23,3 +23,13 @@ test "a snapshot holds the tape as it was at its start, though messages come whi
     == Statistics { last: 9, high: 11, low: 9, volume: 12 }
   expect restored.tape.highest_seq == 6
 }
+
+test "a saved cancel still counts, though it has a lower number than its print" {
+  var restored = State.new()
+  for row in batch(["PRINT 1 A 10 1 in", "PRINT 3 A 99 100 in", "CANCEL 2 3"]).entries {
+    restored.restore(row)
+  }
+
+  expect restored.tape.market.statistics("A")
+    == Statistics { last: 10, high: 10, low: 10, volume: 1 }
+}

@@ -6,11 +6,11 @@ import ./instrument { Sale, Statistics, are_official, eligible_volume, is_last, 
 import ./message { Seq, Symbol }
 import ./tape { Entry, Tape }
 
-// A new print and its cancel are both accepted, and leave every statistic as it was.
+// A new print and its later cancel are both accepted, and leave every statistic as it was.
 pub fn cancel_undoes_print(take tape: Tape, print: Entry, cancel: Entry, symbol: Symbol) -> Bool {
   require print.message.report is :print(_) and cancel.message.report == :cancel(print.message.seq)
   require not tape.journal.has(print.message.seq) and not tape.journal.has(cancel.message.seq)
-  require cancel.message.seq != print.message.seq
+  require cancel.message.seq > print.message.seq
   claim succeeds and result
 
   spec sales_before = tape.market.standing(symbol)

@@ -37,8 +37,8 @@ pub spec fn refusal_after(history: [Entry], entry: Entry) -> Refusal? {
       named = numbered(history, target) else return :no_such_print
       :print(print) = named.message.report else return :no_such_print
       sale = sale_after(history, print.symbol, target) else return :already_cancelled
-      is_outdated = entry.message.report is :correct(_, _) and entry.message.seq < sale.as_of
-      if is_outdated { :outdated } else { none }
+      lowest = if entry.message.report is :correct(_, _) { sale.as_of } else { target }
+      if entry.message.seq < lowest { :outdated } else { none }
     }
   }
 }
@@ -59,7 +59,13 @@ pub spec fn with_entries(history: [Entry], entries: [Entry]) -> [Entry] {
   with_entry(with_entries(history, entries[..entries.size - 1]), last)
 }
 
-// Says that each message would be applied again, if they all came again in the same order.
+// Says that the entry could be saved next, by this build or by one that took an outdated cancel.
+pub spec fn can_follow(history: [Entry], entry: Entry) -> Bool {
+  is_applied_after(history, entry)
+    or (entry.message.report is :cancel(_) and refusal_after(history, entry) == :outdated)
+}
+
+// Says that a restart would take each message, in the same order.
 pub spec fn can_be_replayed(history: [Entry]) -> Bool {
-  every at in 0..history.size { is_applied_after(history[..at], history[at]) }
+  every at in 0..history.size { can_follow(history[..at], history[at]) }
 }

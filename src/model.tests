@@ -133,6 +133,7 @@ fn Model.receive(edit self, sent: Sent) -> Text? {
     :cancel(target) | :correct(target, _) => {
       at = @prints.find_where(print => print.seq == target) else return "no_such_print"
       if @prints[at].is_cancelled { return "already_cancelled" }
+      if sent.seq < target { return "outdated" }
       if sent.report is :correct(_, terms) {
         if sent.seq < @prints[at].as_of { return "outdated" }
         @prints[at] = ModelPrint { ..@prints[at], terms, edition: @edition, as_of: sent.seq }

@@ -1,6 +1,6 @@
 // Everything that the tape has reported, and the rules for taking in one more message.
 import bytes { Bytes }
-import ./history { can_be_replayed, numbered, refusal_after, sale_after, with_entry }
+import ./history { can_be_replayed, can_follow, numbered, refusal_after, sale_after, with_entry }
 import ./instrument { Sale }
 import ./market { Market, differs_only_by }
 import ./matrix { Matrix, Rights }
@@ -51,6 +51,7 @@ pub type Tape {
   claim can_be_replayed(@journal.values())
 
   // Whatever counts toward an instrument was printed for it, and still has the flag it came with.
+  // No correction is numbered before its print.
   claim every symbol: Symbol {
     every seq: Seq {
       if @market.standing(symbol).get(seq) is some(sale) {
@@ -58,6 +59,7 @@ pub type Tape {
           and entry.message.report is :print(print)
           and print.symbol == symbol
           and print.is_out_of_sequence == sale.is_out_of_sequence
+          and sale.as_of >= seq
       }
     }
   }
@@ -67,7 +69,7 @@ pub type Refusal =
   | number_in_use
   | no_such_print
   | already_cancelled
-  | outdated  // The correction has a lower number than what it would replace.
+  | outdated  // It has a lower number than its print, or than the correction that it would replace.
 
 pub fn Tape.new() -> Tape {
   claim result.journal.is_empty()
@@ -104,6 +106,23 @@ pub fn Tape.apply(edit self, entry: Entry) fails Refusal {
     fail Refusal.number_in_use
   }
 
+  if entry.message.report is :cancel(target) and seq < target {
+    _ = @find_standing(target)  // Its reasons come first.
+    fail Refusal.outdated
+  }
+
+  @append(entry)
+}
+
+// A restart calls this directly. An older build may have saved a cancel with a lower number than
+// its print, and that still counts, since a restart never changes a statistic.
+pub fn Tape.append(edit self, entry: Entry) fails Refusal {
+  claim if can_follow((old @journal).values(), entry) {
+    succeeds and @journal.values() == (old @journal).values() + [entry]
+  }
+
+  seq = entry.message.seq
+  if @journal.has(seq) { fail Refusal.number_in_use }
   change = @change_for(entry)
   @market.set(change.symbol, change.print, change.sale)
   @journal[seq] = entry
@@ -151,6 +170,7 @@ pub spec fn takes_effect(before: Tape, after: Tape, entry: Entry, is_accepted: B
     }
     :cancel(target) => {
       (symbol, _) = standing_print(before, target) else return not is_accepted
+      if entry.message.seq < target { return not is_accepted }
       is_accepted and differs_only_by(before.market, after.market, symbol, target, none)
     }
     :correct(target, trade) => {

@@ -107,6 +107,13 @@ test "a message that's refused is told why" {
   expect tape.market.statistics("A") == Statistics { last: 10, high: 10, low: 10, volume: 5 }
 }
 
+test "a cancel has to be numbered after its print, but not after the print's corrections" {
+  var tape = tape_after(["PRINT 5 A 10 5 in", "CORRECT 7 5 11 5"])
+  expect tape.apply(entry("CANCEL 4 5")) fails :outdated
+  tape.apply(entry("CANCEL 6 5"))
+  expect tape.market.statistics("A") == Statistics {}
+}
+
 test "the tape agrees with a plain model after every message" (steps: List<Step>) {
   var tape = Tape.new(), model = Model.new()
   for step in steps {
