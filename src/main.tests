@@ -346,6 +346,27 @@ test "neither an analyst nor another tape hears of a print until the disk has it
   })
 }
 
+test "a tape that has sent SYNC isn't kept from a reply while later messages wait for the disk" {
+  with_server(() => {
+    expect send_tape(morning) == "SAVED 3\n"
+    set_disk_fault(:slow(10s))
+    (line, reply) =
+      each(("SYNC", "SAVED 4\n"), ("CANCEL 5 0\nSYNC", "ERR no_such_print 5\nSAVED 4\n"))
+    lines = "PRINT 4 ACME 9 1 in\n{line}\nPRINT 6 ACME 9 1 in\nSYNC\n"
+    expect write_bytes("tape", lines, 15s).bytes().utf8_lossy() == reply
+    expect write_bytes("tape", "", 15s).bytes() == "SAVED 6\n"
+  })
+}
+
+test "an analyst isn't kept from a reply while a later query waits for the disk" {
+  with_server(() => {
+    set_disk_fault(:slow(10s))
+    expect send_tape(morning) == ""
+    expect send("ann", "GET\nGET ACME\n") == "ERR malformed\n"
+    expect write_bytes("ann", "", 15s).bytes() == "STAT ACME {statistics_after(3)}\n"
+  })
+}
+
 test "an analyst is told that the server is down, and not shown a print that can't be synced" {
   with_server(() => {
     expect send_tape(morning) == "SAVED 3\n"
