@@ -34,5 +34,6 @@ pub fn handle_connection(edit connection: listener.Connection) {
     }
 
     connection.send(reply)
+    connection.flush()  // The next query may have to wait for the disk.
   }
 }

@@ -10,15 +10,20 @@ import ./protocol { has_whole_line, max_line_size }
 const pause = 100ms  // A tape that's silent for this long is taken to have no backlog.
 const max_held_size = 64 << 10
 
-pub type Replies { held: Text = "", is_tape_reading: Bool = false }
+pub type Replies {
+  held: Text = "",
+  is_tape_reading: Bool = false,
+  // Why they can't be sent any more. It's kept, so that the lines that were read are still saved.
+  pub readonly failure: listener.EndReason? = none,
+}
 
 pub fn Replies.new() -> Replies { Replies {} }
 
 // From now on, nothing is held back.
 pub fn Replies.expect_reading(edit self) { @is_tape_reading = true }
 
-pub fn Replies.add(edit self, edit connection: listener.Connection, line: Str) {
-  @held.add(line)
+pub fn Replies.add(edit self, edit connection: listener.Connection, lines: Str) {
+  @held.add(lines)
   if @is_tape_reading or @held.size > max_held_size { @send_held(edit connection) }
 }
 
@@ -34,6 +39,12 @@ pub fn Replies.send_if_paused(edit self, edit connection: listener.Connection) {
 }
 
 pub fn Replies.send_held(edit self, edit connection: listener.Connection) {
-  if @held.is_empty() { return }
-  connection.send(replace(edit @held, ""))
+  lines = replace(edit @held, "")
+  if lines.is_empty() or @failure is not none { return }
+  {
+    connection.send(lines)
+    connection.flush()  // Otherwise they may wait until later messages are saved.
+  } catch reason {
+    @failure = reason
+  }
 }

@@ -9,7 +9,7 @@ import ./protocol { TapeLine, has_whole_line, max_line_size }
 import ./replies { Replies }
 import ./tape { Entry }
 
-const max_batch_size = 4096
+const max_burst_size = 4096
 
 pub const options: listener.Options = listener.Options {
   idle_timeout: forever,  // A market can be quiet for any length of time.
@@ -70,34 +70,51 @@ fn Session.log_cut_off(self, reason: listener.EndReason) {
 
 // Messages that arrive together are saved together, so that they share one wait for the disk.
 fn Session.serve(edit self, edit connection: listener.Connection, matrix: Matrix) {
-  var batch = List<Entry>()
   loop {
-    if batch.is_empty() { connection.mark_idle() }
+    connection.mark_idle()
     @replies.send_if_paused(edit connection)
-    text = connection.read_line(max_line_size)
-    line = protocol.parse_tape_line(text)
-    if line is :message(message) {
-      batch.push(Entry.of(message, matrix))
-      if batch.size < max_batch_size and has_whole_line(connection.buffered()) { continue }
+    if @replies.failure is some(reason) { fail reason }
+    var batch = List<Entry>()
+    for text in read_burst(edit connection) {
+      line = protocol.parse_tape_line(text)
+      if line is :message(message) {
+        batch.push(Entry.of(message, matrix))
+        continue
+      }
+
+      if not batch.is_empty() { @save(edit connection, replace(edit batch, []), matrix) }
+      match line {
+        :message(_) | :blank => {}
+        :sync => {
+          @replies.expect_reading()
+          @replies.add(edit connection, protocol.saved_line(engine.highest_seq()))
+        }
+        :malformed => {
+          Log.line("skipped a malformed line from the tape: {text.utf8_lossy()}")
+          @replies.add(edit connection, "ERR malformed\n")
+        }
+        :foreign => {
+          Log.line(
+            "closed the tape's connection at a line that isn't a command: {text.utf8_lossy()}"
+          )
+          return @replies.add(edit connection, "ERR unknown_command\n")
+        }
+      }
     }
 
-    if not batch.is_empty() { @save(edit connection, replace(edit batch, []), matrix) }
-    match line {
-      :message(_) | :blank => {}
-      :sync => {
-        @replies.expect_reading()
-        @replies.add(edit connection, protocol.saved_line(engine.highest_seq()))
-      }
-      :malformed => {
-        Log.line("skipped a malformed line from the tape: {text.utf8_lossy()}")
-        @replies.add(edit connection, "ERR malformed\n")
-      }
-      :foreign => {
-        Log.line("closed the tape's connection at a line that isn't a command: {text.utf8_lossy()}")
-        return @replies.add(edit connection, "ERR unknown_command\n")
-      }
-    }
+    if not batch.is_empty() { @save(edit connection, batch, matrix) }
   }
+}
+
+// Waits for a line, and returns it with those that came with it. They're all taken before any is
+// answered, since nothing more can be read once a reply has failed.
+fn read_burst(edit connection: listener.Connection) -> List<List<u8>> {
+  var lines: List<List<u8>> = [connection.read_line(max_line_size)]
+  while lines.size < max_burst_size and has_whole_line(connection.buffered()) {
+    lines.push(connection.read_line(max_line_size))
+  }
+
+  lines
 }
 
 fn Session.save(
@@ -110,10 +127,13 @@ fn Session.save(
   last_seq = batch.last()?.message.seq
   refusals = engine.record(batch)
   @last_seq = last_seq
+  var lines = ""
   for refused in refusals {
     Log.line("refused message {refused.seq} from the tape: {refused.reason.name}")
-    @replies.add(edit connection, protocol.refusal_line(refused.seq, refused.reason))
+    lines.add(protocol.refusal_line(refused.seq, refused.reason))
   }
+
+  @replies.add(edit connection, lines)
 }
 
 fn log_unlisted_codes(batch: [Entry], matrix: Matrix) {

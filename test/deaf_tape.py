@@ -48,6 +48,12 @@ def refusal_in_a_burst_loses_nothing():
     assert "cut off" not in LOG.read_text()
 
 
+def failed_reply_loses_no_line_that_came_with_it():
+    with connect(TAPE_PORT) as tape:
+        tape.sendall(prints("C", 50_000, 50_100).replace("\n", "\nSYNC\n").encode())
+    wait_for(lambda: volume("C") == 100)
+
+
 def unread_reply_is_logged_and_sync_recovers():
     first, end = 100_000, 100_000 + COUNT
     with connect(TAPE_PORT) as tape:
@@ -69,6 +75,7 @@ try:
     assert server.stdout.readline() and server.stdout.readline(), "the server didn't start"
     refusal_in_a_burst_loses_nothing()
     unread_reply_is_logged_and_sync_recovers()
+    failed_reply_loses_no_line_that_came_with_it()
 finally:
     server.kill()
     server.wait()
