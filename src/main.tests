@@ -346,6 +346,16 @@ test "neither an analyst nor another tape hears of a print until the disk has it
   })
 }
 
+test "prints that come together share one wait for the disk, whatever lies between them" {
+  with_server(() => {
+    set_disk_fault(:slow(10s))
+    (width, between, reply) = each((0, "\n", ""), (0, "PRINT\n", "ERR malformed\n"), (1024, "", ""))
+    prints = List.filled_by(3, seq => "PRINT {seq} ACME 10 1 in".pad_end(width) + "\n{between}")
+    expect write_bytes("tape", "{prints.join("")}SYNC\n", 15s).bytes().utf8_lossy()
+      == "{reply.repeat(3)}SAVED 2\n"
+  })
+}
+
 test "a tape that has sent SYNC isn't kept from a reply while later messages wait for the disk" {
   with_server(() => {
     expect send_tape(morning) == "SAVED 3\n"
