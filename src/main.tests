@@ -460,3 +460,29 @@ test "the server agrees with a plain model, through restarts and edits to the ma
     }
   })
 }
+
+// A line of any kind but SYNC that leaves the connection open, and how it's laid out.
+type LineKind = step(Step) | blank | malformed
+data DrawnLine { kind: LineKind, is_longest: Bool, has_crlf: Bool }
+type DrawnLines = List<DrawnLine> where it.size <= 12
+
+test "any burst waits for the disk once, and its replies come in order" (drawn: DrawnLines) {
+  with_server(() => {
+    var model = Model.new(), lines = "", replies = ""
+    for line in drawn {
+      (text, reply) = match line.kind {
+        :step(step) if step is not :edit_matrix => model.take_step(step)
+        :malformed => ("PRINT", "ERR malformed\n")
+        else => ("", "")
+      }
+
+      lines.add(text.trim_end().pad_end(if line.is_longest { 1024 } else { 0 }))
+      lines.add(if line.has_crlf { "\r\n" } else { "\n" })
+      replies.add(reply)
+    }
+
+    set_disk_fault(:slow(10s), optional: true)
+    expect write_bytes("tape", "{lines}SYNC\n", 15s).bytes().utf8_lossy()
+      == replies + model.reply_to_sync()
+  })
+}
