@@ -47,7 +47,7 @@ pub fn refused_on_restore() -> never { panic("the journal has only messages that
 
 // A batch is one command, so a crash or a full disk keeps all of it or none.
 pub data Batch is Bytes { entries: List<Entry> }
-pub data Refused { seq: Seq, reason: Refusal }
+pub data Refused { position: Size, seq: Seq, reason: Refusal }  // Its position is in the batch.
 pub data NoRefusal {}  // A batch as a whole is never refused.
 
 pub type Query = statistics(Symbol) | page(start: Symbol?) | highest_seq
@@ -68,9 +68,9 @@ pub fn execute(edit state: State, batch: Batch) -> List<Refused> {
   claim identical(state, State { ..old state, tape: state.tape })
 
   var refused = List<Refused>()
-  for entry in batch.entries {
+  for position, entry in batch.entries {
     state.tape.apply(entry) catch reason {
-      refused.push(Refused { seq: entry.message.seq, reason })
+      refused.push(Refused { position, seq: entry.message.seq, reason })
     }
   }
 
@@ -83,7 +83,7 @@ spec fn refusals(history: [Entry], entries: [Entry]) -> [Refused] {
   earlier = entries[..entries.size - 1]
   reason =
     refusal_after(with_entries(history, earlier), last) else return refusals(history, earlier)
-  refusals(history, earlier) + [Refused { seq: last.message.seq, reason }]
+  refusals(history, earlier) + [Refused { position: earlier.size, seq: last.message.seq, reason }]
 }
 
 fn look_up(state: State, query: Query) -> Finding {

@@ -7,7 +7,10 @@ import ./tape { Refusal }
 pub const max_line_size = 1024
 
 // Says whether the next line can be read without waiting, and without being too long.
-pub fn has_whole_line(buffered: [u8]) -> Bool { buffered.first_items(max_line_size).has('\n') }
+pub fn has_whole_line(buffered: [u8]) -> Bool {
+  end = buffered.find('\n') else return false
+  end <= max_line_size or buffered[max_line_size..].starts_with("\r\n")
+}
 
 // A line is :malformed if it starts with a command and goes wrong later. It's :foreign if it
 // doesn't start with one, and then its sender may be speaking some other protocol.

@@ -75,6 +75,13 @@ test "statistics are written exactly, without trailing zeros" {
     == "STAT CL last=100 high=100.00000001 low=-37.63 volume=1180591620717411303424\n"
 }
 
+test "a line is whole once its end has come, unless it's too long" {
+  ending = each("\n", "\r\n")
+  expect has_whole_line(ending) and has_whole_line("x".repeat(1024) + ending)
+  expect not has_whole_line("x".repeat(1025) + ending)
+  expect not has_whole_line("x".repeat(each(0, 1024)) + ending.trim_suffix("\n"))
+}
+
 test "any bytes can be parsed" (line: List<u8>) {
   _ = parse_tape_line(concat([each("", "PRINT ", "PRINT 1 ACME "), line]))
   _ = parse_analyst_line(concat([each("", "GET "), line]))

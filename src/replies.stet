@@ -3,9 +3,8 @@
 // If a tape closes its connection with a reply unread, its own system resets the connection, and
 // drops the prints that it had yet to transmit. So a tape that may not be reading is left
 // unanswered for as long as it's busy sending.
-import tasks
 import server/listener
-import ./protocol { has_whole_line, max_line_size }
+import ./burst
 
 const pause = 100ms  // A tape that's silent for this long is taken to have no backlog.
 const max_held_size = 64 << 10
@@ -29,13 +28,8 @@ pub fn Replies.add(edit self, edit connection: listener.Connection, lines: Str) 
 
 // Waits until the next line can be read. If the tape pauses first, it sends what's held instead.
 pub fn Replies.send_if_paused(edit self, edit connection: listener.Connection) {
-  while not @held.is_empty()
-      and not has_whole_line(connection.buffered())
-      and connection.buffered_size() < max_line_size {
-    if connection.wait_for_more_input_or(tasks.Notify.new(), pause, () => false) is :timed_out {
-      @send_held(edit connection)
-    }
-  }
+  if @held.is_empty() or burst.has_line_within(edit connection, pause) { return }
+  @send_held(edit connection)
 }
 
 pub fn Replies.send_held(edit self, edit connection: listener.Connection) {

@@ -2,14 +2,13 @@
 // to know what's saved sends SYNC.
 import error
 import server/listener
+import ./burst { Burst }
 import ./engine
 import ./matrix { Matrix }
 import ./message { Code, Seq }
-import ./protocol { TapeLine, has_whole_line, max_line_size }
+import ./protocol
 import ./replies { Replies }
 import ./tape { Entry }
-
-const max_burst_size = 4096
 
 pub const options: listener.Options = listener.Options {
   idle_timeout: forever,  // A market can be quiet for any length of time.
@@ -68,32 +67,42 @@ fn Session.log_cut_off(self, reason: listener.EndReason) {
   }
 }
 
-// Messages that arrive together are saved together, so that they share one wait for the disk.
+// The lines that have been read, and are still to be saved and answered.
+type Pending {
+  entries: List<Entry> = [],
+  malformed_at: List<Size> = [],  // For each malformed line, how many entries came before it.
+}
+
+// Messages that arrive together are saved together, so that they share one wait for the disk. Only
+// a SYNC between them makes another.
 fn Session.serve(edit self, edit connection: listener.Connection, matrix: Matrix) {
   loop {
     connection.mark_idle()
     @replies.send_if_paused(edit connection)
     if @replies.failure is some(reason) { fail reason }
-    var batch = List<Entry>()
-    for text in read_burst(edit connection) {
-      line = protocol.parse_tape_line(text)
-      if line is :message(message) {
-        batch.push(Entry.of(message, matrix))
-        continue
+
+    // All of them are read before any is answered, since reads fail once a reply has.
+    Burst { lines, ending } = burst.read(edit connection)
+    var pending = Pending {}
+    for text in lines {
+      invariant if pending.entries.is_empty() {
+        after Entry.of(_, _) returned _ { engine.record returned _ }
       }
 
-      if not batch.is_empty() { @save(edit connection, replace(edit batch, []), matrix) }
-      match line {
-        :message(_) | :blank => {}
+      match protocol.parse_tape_line(text) {
+        :message(message) => pending.entries.push(Entry.of(message, matrix))
+        :blank => {}
+        :malformed => {
+          Log.line("skipped a malformed line from the tape: {text.utf8_lossy()}")
+          pending.malformed_at.push(pending.entries.size)
+        }
         :sync => {
+          @save(edit connection, replace(edit pending, Pending {}), matrix)
           @replies.expect_reading()
           @replies.add(edit connection, protocol.saved_line(engine.highest_seq()))
         }
-        :malformed => {
-          Log.line("skipped a malformed line from the tape: {text.utf8_lossy()}")
-          @replies.add(edit connection, "ERR malformed\n")
-        }
         :foreign => {
+          @save(edit connection, pending, matrix)
           Log.line(
             "closed the tape's connection at a line that isn't a command: {text.utf8_lossy()}"
           )
@@ -102,38 +111,32 @@ fn Session.serve(edit self, edit connection: listener.Connection, matrix: Matrix
       }
     }
 
-    if not batch.is_empty() { @save(edit connection, batch, matrix) }
+    @save(edit connection, pending, matrix)
+    if ending is some(reason) { fail reason }
   }
 }
 
-// Waits for a line, and returns it with those that came with it. They're all taken before any is
-// answered, since nothing more can be read once a reply has failed.
-fn read_burst(edit connection: listener.Connection) -> List<List<u8>> {
-  var lines: List<List<u8>> = [connection.read_line(max_line_size)]
-  while lines.size < max_burst_size and has_whole_line(connection.buffered()) {
-    lines.push(connection.read_line(max_line_size))
-  }
-
-  lines
-}
-
+// Saves the entries, and then answers the lines that weren't applied, in the order they came.
 fn Session.save(
   edit self,
   edit connection: listener.Connection,
-  take batch: List<Entry>,
+  take pending: Pending,
   matrix: Matrix,
 ) {
-  log_unlisted_codes(batch, matrix)
-  last_seq = batch.last()?.message.seq
-  refusals = engine.record(batch)
-  @last_seq = last_seq
-  var lines = ""
-  for refused in refusals {
-    Log.line("refused message {refused.seq} from the tape: {refused.reason.name}")
-    lines.add(protocol.refusal_line(refused.seq, refused.reason))
+  // The sort is stable, so a malformed line stays ahead of the entry that came next.
+  var answers: List<(Size, Text)> = pending.malformed_at.map(at => (at, "ERR malformed\n"))
+  if pending.entries.last()?.message.seq is some(last_seq) {
+    log_unlisted_codes(pending.entries, matrix)
+    for refused in engine.record(take pending.entries) {
+      Log.line("refused message {refused.seq} from the tape: {refused.reason.name}")
+      answers.push((refused.position, protocol.refusal_line(refused.seq, refused.reason)))
+    }
+
+    @last_seq = last_seq
   }
 
-  @replies.add(edit connection, lines)
+  answers.sort_by(answer => answer.0)
+  @replies.add(edit connection, answers.map(answer => answer.1).join(""))
 }
 
 fn log_unlisted_codes(batch: [Entry], matrix: Matrix) {
