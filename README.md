@@ -116,8 +116,8 @@ memory.
   power failures and disk faults.
 - That the whole server agrees with a plain model on random tapes, with repeated and late numbers,
   restarts and edits to the matrix.
-
-`ERR busy`, and `ERR down` for lack of memory, are neither proved nor tested.
+- That too many analysts get `ERR busy` and don't shut the tape out, and that full memory gives the
+  tape `ERR down` and loses nothing that was confirmed.
 
 ## What's checked as it runs
 Symbols, codes, sizes and numbers are checked against their limits as they're read, from a line or

@@ -1,0 +1,80 @@
+#!/usr/bin/env python3
+"""Runs the built server out of connections and out of memory, which a simulated one never is.
+PROGRAM is the server, and PORT is the first of two free ports."""
+import os
+import resource
+import socket
+import subprocess
+from contextlib import contextmanager
+from pathlib import Path
+
+TAPE_PORT = int(os.environ["PORT"])
+QUERY_PORT = TAPE_PORT + 1
+MATRIX_FILE = Path(__file__).resolve().parent.parent / "matrix.csv"
+MAX_FILES = 256
+
+
+@contextmanager
+def server(folder, memory):
+    process = subprocess.Popen(
+        [os.environ["PROGRAM"], f"--tape=127.0.0.1:{TAPE_PORT}", f"--query=127.0.0.1:{QUERY_PORT}",
+         f"--matrix={MATRIX_FILE}", f"--data={folder}"],
+        stdout=subprocess.PIPE, env={**os.environ, "STET_MEMORY": memory},
+        preexec_fn=lambda: resource.setrlimit(resource.RLIMIT_NOFILE, (MAX_FILES, MAX_FILES)))
+    try:
+        assert process.stdout.readline() and process.stdout.readline(), "the server didn't start"
+        yield
+    finally:
+        process.kill()
+        process.wait()
+
+
+class Client:
+    def __init__(self, port):
+        self.socket = socket.create_connection(("127.0.0.1", port), timeout=60)
+        self.replies = self.socket.makefile()
+
+    def ask(self, text):
+        self.socket.sendall(text.encode())
+        return self.replies.readline()
+
+
+def prints_and_sync(start, end):
+    return "".join(f"PRINT {seq} A 10 1 in\n" for seq in range(start, end)) + "SYNC\n"
+
+
+def expect_prints(count):
+    assert Client(TAPE_PORT).ask("SYNC\n") == f"SAVED {count - 1}\n"
+    assert Client(QUERY_PORT).ask("GET A\n") == f"STAT A last=10 high=10 low=10 volume={count}\n"
+
+
+def too_many_analysts_dont_shut_the_tape_out():
+    with server("busy", "1G"):
+        analysts = [Client(QUERY_PORT)]
+        while (reply := analysts[-1].ask("GET A\n")).startswith("STAT "):
+            assert len(analysts) < MAX_FILES
+            analysts.append(Client(QUERY_PORT))
+        assert reply == "ERR busy\n", reply
+        assert Client(TAPE_PORT).ask(prints_and_sync(0, 1)) == "SAVED 0\n"
+        assert analysts[0].ask("GET A\n") == "STAT A last=10 high=10 low=10 volume=1\n"
+
+
+def full_memory_loses_nothing_that_was_confirmed():
+    step, confirmed = 1000, 0
+    with server("full", "64M"):
+        tape = Client(TAPE_PORT)
+        while (reply := tape.ask(prints_and_sync(confirmed, confirmed + step))) != "ERR down\n":
+            confirmed += step
+            assert reply == f"SAVED {confirmed - 1}\n" and confirmed < 1_000_000, reply
+        count = int(Client(TAPE_PORT).ask("SYNC\n").split()[1]) + 1
+        assert 0 < confirmed <= count < confirmed + step
+        expect_prints(count)
+
+    with server("full", "1G"):
+        expect_prints(count)
+        assert Client(TAPE_PORT).ask(prints_and_sync(count, 2 * count)) == f"SAVED {2 * count - 1}\n"
+        expect_prints(2 * count)
+
+
+too_many_analysts_dont_shut_the_tape_out()
+full_memory_loses_nothing_that_was_confirmed()
