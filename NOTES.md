@@ -1,6 +1,18 @@
 # Notes
 
 ## Open questions about the spec
+- **Does the tape read what it's sent?** The spec doesn't say. It's told of each refusal, so one
+  that never reads can lose prints as it closes, as README.md explains. One unread refusal cost
+  about 14,000 of a closing burst of 20,000. Answering nothing but SYNC would rule that out, and is
+  the better choice if the real tape only writes. But a tape that never sends SYNC would then never
+  hear of a refusal.
+- **May the tape send other kinds of message, such as a halt?** It's taken not to. A line that isn't
+  a command closes the connection, so a tape that goes on from SYNC stops at that line every time,
+  until it's taken out. Skipping it as malformed would keep the tape going, but would let through
+  the commands in some other protocol's request.
+- **Can a sequence number be far too high?** It's believed. That print then stays last until it's
+  cancelled, by a still higher number, and SYNC answers with that number for the rest of the day.
+  Refusing it would take a limit on gaps, which the spec doesn't give.
 - **When does a trading day end?** The spec doesn't say, so nothing resets by itself. One data
   folder holds one run of sequence numbers, and a new day needs a new folder.
 - **What does a code that isn't in the matrix grant?** Nothing. The print is still recorded, so the
@@ -12,9 +24,6 @@
   instrument, the print's place on the tape or its out-of-sequence flag, so a print that was marked
   out of sequence can never become last.
 - **Who opens the tape's connection?** The tape connects to the listener, as analysts do.
-- **Does the tape read what it's sent?** The spec doesn't say. It's told of each refusal, so one
-  that never reads can lose prints as it closes, as README.md explains. Answering nothing but SYNC
-  would rule that out, but a tape that never sends SYNC would then never hear of a refusal.
 
 ## Rules that must always hold
 1. A print marked out of sequence may move high and low, but it never changes last.
@@ -42,4 +51,5 @@
   leaves both out. Each page of a listing is of one moment, but the tape goes on between pages.
 - A line ends with LF or CR LF. A blank one is ignored, so it can serve as a heartbeat.
 - Several tapes may be connected at once, and they share one run of sequence numbers.
-- A tape may be silent for any length of time. An analyst is disconnected after an idle hour.
+- A tape may be silent for any length of time. An analyst is disconnected after an idle hour. When a
+  port is full, a connection that has never sent anything gives its place to a new one.

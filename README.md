@@ -45,8 +45,9 @@ codes. Last is the price of the eligible print with the highest sequence number.
 
 A message that's applied gets no reply. SYNC is answered once everything before it is on disk, with
 the highest number that was applied. After a disconnect, send SYNC and go on from there. It's safe
-to go back further, since a message that was already applied is ignored. A tape whose numbers don't
-always rise, or that shares them with another, has to go back to its own last confirmed SYNC.
+to go back further: a message that was applied is ignored, and one that was refused is refused
+again. A tape whose numbers don't always rise, or that shares them with another, has to go back to
+its own last confirmed SYNC, and a message that came before its print may be applied this time.
 
 Any other message changes nothing, is logged, and gets one of these replies:
 
@@ -84,12 +85,14 @@ is full). After `ERR down`, a tape should connect again and send SYNC.
 These hold for every tape, from a batch of parsed messages to the figures that a query finds:
 - A print that's out of sequence never changes last, and nor does its cancel or its correction.
 - A print's codes give it a right exactly when every one of them has it in the loaded matrix.
-- A new print and then its cancel are both accepted, and leave every instrument's statistics as
-  they were.
+- A new print and then its cancel, with a new and higher number, are both accepted, and leave every
+  instrument's statistics as they were.
 - Volume is the summed size of the eligible prints that haven't been cancelled. Last, high and low
   are the latest, highest and lowest price of the uncancelled prints that are eligible for each.
   A corrected print counts as it was last corrected.
 - A message changes only the print that it's about. One that's repeated or refused changes nothing.
+- If only higher numbers have come since a message, sending it again changes nothing, even if it was
+  refused the first time.
 - Every message of a batch is taken in order, and just the refused ones are reported, each with the
   reason in the table above.
 - GET finds the statistics of the symbol that was asked for.
@@ -110,6 +113,8 @@ memory.
 ## What's only tested
 - Reading the matrix, and parsing and writing lines.
 - That each line of a connection goes into a batch once and in order, and that each reply is sent.
+- That lines which come together share one wait for the disk, unless a SYNC is between them, and
+  that SYNC's answer doesn't wait for the lines after it.
 - That half a line is never applied, and that a tape can go on after a disconnect.
 - What happens to a tape that doesn't read its replies, and what's logged.
 - That a restart restores whatever was confirmed by SYNC or shown to an analyst, through kills,
