@@ -57,7 +57,7 @@ Any other message changes nothing, is logged, and gets one of these replies:
 | `ERR number_in_use seq` | A different message has that number |
 | `ERR no_such_print seq` | No print has the number that it refers to |
 | `ERR already_cancelled seq` | That print was cancelled |
-| `ERR outdated seq` | Its number is lower than its print's, or a correction's is lower than the latest one's |
+| `ERR outdated seq` | It's numbered before its print, or it's a correction before the latest one |
 
 **A tape has to read its replies, or it can lose prints.** If it closes with one unread, its own
 system resets the connection and drops whatever was still on its way, which can be thousands of
