@@ -274,6 +274,33 @@ test "LIST gives the instruments that have prints, in order, a thousand at a tim
   })
 }
 
+// ## A tape that may not be reading
+
+test "a tape hears nothing until its first SYNC, and from then on is answered at once" {
+  with_server(() => {
+    expect send_tape("PRINT 20001 ACME 10 1 in\n") == ""
+    expect send_tape("CANCEL 20002 0\nPRINT x\n") == ""
+    expect send("tape", "SYNC\n") == "ERR no_such_print 20002\nERR malformed\nSAVED 20001\n"
+    expect send("tape", "CANCEL 20003 0\n") == "ERR no_such_print 20003\n"
+  })
+}
+
+test "before its first SYNC, a tape's first thousand refusals are kept, and the rest are counted" {
+  with_server(() => {
+    kept = "ERR malformed\n".repeat(1000)
+    (opening, count, expected) = each(
+      ("", 1003, "{kept}ERR more 3\nSAVED -\n"),
+      ("", 1001, "{kept}ERR more 1\nSAVED -\n"),
+      ("", 1000, "{kept}SAVED -\n"),
+      ("SYNC\n", 1003, "SAVED -\n{"ERR malformed\n".repeat(1003)}SAVED -\n"),
+    )
+    since = checkpoint()
+    expect send_tape("{opening}{"PRINT x\n".repeat(count)}SYNC\n") == expected
+    expect since.log_lines().count(line => line.contains("PRINT x")) == count
+    expect send("tape", "SYNC\n") == "SAVED -\n"
+  })
+}
+
 // ## Restarts and failures
 
 const morning = "PRINT 1 ACME 10 1 in\nPRINT 2 ACME 12 10 out\nPRINT 3 ACME 8 100 in\nSYNC\n"

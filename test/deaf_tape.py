@@ -43,9 +43,19 @@ def wait_for(find):
 
 def refusal_in_a_burst_loses_nothing():
     with connect(TAPE_PORT) as tape:
-        tape.sendall(f"CANCEL 1 0\n{prints('A', 2, 2 + COUNT)}".encode())
+        tape.sendall(f"CANCEL 25000 0\n{prints('A', 25_001, 25_001 + COUNT)}".encode())
     wait_for(lambda: volume("A") == COUNT)
     assert "cut off" not in LOG.read_text()
+
+
+def refusal_before_a_pause_loses_nothing():
+    with connect(TAPE_PORT) as tape:
+        tape.sendall(b"CANCEL 1 0\n")
+        time.sleep(1)
+        tape.sendall(prints("ACME", 2, 2 + COUNT).encode())
+    wait_for(lambda: volume("ACME") == COUNT or "cut off" in LOG.read_text())
+    assert ask(QUERY_PORT, "GET ACME\n") == f"STAT ACME last=10 high=10 low=10 volume={COUNT}\n"
+    assert "refused message 1" in LOG.read_text() and "cut off" not in LOG.read_text()
 
 
 def failed_reply_loses_no_line_that_came_with_it():
@@ -73,6 +83,7 @@ server = subprocess.Popen(
      f"--matrix={MATRIX_FILE}", "--data=data"], stdout=subprocess.PIPE, stderr=LOG.open("w"))
 try:
     assert server.stdout.readline() and server.stdout.readline(), "the server didn't start"
+    refusal_before_a_pause_loses_nothing()
     refusal_in_a_burst_loses_nothing()
     unread_reply_is_logged_and_sync_recovers()
     failed_reply_loses_no_line_that_came_with_it()
