@@ -493,23 +493,52 @@ type LineKind = step(Step) | blank | malformed
 data DrawnLine { kind: LineKind, is_longest: Bool, has_crlf: Bool }
 type DrawnLines = List<DrawnLine> where it.size <= 12
 
-test "any burst waits for the disk once, and its replies come in order" (drawn: DrawnLines) {
-  with_server(() => {
-    var model = Model.new(), lines = "", replies = ""
-    for line in drawn {
-      (text, reply) = match line.kind {
-        :step(step) if step is not :edit_matrix => model.take_step(step)
-        :malformed => ("PRINT", "ERR malformed\n")
-        else => ("", "")
-      }
-
-      lines.add(text.trim_end().pad_end(if line.is_longest { 1024 } else { 0 }))
-      lines.add(if line.has_crlf { "\r\n" } else { "\n" })
-      replies.add(reply)
+// Returns the text of the lines, and the replies that they should get.
+fn write_out(edit model: Model, drawn: DrawnLines) -> (Text, Text) {
+  var lines = "", replies = ""
+  for line in drawn {
+    (text, reply) = match line.kind {
+      :step(step) if step is not :edit_matrix => model.take_step(step)
+      :malformed => ("PRINT", "ERR malformed\n")
+      else => ("", "")
     }
 
+    lines.add(text.trim_end().pad_end(if line.is_longest { 1024 } else { 0 }))
+    lines.add(if line.has_crlf { "\r\n" } else { "\n" })
+    replies.add(reply)
+  }
+
+  (lines, replies)
+}
+
+test "any burst waits for the disk once, and its replies come in order" (drawn: DrawnLines) {
+  with_server(() => {
+    var model = Model.new()
+    (lines, replies) = write_out(edit model, drawn)
     set_disk_fault(:slow(10s), optional: true)
     expect write_bytes("tape", "{lines}SYNC\n", 15s).bytes().utf8_lossy()
       == replies + model.reply_to_sync()
+  })
+}
+
+// Where a tape pauses, as positions in its bytes. They wrap around at the end.
+type Pauses = List<u16> where it.size <= 4
+
+test "wherever a tape pauses, it hears nothing before SYNC, and every good line counts" (
+  drawn: DrawnLines,
+  pauses: Pauses,
+) {
+  with_server(() => {
+    var model = Model.new(), sent = 0
+    restart_with_matrix_of(model, :shutdown)
+    (lines, replies) = write_out(edit model, drawn)
+    connect_to("deaf", 7001)
+    for end in pauses.map(at => Int(at) % (lines.size + 1)).sorted() + [lines.size] {
+      expect send("deaf", lines[sent..end]) == ""
+      sent = end
+    }
+
+    expect_answers_of(model)
+    expect send("deaf", "SYNC\n") == replies + model.reply_to_sync()
   })
 }

@@ -76,6 +76,11 @@ type Pending {
 // Messages that arrive together are saved together, so that they share one wait for the disk. Only
 // a SYNC between them makes another.
 fn Session.serve(edit self, edit connection: listener.Connection, matrix: Matrix) {
+  proved require identical(self, Session {})
+
+  // For as long as a tape's lines are read, it's sent nothing unless it has sent SYNC.
+  claim before listener.Connection.send(_, _) { protocol.parse_tape_line returned :sync }
+
   loop {
     connection.mark_idle()
     @replies.send_if_paused(edit connection)
