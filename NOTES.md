@@ -1,11 +1,6 @@
 # Notes
 
 ## Open questions about the spec
-- **Does the tape read what it's sent?** The spec doesn't say. It's told of each refusal, so one
-  that never reads can lose prints as it closes, as README.md explains. One unread refusal cost
-  about 14,000 of a closing burst of 20,000. Answering nothing but SYNC would rule that out, and is
-  the better choice if the real tape only writes. But a tape that never sends SYNC would then never
-  hear of a refusal.
 - **May the tape send other kinds of message, such as a halt?** It's taken not to. A line that isn't
   a command closes the connection, so a tape that goes on from SYNC stops at that line every time,
   until it's taken out. Skipping it as malformed would keep the tape going, but would let through
@@ -34,6 +29,9 @@
 6. No print is counted twice, however often the tape sends it, and half a line is never a print.
    A tape whose numbers rise changes nothing by sending any message again.
 7. A restart loses nothing that the tape was told is saved, or that an analyst was shown.
+8. A tape that never sends SYNC and never reads, and closes normally, has every good line counted,
+   wherever it pauses and whatever is refused, so long as it begins with a command and the server
+   can save.
 
 ## Other rules that a user would notice
 - Sequence numbers start anywhere from 0, may have gaps and may arrive in any order. A gap isn't

@@ -59,15 +59,18 @@ Any other message changes nothing, is logged, and gets one of these replies:
 | `ERR already_cancelled seq` | That print was cancelled |
 | `ERR outdated seq` | It's numbered before its print, or it's a correction before the latest one |
 
-**A tape has to read its replies, or it can lose prints.** If it closes with one unread, its own
-system resets the connection and drops whatever was still on its way, which can be thousands of
-prints. If it lets them pile up until the network's buffers are full, it's disconnected a minute
-later. Either way the log says that it was cut off, and after which message. To be sure of
-everything, end with SYNC, and read up to `SAVED` before you close.
+A tape may never read, so **a connection is sent nothing before its first SYNC**, however long it
+pauses. Its first 1,000 refusals are kept, and the rest are only counted and logged. At that SYNC it
+gets those that were kept, in order, then `ERR more n` if n more were counted, and then `SAVED`.
+From then on, replies go out at once, so a tape that wants every refusal begins with SYNC. If the
+tape ends its side without a SYNC, or the server has to close the connection, the refusals and any
+`ERR more n` are sent then, ahead of any closing error.
 
-Until a connection's first SYNC, its replies are held back while it's busy sending. They go out when
-it pauses for 100 ms or ends, or when they pass 64 KB. So a file that's poured in without a pause,
-and closed without reading, isn't cut short by a few refusals. After a SYNC, they go out at once.
+**A tape that has sent SYNC has to read its replies, or it can lose prints.** If it closes with one
+unread, its own system resets the connection and drops whatever was still on its way, which can be
+thousands of prints. If it lets them pile up until the network's buffers are full, it's disconnected
+a minute later. Either way the log says that it was cut off, and after which message. To be sure of
+everything, end with SYNC, and read up to `SAVED` before you close.
 
 ## The query port
 

@@ -12,7 +12,7 @@ pub data Burst { lines: List<List<u8>>, ending: listener.EndReason? = none }
 pub fn read(edit connection: listener.Connection) -> Burst {
   var lines: List<List<u8>> = [connection.read_line(max_line_size)], size = 0
   {
-    while size < max_burst_size and has_line_within(edit connection, 0s) {
+    while size < max_burst_size and has_line(edit connection) {
       line = connection.read_line(max_line_size)
       size += line.size + 1
       lines.push(line)
@@ -24,11 +24,11 @@ pub fn read(edit connection: listener.Connection) -> Burst {
   Burst { lines }
 }
 
-// Returns false if the tape is silent for that long first, or if its next line is too long.
-pub fn has_line_within(edit connection: listener.Connection, pause: Duration) -> Bool {
+// Returns false if the next line hasn't all arrived, or is too long.
+fn has_line(edit connection: listener.Connection) -> Bool {
   while not has_whole_line(connection.buffered()) {
     if connection.buffered_size() >= max_line_size + "\r\n".size { return false }
-    if connection.wait_for_more_input_or(tasks.Notify.new(), pause, () => false) is :timed_out {
+    if connection.wait_for_more_input_or(tasks.Notify.new(), 0s, () => false) is :timed_out {
       return false
     }
   }

@@ -15,11 +15,11 @@ const matrix_csv = """
   9,yes,yes,no
   """
 
-// Starts the server, with a connection named "tape" to its tape port.
+// Starts the server, with a connection named "tape" that has sent SYNC, and so hears of refusals.
 fn with_server(scenario: fn()) {
   settings = ["--tape=127.0.0.1:7001", "--query=127.0.0.1:8090", "--matrix=m.csv", "--data=data"]
   scenarios.run(main, settings: settings, files: [("m.csv", matrix_csv)], () => {
-    connect_to("tape", 7001)
+    expect send_tape("SYNC\n") == "SAVED -\n"
     scenario()
   })
 }
@@ -65,6 +65,7 @@ test "the tape goes on after a message that's malformed or refused" {
 
 test "each port takes only its own commands, and closes at anything else" {
   with_server(() => {
+    connect_to("tape", 7001)
     for (connection, text) in [
       ("tape", "GET ACME\nPRINT 1 ACME 10 100 in\n"),
       ("ann", "PRINT 1 ACME 10 100 in\nGET ACME\n"),
@@ -150,8 +151,7 @@ test "a cancel rolls a print back, even after a restart" {
     expect statistics("ACME") == "last=99 high=99 low=9 volume=111"
 
     start([])
-    connect_to("tape", 7001)
-    expect send("tape", "CANCEL 4 3\n") == ""
+    expect send_tape("SYNC\nCANCEL 4 3\n") == "SAVED 3\n"
     expect statistics("ACME") == before
     expect send("tape", "CANCEL 5 3\nCANCEL 6 77\n")
       == "ERR already_cancelled 5\nERR no_such_print 6\n"
@@ -202,11 +202,11 @@ test "the log says where a tape was cut off, unless it closed at the end of a li
   })
 }
 
-test "a tape that never reads is cut off once its replies back up, and can go on from SYNC" {
+test "a tape that stops reading is cut off once its replies back up, and can go on from SYNC" {
   with_server(() => {
     since = checkpoint()
 
-    // Each print is followed by many lines that are answered.
+    // It has sent SYNC, and each print is followed by many lines that are answered.
     lines = List.filled_by(100, seq => "PRINT {seq} ACME 10 1 in\n{"PRINT\n".repeat(150)}")
     _ = write_bytes("tape", lines.join(""), 0s)
     wait(5m)
@@ -220,14 +220,6 @@ test "a tape that never reads is cut off once its replies back up, and can go on
     rest = List.filled_by(99 - saved, i => "PRINT {saved + 1 + i} ACME 10 1 in\n")
     expect send("again", "{rest.join("")}SYNC\n") == "SAVED 99\n"
     expect statistics("ACME") == "last=10 high=10 low=10 volume=100"
-  })
-}
-
-test "a shutdown sends the replies that were held back" {
-  with_server(() => {
-    expect write_bytes("tape", "CANCEL 1 0\n", 50ms).bytes() == ""
-    send_sigterm()
-    expect send("tape", "") == "ERR no_such_print 1\n"
   })
 }
 
@@ -301,6 +293,33 @@ test "before its first SYNC, a tape's first thousand refusals are kept, and the 
   })
 }
 
+test "a shutdown sends the refusals that were held back, even in the middle of a line" {
+  with_server(() => {
+    expect send_tape("CANCEL 1 0\n{each("", "PRINT 2 AC")}") == ""
+    send_sigterm()
+    expect send("tape", "") == "ERR no_such_print 1\n"
+  })
+}
+
+test "a tape that can't be saved gets the refusals that were held back, and then ERR down" {
+  with_server(() => {
+    expect send_tape("CANCEL 1 0\n{"PRINT x\n".repeat(1000)}") == ""
+    set_disk_fault(:full)
+    reply = write_bytes("tape", "PRINT x\nPRINT 2 ACME 10 1 in\n", 1m)
+    expect reply.bytes().utf8_lossy()
+      == "ERR no_such_print 1\n{"ERR malformed\n".repeat(999)}ERR more 2\nERR down\n"
+    expect reply.is_closed()
+  })
+}
+
+test "a tape that's refused many times before SYNC isn't cut off, though it never reads" {
+  with_server(() => {
+    lines = List.filled_by(100, seq => "PRINT {seq} ACME 10 1 in\n{"PRINT\n".repeat(150)}")
+    expect send_tape(lines.join("")) == ""
+    expect statistics("ACME") == "last=10 high=10 low=10 volume=100"
+  })
+}
+
 // ## Restarts and failures
 
 const morning = "PRINT 1 ACME 10 1 in\nPRINT 2 ACME 12 10 out\nPRINT 3 ACME 8 100 in\nSYNC\n"
@@ -338,7 +357,7 @@ test "every kind of restart restores the statistics, and what cancels and resend
     start([])
     expect statistics("ACME") == statistics_after(6)
     expect send_tape(morning + noon) == "SAVED 6\nSAVED 6\n"
-    expect send_tape("CANCEL 7 3\nCANCEL 8 1\n") == "ERR already_cancelled 7\n"
+    expect send("tape", "CANCEL 7 3\nCANCEL 8 1\n") == "ERR already_cancelled 7\n"
     expect statistics("ACME") == "last=- high=12 low=7 volume=1010"
   })
 }
@@ -460,13 +479,14 @@ fn restart_with_matrix_of(model: Model, how: Stop) {
 }
 
 fn play(edit model: Model, burst: Burst, how: Stop) {
-  var lines = "", replies = ""
+  var lines = "SYNC\n", replies = model.reply_to_sync()
   for step in burst {
     (line, reply) = model.take_step(step)
     lines.add(line)
     replies.add(reply)
     if step is :edit_matrix {
-      expect send_tape(replace(edit lines, "")) == replace(edit replies, "")
+      expect send_tape(replace(edit lines, "SYNC\n"))
+        == replace(edit replies, model.reply_to_sync())
       restart_with_matrix_of(model, how)
     }
   }

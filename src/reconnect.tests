@@ -71,9 +71,9 @@ test "a tape that's cut off in the middle of a line sends again, and nothing is 
 
 // ## When replies are sent
 
-// Returns how long after its first line a tape hears of a refusal. The tape goes on to send a print
-// every 10 ms for a second, each of which ends with half of the next.
-fn delay_of_refusal(opening: Str) -> Int {
+// Returns how long after its first line a tape hears of a refusal, if it does. The tape goes on to
+// send a print every 10 ms for a second, each of which ends with half of the next.
+fn delay_of_refusal(opening: Str) -> Int? {
   var steps: List<Step> = [dial(1000, 7001), send(0, "{opening}CANCEL 1 0\nPRINT")]
   for seq in 2..102 { steps.push(send(10, " {seq} ACME 10 1 in\nPRINT")) }
 
@@ -91,15 +91,17 @@ fn delay_of_refusal(opening: Str) -> Int {
     },
     () => main.main(),
   )
-  expect heard_at.size == 1
-  heard_at[0] - 1000
+  expect heard_at.size <= 1
+  (try heard_at.first()) - 1000
 }
 
-test "a tape that hasn't sent SYNC isn't answered until it pauses" {
-  expect 1100 <= delay_of_refusal("") < 1150
+test "a tape that hasn't sent SYNC isn't answered, even when it pauses" {
+  expect delay_of_refusal("") is none
 }
 
-test "a tape that has sent SYNC is answered at once" { expect delay_of_refusal("SYNC\n") < 50 }
+test "a tape that has sent SYNC is answered at once" {
+  expect delay_of_refusal("SYNC\n") is some(delay) and delay < 50
+}
 
 test "replies that were held back are sent, however the tape ends" {
   (ending, goodbye): (test_peers.Action, List<Text>) = each(

@@ -1,39 +1,46 @@
 // Decides when a tape is sent its replies.
 //
 // If a tape closes its connection with a reply unread, its own system resets the connection, and
-// drops the prints that it had yet to transmit. So a tape that may not be reading is left
-// unanswered for as long as it's busy sending.
+// drops the prints that it had yet to transmit. So a tape is sent nothing until it shows by a SYNC
+// that it reads, or until no more of its lines will be read.
 import server/listener
-import ./burst
 
-const pause = 100ms  // A tape that's silent for this long is taken to have no backlog.
-const max_held_size = 64 << 10
+const max_held_refusals = 1000
 
 pub type Replies {
-  held: Text = "",
-  is_tape_reading: Bool = false,
+  pub readonly is_holding: Bool = true,
+  held: List<Text> = [],
+  only_counted: Int = 0,  // The refusals that came after those that are held.
   // Why they can't be sent any more. It's kept, so that the lines that were read are still saved.
   pub readonly failure: listener.EndReason? = none,
 }
 
 pub fn Replies.new() -> Replies { Replies {} }
 
-// From now on, nothing is held back.
-pub fn Replies.expect_reading(edit self) { @is_tape_reading = true }
+pub fn Replies.add_refusals(
+  edit self,
+  edit connection: listener.Connection,
+  take lines: List<Text>,
+) {
+  claim @is_holding == old @is_holding
+  claim if old @is_holding { listener.Connection.send never called }
 
-pub fn Replies.add(edit self, edit connection: listener.Connection, lines: Str) {
-  @held.add(lines)
-  if @is_tape_reading or @held.size > max_held_size { @send_held(edit connection) }
+  if not @is_holding { return @send(edit connection, lines.join("")) }
+  for line in take lines {
+    if @held.size < max_held_refusals { @held.push(line) } else { @only_counted += 1 }
+  }
 }
 
-// Waits until the next line can be read. If the tape pauses first, it sends what's held instead.
-pub fn Replies.send_if_paused(edit self, edit connection: listener.Connection) {
-  if @held.is_empty() or burst.has_line_within(edit connection, pause) { return }
-  @send_held(edit connection)
+// Sends what was held back, and then `last`. From now on, nothing is held back.
+pub fn Replies.release(edit self, edit connection: listener.Connection, last: Str) {
+  held = replace(edit @held, []).join("")
+  more = if @only_counted > 0 { "ERR more {@only_counted}\n" } else { "" }
+  @only_counted = 0
+  @is_holding = false
+  @send(edit connection, "{held}{more}{last}")
 }
 
-pub fn Replies.send_held(edit self, edit connection: listener.Connection) {
-  lines = replace(edit @held, "")
+fn Replies.send(edit self, edit connection: listener.Connection, lines: Str) {
   if lines.is_empty() or @failure is not none { return }
   {
     connection.send(lines)

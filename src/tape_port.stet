@@ -20,6 +20,8 @@ type Session {
   last_seq: Seq? = none,  // The latest message of this connection that was applied or refused.
 }
 
+type NotATape {}  // Its sender may be speaking some other protocol.
+
 // The connection is closed once something can't be saved. If it went on, a later message could be
 // saved without that one, and SYNC would tell the tape to carry on from beyond the gap.
 pub fn handle_connection(edit connection: listener.Connection, matrix: Matrix) {
@@ -40,13 +42,14 @@ pub fn handle_connection(edit connection: listener.Connection, matrix: Matrix) {
     match failure {
       error.Error(cause) => {
         Log.line("can't save the tape: {cause}")
-        session.replies.add(edit connection, "ERR down\n")
+        session.replies.release(edit connection, "ERR down\n")
       }
+      NotATape(_) => session.replies.release(edit connection, "ERR unknown_command\n")
       listener.EndReason(reason) => {
         is_complete = reason is :closed and connection.buffered_size() == 0
         if not is_complete { session.log_cut_off(reason) }
         if reason is not :aborted {
-          session.replies.send_held(edit connection)
+          session.replies.release(edit connection, "")
           connection.mark_idle()  // Otherwise the listener takes them for half a reply, and resets.
         }
 
@@ -54,8 +57,6 @@ pub fn handle_connection(edit connection: listener.Connection, matrix: Matrix) {
       }
     }
   }
-
-  session.replies.send_held(edit connection)
 }
 
 // There's no telling how much was lost, since a reset also drops what the tape had yet to transmit.
@@ -82,14 +83,16 @@ fn Session.serve(edit self, edit connection: listener.Connection, matrix: Matrix
   claim before listener.Connection.send(_, _) { protocol.parse_tape_line returned :sync }
 
   loop {
+    invariant @replies.is_holding or protocol.parse_tape_line returned :sync
+
     connection.mark_idle()
-    @replies.send_if_paused(edit connection)
     if @replies.failure is some(reason) { fail reason }
 
     // All of them are read before any is answered, since reads fail once a reply has.
     Burst { lines, ending } = burst.read(edit connection)
     var pending = Pending {}
     for text in lines {
+      invariant @replies.is_holding or protocol.parse_tape_line returned :sync
       invariant if pending.entries.is_empty() {
         after Entry.of(_, _) returned _ { engine.record returned _ }
       }
@@ -103,15 +106,14 @@ fn Session.serve(edit self, edit connection: listener.Connection, matrix: Matrix
         }
         :sync => {
           @save(edit connection, replace(edit pending, Pending {}), matrix)
-          @replies.expect_reading()
-          @replies.add(edit connection, protocol.saved_line(engine.highest_seq()))
+          @replies.release(edit connection, protocol.saved_line(engine.highest_seq()))
         }
         :foreign => {
           @save(edit connection, pending, matrix)
           Log.line(
             "closed the tape's connection at a line that isn't a command: {text.utf8_lossy()}"
           )
-          return @replies.add(edit connection, "ERR unknown_command\n")
+          fail NotATape {}
         }
       }
     }
@@ -132,7 +134,12 @@ fn Session.save(
   var answers: List<(Size, Text)> = pending.malformed_at.map(at => (at, "ERR malformed\n"))
   if pending.entries.last()?.message.seq is some(last_seq) {
     log_unlisted_codes(pending.entries, matrix)
-    for refused in engine.record(take pending.entries) {
+    refusals = engine.record(take pending.entries) catch failure {
+      @replies.add_refusals(edit connection, answers.map(answer => answer.1))
+      fail failure
+    }
+
+    for refused in refusals {
       Log.line("refused message {refused.seq} from the tape: {refused.reason.name}")
       answers.push((refused.position, protocol.refusal_line(refused.seq, refused.reason)))
     }
@@ -141,7 +148,7 @@ fn Session.save(
   }
 
   answers.sort_by(answer => answer.0)
-  @replies.add(edit connection, answers.map(answer => answer.1).join(""))
+  @replies.add_refusals(edit connection, answers.map(answer => answer.1))
 }
 
 fn log_unlisted_codes(batch: [Entry], matrix: Matrix) {

@@ -67,7 +67,7 @@ def failed_reply_loses_no_line_that_came_with_it():
 def unread_reply_is_logged_and_sync_recovers():
     first, end = 100_000, 100_000 + COUNT
     with connect(TAPE_PORT) as tape:
-        tape.sendall(f"{prints('B', first, first + 1)}CANCEL 1 0\n".encode())
+        tape.sendall(f"{prints('B', first, first + 1)}SYNC\nCANCEL 1 0\n".encode())
         tape.recv(1, socket.MSG_PEEK)  # The reply has come, and is left unread.
         tape.sendall(prints("B", first + 1, end).encode())
     cut = wait_for(lambda: re.search(r"nothing after its message (\d+)", LOG.read_text()))
