@@ -320,6 +320,62 @@ test "a tape that's refused many times before SYNC isn't cut off, though it neve
   })
 }
 
+// ## Lines that are skipped
+
+test "a known tape goes on after an unknown line or a long one, but a stranger is closed" {
+  with_server(() => {
+    lines = "PRINT 20010 BETA 10 100 in\nHALT 20011 BETA\nPRINT 20012 BETA 11 100 in\nSYNC\n"
+    since = checkpoint()
+    expect send_tape(lines) == "ERR unknown_command\nSAVED 20012\n"
+    expect statistics("BETA") == "last=11 high=11 low=10 volume=200"
+    expect since.was_logged("HALT 20011 BETA")
+
+    long_line = "{" ".repeat(100_000)}PRINT 20013 BETA 99 100 in\n"
+    expect send("tape", "{long_line}PRINT 20014 BETA 12 100 in\nSYNC\n")
+      == "ERR too_long\nSAVED 20014\n"
+    expect statistics("BETA") == "last=12 high=12 low=10 volume=300"
+    expect since.log_lines().count(line => line.contains("too long")) == 1
+
+    connect_to("stranger", 7001)
+    reply = write_bytes("stranger", "\nPOST / HTTP/1.1\nPRINT 20015 BETA 1 100 in\n", 1s)
+    expect reply.bytes() == "ERR unknown_command\n" and reply.is_closed()
+    expect statistics("BETA") == "last=12 high=12 low=10 volume=300"
+  })
+}
+
+test "any line that starts with a command makes a tape known, even a malformed one" {
+  with_server(() => {
+    opening = each("PRINT", "CANCEL", "CORRECT", "SYNC 1", "  PRINT".pad_end(1024))
+    expect send_tape("{opening}\n") == ""
+    expect send("tape", "HALT 1 ACME\n{"x".repeat(1025)}\nPRINT 1 ACME 10 1 in\n") == ""
+    expect statistics("ACME") == "last=10 high=10 low=10 volume=1"
+    expect send("tape", "SYNC\n") == "ERR malformed\nERR unknown_command\nERR too_long\nSAVED 1\n"
+  })
+}
+
+test "until a tape is known, an unknown line or a long one closes its connection" {
+  with_server(() => {
+    (line, goodbye) = each(
+      ("HALT 1 ACME", "ERR unknown_command\n"),
+      ("PRINTS 1 ACME 10 1 in", "ERR unknown_command\n"),
+      ("PRINT 1 ACME 10 1 in".pad_end(1025), "ERR too_long\n"),
+    )
+    connect_to("stranger", 7001)
+    reply = write_bytes("stranger", "{each("", "\n")}{line}\nPRINT 2 ACME 10 1 in\nSYNC\n", 1s)
+    expect reply.bytes().utf8_lossy() == goodbye and reply.is_closed()
+    expect statistics("ACME") == "last=- high=- low=- volume=0"
+  })
+}
+
+test "a long line that hasn't ended holds up neither its refusal nor the prints before it" {
+  with_server(() => {
+    expect send("tape", "PRINT 1 ACME 10 1 in\n{" ".repeat(2000)}") == "ERR too_long\n"
+    expect statistics("ACME") == "last=10 high=10 low=10 volume=1"
+    wait(24h)
+    expect send("tape", "PRINT 2 ACME 99 1 in\nSYNC\n") == "SAVED 1\n"
+  })
+}
+
 // ## Restarts and failures
 
 const morning = "PRINT 1 ACME 10 1 in\nPRINT 2 ACME 12 10 out\nPRINT 3 ACME 8 100 in\nSYNC\n"
