@@ -367,6 +367,15 @@ test "until a tape is known, an unknown line or a long one closes its connection
   })
 }
 
+test "no end of a long line is taken as a message, wherever the line is split" {
+  with_server(() => {
+    line = "{" ".repeat(each(1005, 1024, 1025, 1026, 4096))}{stray_print}\r\n"
+    split = min(each(1024, 1025, 1026, line.size - stray_print.size - 2, line.size - 1), line.size)
+    heard = send("tape", line[..split]) + send("tape", "{line[split..]}PRINT 1 A 10 1 in\nSYNC\n")
+    expect heard == "ERR too_long\nSAVED 1\n"
+  })
+}
+
 test "a long line that hasn't ended holds up neither its refusal nor the prints before it" {
   with_server(() => {
     expect send("tape", "PRINT 1 ACME 10 1 in\n{" ".repeat(2000)}") == "ERR too_long\n"
@@ -564,18 +573,31 @@ test "the server agrees with a plain model, through restarts and edits to the ma
   })
 }
 
-// A line of any kind but SYNC that leaves the connection open, and how it's laid out.
-type LineKind = step(Step) | blank | malformed
+// A line of any kind but SYNC, and how it's laid out.
+type Excess = Int where 1 <= it <= 4096
+type LineKind = step(Step) | blank | malformed | unknown | too_long(Excess)
 data DrawnLine { kind: LineKind, is_longest: Bool, has_crlf: Bool }
 type DrawnLines = List<DrawnLine> where it.size <= 12
+
+// The lines that are skipped hold this, which would change the model's answers if it were counted.
+const stray_print = "PRINT 5000 A 99 1 in"
 
 // Returns the text of the lines, and the replies that they should get.
 fn write_out(edit model: Model, drawn: DrawnLines) -> (Text, Text) {
   var lines = "", replies = ""
   for line in drawn {
+    if line.kind is :unknown | :too_long(_) and lines.is_blank() {
+      lines.add("PRINT\n")  // A tape has to begin with a command.
+      replies.add("ERR malformed\n")
+    }
+
     (text, reply) = match line.kind {
       :step(step) if step is not :edit_matrix => model.take_step(step)
       :malformed => ("PRINT", "ERR malformed\n")
+      :unknown => ("HALT\r{stray_print}", "ERR unknown_command\n")
+      :too_long(excess) => {
+        (stray_print.pad_end(1024 + excess - stray_print.size) + stray_print, "ERR too_long\n")
+      }
       else => ("", "")
     }
 
