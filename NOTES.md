@@ -1,10 +1,6 @@
 # Notes
 
 ## Open questions about the spec
-- **May the tape send other kinds of message, such as a halt?** It's taken not to. A line that isn't
-  a command closes the connection, so a tape that goes on from SYNC stops at that line every time,
-  until it's taken out. Skipping it as malformed would keep the tape going, but would let through
-  the commands in some other protocol's request.
 - **Can a sequence number be far too high?** It's believed. That print then stays last until it's
   cancelled, by a still higher number, and SYNC answers with that number for the rest of the day.
   Refusing it would take a limit on gaps, which the spec doesn't give.
@@ -32,6 +28,7 @@
 8. A tape that never sends SYNC and never reads, and closes normally, has every good line counted,
    wherever it pauses and whatever is refused, so long as it begins with a command and the server
    can save.
+9. No part of a skipped line is ever taken as a message.
 
 ## Other rules that a user would notice
 - Sequence numbers start anywhere from 0, may have gaps and may arrive in any order. A gap isn't
@@ -48,6 +45,12 @@
 - GET answers for an unknown symbol as it does for one whose prints were all cancelled, and LIST
   leaves both out. Each page of a listing is of one moment, but the tape goes on between pages.
 - A line ends with LF or CR LF. A blank one is ignored, so it can serve as a heartbeat.
+- A line is refused as soon as it's too long, without waiting for its end. One that the tape stops
+  in the middle of is logged as a cut-off.
+- A SYNC with anything after it on its line is malformed. It makes a tape known, but doesn't show
+  that it reads.
+- A connection whose very first line is an HTTP request is closed with no reply, even if its method
+  is a command, as in `PRINT / HTTP/1.1`.
 - Several tapes may be connected at once, and they share one run of sequence numbers.
 - A tape may be silent for any length of time. An analyst is disconnected after an idle hour. When a
   port is full, a connection that has never sent anything gives its place to a new one.

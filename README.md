@@ -49,15 +49,22 @@ to go back further: a message that was applied is ignored, and one that was refu
 again. A tape whose numbers don't always rise, or that shares them with another, has to go back to
 its own last confirmed SYNC, and a message that came before its print may be applied this time.
 
-Any other message changes nothing, is logged, and gets one of these replies:
+Any other line changes nothing, takes no sequence number, is logged, and gets one of these replies:
 
 | Reply | Why |
 |-|-|
+| `ERR unknown_command` | Its first word isn't one of the four above |
+| `ERR too_long` | It has over 1,024 bytes, not counting its ending. It's skipped to its end |
 | `ERR malformed` | A field is missing or invalid |
 | `ERR number_in_use seq` | A different message has that number |
 | `ERR no_such_print seq` | No print has the number that it refers to |
 | `ERR already_cancelled seq` | That print was cancelled |
 | `ERR outdated seq` | It's numbered before its print, or it's a correction before the latest one |
+
+**A tape has to begin with a command.** A connection is known to be a tape once it has sent a line,
+within the size limit, whose first word is PRINT, CANCEL, CORRECT or SYNC. Until then,
+`ERR unknown_command` or `ERR too_long` closes it, and nothing behind that line is counted, so that
+another protocol's request can't report trades. After that, no refusal closes it.
 
 A tape may never read, so **a connection is sent nothing before its first SYNC**, however long it
 pauses. Its first 1,000 refusals are kept, and the rest are only counted and logged. At that SYNC it
@@ -78,11 +85,12 @@ everything, end with SYNC, and read up to `SAVED` before you close.
     LIST [symbol]     answers a STAT line for each instrument in order, from that symbol on
 
 A listing ends with `END`, or after 1,000 lines with `MORE symbol`, which is where to ask from next.
-A command with bad fields gets `ERR malformed`.
+A command with bad fields gets `ERR malformed`. The connection is closed after `ERR unknown_command`
+or `ERR too_long` (a line of over 1,024 bytes).
 
-Either port closes the connection after `ERR unknown_command`, `ERR too_long` (a line of over 1,024
-bytes), `ERR busy` (too many connections) or `ERR down` (it can't save, as when the disk or memory
-is full). After `ERR down`, a tape should connect again and send SYNC.
+Either port closes the connection after `ERR busy` (too many connections) or `ERR down` (it can't
+save, as when the disk or memory is full). After `ERR down`, a tape should connect again and send
+SYNC.
 
 ## What's proved
 These hold for every tape, from a batch of parsed messages to the figures that a query finds:

@@ -1,21 +1,44 @@
 // Reads the lines of a tape that have arrived together, so that they can be saved together.
 import tasks
 import server/listener
-import ./protocol { has_whole_line, max_line_size }
+import ./protocol { can_read_line, max_line_size }
 
 const max_burst_size = 64 << 10  // In bytes. Analysts wait while a burst is applied.
+const logged_size = 80           // How much of a line that's too long is kept for the log.
+
+pub type Line = whole(List<u8>) | too_long(start: List<u8>)
 
 // If the connection failed after these lines, `ending` says why.
-pub data Burst { lines: List<List<u8>>, ending: listener.EndReason? = none }
+pub data Burst { lines: List<Line>, ending: listener.EndReason? = none }
 
-// Waits for one line, and takes those behind it that needn't be waited for.
-pub fn read(edit connection: listener.Connection) -> Burst {
-  var lines: List<List<u8>> = [connection.read_line(max_line_size)], size = 0
+// A line is reported as soon as it's too long, since its end may be a long time coming. The rest of
+// it is dropped as it arrives.
+pub type Reader { pub readonly is_skipping: Bool = false }
+
+pub fn Reader.new() -> Reader { Reader {} }
+
+// Waits for one line, or for more of the one that's being skipped, and takes the lines behind it
+// that needn't be waited for.
+pub fn Reader.read(edit self, edit connection: listener.Connection) -> Burst {
+  var lines = List<Line>(), size = 0
+  if not @is_skipping {
+    lines.push(@read_line(edit connection))
+  } else if connection.buffered_size() == 0 {
+    connection.fill_buffer()  // If `skip_line` failed here, no held reply could be sent after it.
+  }
+
   {
-    while size < max_burst_size and has_line(edit connection) {
-      line = connection.read_line(max_line_size)
-      size += line.size + 1
-      lines.push(line)
+    while size < max_burst_size {
+      if @is_skipping and connection.buffered_size() > 0 {
+        size += @skip_buffered(edit connection)
+      } else if can_read_line(connection.buffered()) {
+        line = @read_line(edit connection)
+        if line is :whole(text) { size += text.size + 1 }
+        lines.push(line)
+      } else if connection.wait_for_more_input_or(tasks.Notify.new(), 0s, () => false)
+          is :timed_out {
+        break
+      }
     }
   } catch reason {
     return Burst { lines, ending: reason }
@@ -24,14 +47,20 @@ pub fn read(edit connection: listener.Connection) -> Burst {
   Burst { lines }
 }
 
-// Returns false if the next line hasn't all arrived, or is too long.
-fn has_line(edit connection: listener.Connection) -> Bool {
-  while not has_whole_line(connection.buffered()) {
-    if connection.buffered_size() >= max_line_size + "\r\n".size { return false }
-    if connection.wait_for_more_input_or(tasks.Notify.new(), 0s, () => false) is :timed_out {
-      return false
-    }
+fn Reader.read_line(edit self, edit connection: listener.Connection) -> Line {
+  text = connection.read_line(max_line_size) catch :too_long {
+    @is_skipping = true
+    return :too_long(connection.buffered().first_items(logged_size))
   }
 
-  true
+  :whole(text)
+}
+
+// Drops what has arrived of the line that's being skipped, and returns its size.
+fn Reader.skip_buffered(edit self, edit connection: listener.Connection) -> Size {
+  end = connection.buffered().find('\n')
+  size = end.map(at => at + 1) else connection.buffered().size
+  connection.skip(size)
+  @is_skipping = end is none
+  size
 }

@@ -182,23 +182,24 @@ test "replies to a burst come in order, and whatever wasn't counted is logged" {
   })
 }
 
-test "the prints before a line that ends the connection are kept" {
+test "the prints on both sides of a line that's skipped are kept" {
   with_server(() => {
-    (ending, reply) =
+    (line, reply) =
       each(("HELLO\n", "ERR unknown_command\n"), ("{"x".repeat(2000)}\n", "ERR too_long\n"))
-    expect send("tape", "PRINT 1 ACME 10 1 in\n{ending}PRINT 2 ACME 11 1 in\n") == reply
-    expect statistics("ACME") == "last=10 high=10 low=10 volume=1"
+    expect send("tape", "PRINT 1 ACME 10 1 in\n{line}PRINT 2 ACME 11 1 in\n") == reply
+    expect statistics("ACME") == "last=11 high=11 low=10 volume=2"
   })
 }
 
 test "the log says where a tape was cut off, unless it closed at the end of a line" {
   with_server(() => {
-    ending: Text = each("", "PRINT 8 ACME 11 1 in", "x".repeat(2000))
+    ending: Text = each("", "PRINT 8 ACME 11 1 in", "x".repeat(2000), "x".repeat(2000) + "\n")
     since = checkpoint()
     _ = send("tape", "PRINT 7 ACME 10 1 in\n{ending}")
     close("tape")
     expect statistics("ACME") == "last=10 high=10 low=10 volume=1"
-    expect since.was_logged("nothing after its message 7 was counted") == (ending != "")
+    is_mid_line = ending != "" and not ending.ends_with("\n")
+    expect since.was_logged("nothing after its message 7 was counted") == is_mid_line
   })
 }
 
@@ -295,9 +296,10 @@ test "before its first SYNC, a tape's first thousand refusals are kept, and the 
 
 test "a shutdown sends the refusals that were held back, even in the middle of a line" {
   with_server(() => {
-    expect send_tape("CANCEL 1 0\n{each("", "PRINT 2 AC")}") == ""
+    (unfinished, refusal) = each(("", ""), ("PRINT 2 AC", ""), ("x".repeat(2000), "ERR too_long\n"))
+    expect send_tape("CANCEL 1 0\n{unfinished}") == ""
     send_sigterm()
-    expect send("tape", "") == "ERR no_such_print 1\n"
+    expect send("tape", "") == "ERR no_such_print 1\n{refusal}"
   })
 }
 

@@ -6,10 +6,9 @@ import ./tape { Refusal }
 
 pub const max_line_size = 1024
 
-// Says whether the next line can be read without waiting, and without being too long.
-pub fn has_whole_line(buffered: [u8]) -> Bool {
-  end = buffered.find('\n') else return false
-  end <= max_line_size or buffered[max_line_size..].starts_with("\r\n")
+// Says whether the next line can be read, or found to be too long, without waiting.
+pub fn can_read_line(buffered: [u8]) -> Bool {
+  buffered.size >= max_line_size + "\r\n".size or buffered.has('\n')
 }
 
 // A line is :malformed if it starts with a command and goes wrong later. It's :foreign if it

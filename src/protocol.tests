@@ -75,11 +75,11 @@ test "statistics are written exactly, without trailing zeros" {
     == "STAT CL last=100 high=100.00000001 low=-37.63 volume=1180591620717411303424\n"
 }
 
-test "a line is whole once its end has come, unless it's too long" {
+test "a line can be read once its end has come, or more has than the longest line holds" {
   ending = each("\n", "\r\n")
-  expect has_whole_line(ending) and has_whole_line("x".repeat(1024) + ending)
-  expect not has_whole_line("x".repeat(1025) + ending)
-  expect not has_whole_line("x".repeat(each(0, 1024)) + ending.trim_suffix("\n"))
+  expect can_read_line("x".repeat(each(0, 1024, 1025)) + ending)
+  expect can_read_line("x".repeat(1026))
+  expect not can_read_line("x".repeat(each(0, 1024)) + ending.trim_suffix("\n"))
 }
 
 test "any bytes can be parsed" (line: List<u8>) {

@@ -103,17 +103,18 @@ test "a tape that has sent SYNC is answered at once" {
   expect delay_of_refusal("SYNC\n") is some(delay) and delay < 50
 }
 
-test "replies that were held back are sent, however the tape ends" {
-  (ending, goodbye): (test_peers.Action, List<Text>) = each(
-    (:shutdown, []),
-    (send(0, "HELLO\n").action, ["tape: ERR unknown_command"]),
-    (send(0, "x".repeat(2000)).action, ["tape: ERR too_long"]),
+test "replies that were held back are sent when the tape ends its side, after any kind of line" {
+  (ending, refusals): (Text, List<Text>) = each(
+    ("", []),
+    ("PRINT 2 AC", []),
+    ("HELLO\n", ["tape: ERR unknown_command"]),
+    ("x".repeat(2000), ["tape: ERR too_long"]),
   )
   steps: List<Step> = [
     dial(1000, 7001),
-    send(10, "CANCEL 1 0\nPRINT\n"),
-    Step { after_ms: 10, action: ending },
+    send(10, "CANCEL 1 0\nPRINT\n{ending}"),
+    Step { after_ms: 10, action: :shutdown },
   ]
   expect lines_heard([Client { name: "tape", steps }])
-    == ["tape: ERR no_such_print 1", "tape: ERR malformed"] + goodbye
+    == ["tape: ERR no_such_print 1", "tape: ERR malformed"] + refusals
 }

@@ -2,7 +2,7 @@
 // to know what's saved sends SYNC.
 import error
 import server/listener
-import ./burst { Burst }
+import ./burst { Burst, Reader }
 import ./engine
 import ./matrix { Matrix }
 import ./message { Code, Seq }
@@ -16,7 +16,9 @@ pub const options: listener.Options = listener.Options {
 }
 
 type Session {
+  reader: Reader = Reader.new(),
   replies: Replies = Replies.new(),
+  is_known_tape: Bool = false,  // Whether one of its lines has started with a command.
   last_seq: Seq? = none,  // The latest message of this connection that was applied or refused.
 }
 
@@ -46,8 +48,8 @@ pub fn handle_connection(edit connection: listener.Connection, matrix: Matrix) {
       }
       NotATape(_) => session.replies.release(edit connection, "ERR unknown_command\n")
       listener.EndReason(reason) => {
-        is_complete = reason is :closed and connection.buffered_size() == 0
-        if not is_complete { session.log_cut_off(reason) }
+        is_mid_line = connection.buffered_size() > 0 or session.reader.is_skipping
+        if reason is not :closed or is_mid_line { session.log_cut_off(reason) }
         if reason is not :aborted {
           session.replies.release(edit connection, "")
           connection.mark_idle()  // Otherwise the listener takes them for half a reply, and resets.
@@ -71,8 +73,10 @@ fn Session.log_cut_off(self, reason: listener.EndReason) {
 // The lines that have been read, and are still to be saved and answered.
 type Pending {
   entries: List<Entry> = [],
-  malformed_at: List<Size> = [],  // For each malformed line, how many entries came before it.
+  answers: List<(Size, Text)> = [],  // Each skipped line's, with how many entries came before it.
 }
+
+fn Pending.skip(edit self, answer: Str) { @answers.push((@entries.size, answer)) }
 
 // Messages that arrive together are saved together, so that they share one wait for the disk. Only
 // a SYNC between them makes another.
@@ -89,27 +93,42 @@ fn Session.serve(edit self, edit connection: listener.Connection, matrix: Matrix
     if @replies.failure is some(reason) { fail reason }
 
     // All of them are read before any is answered, since reads fail once a reply has.
-    Burst { lines, ending } = burst.read(edit connection)
+    Burst { lines, ending } = @reader.read(edit connection)
     var pending = Pending {}
-    for text in lines {
+    for line in lines {
       invariant @replies.is_holding or protocol.parse_tape_line returned :sync
       invariant if pending.entries.is_empty() {
         after Entry.of(_, _) returned _ { engine.record returned _ }
       }
 
-      match protocol.parse_tape_line(text) {
+      text = match line {
+        :whole(whole) => whole
+        :too_long(_) if not @is_known_tape => fail listener.EndReason.too_long
+        :too_long(start) => {
+          Log.line("skipped a line from the tape that's too long, and starts: {start.utf8_lossy()}")
+          pending.skip("ERR too_long\n")
+          continue
+        }
+      }
+
+      parsed = protocol.parse_tape_line(text)
+      if parsed is :message(_) | :malformed | :sync { @is_known_tape = true }
+      match parsed {
         :message(message) => pending.entries.push(Entry.of(message, matrix))
         :blank => {}
         :malformed => {
           Log.line("skipped a malformed line from the tape: {text.utf8_lossy()}")
-          pending.malformed_at.push(pending.entries.size)
+          pending.skip("ERR malformed\n")
         }
         :sync => {
           @save(edit connection, replace(edit pending, Pending {}), matrix)
           @replies.release(edit connection, protocol.saved_line(engine.highest_seq()))
         }
+        :foreign if @is_known_tape => {
+          Log.line("skipped a line from the tape that isn't a command: {text.utf8_lossy()}")
+          pending.skip("ERR unknown_command\n")
+        }
         :foreign => {
-          @save(edit connection, pending, matrix)
           Log.line(
             "closed the tape's connection at a line that isn't a command: {text.utf8_lossy()}"
           )
@@ -130,8 +149,7 @@ fn Session.save(
   take pending: Pending,
   matrix: Matrix,
 ) {
-  // The sort is stable, so a malformed line stays ahead of the entry that came next.
-  var answers: List<(Size, Text)> = pending.malformed_at.map(at => (at, "ERR malformed\n"))
+  var answers = take pending.answers
   if pending.entries.last()?.message.seq is some(last_seq) {
     log_unlisted_codes(pending.entries, matrix)
     refusals = engine.record(take pending.entries) catch failure {
@@ -147,6 +165,7 @@ fn Session.save(
     @last_seq = last_seq
   }
 
+  // The sort is stable, so a skipped line stays ahead of the entry that came next.
   answers.sort_by(answer => answer.0)
   @replies.add_refusals(edit connection, answers.map(answer => answer.1))
 }
