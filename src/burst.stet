@@ -20,6 +20,12 @@ pub fn Reader.new() -> Reader { Reader {} }
 // Waits for one line, or for more of the one that's being skipped, and takes the lines behind it
 // that needn't be waited for.
 pub fn Reader.read(edit self, edit connection: listener.Connection) -> Burst {
+  spec was_in_step = (old self).is_in_step(old connection)
+  claim if was_in_step { @is_in_step(connection) }
+  claim before listener.Connection.read_line(reading, _) {
+    if was_in_step { is_between_lines(reading.consumed) }
+  }
+
   var lines = List<Line>(), size = 0
   if not @is_skipping {
     lines.push(@read_line(edit connection))
@@ -29,6 +35,8 @@ pub fn Reader.read(edit self, edit connection: listener.Connection) -> Burst {
 
   {
     while size < max_burst_size {
+      invariant if was_in_step { @is_in_step(connection) }
+
       if @is_skipping and connection.buffered_size() > 0 {
         size += @skip_buffered(edit connection)
       } else if can_read_line(connection.buffered()) {
@@ -63,4 +71,13 @@ fn Reader.skip_buffered(edit self, edit connection: listener.Connection) -> Size
   connection.skip(size)
   @is_skipping = end is none
   size
+}
+
+pub spec fn is_between_lines(consumed: [u8]) -> Bool {
+  consumed.is_empty() or consumed.last() == '\n'
+}
+
+// Says that the reader won't take the rest of a line for the start of one.
+pub spec fn Reader.is_in_step(self, connection: listener.Connection) -> Bool {
+  @is_skipping or is_between_lines(connection.consumed)
 }

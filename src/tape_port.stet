@@ -86,7 +86,14 @@ fn Session.serve(edit self, edit connection: listener.Connection, matrix: Matrix
   // For as long as a tape's lines are read, it's sent nothing unless it has sent SYNC.
   claim before listener.Connection.send(_, _) { protocol.parse_tape_line returned :sync }
 
+  // Each line is read from its start, so no part of one that's skipped becomes a line of its own.
+  spec is_new = (old connection).consumed.is_empty()
+  claim before listener.Connection.read_line(reading, _) {
+    if is_new { burst.is_between_lines(reading.consumed) }
+  }
+
   loop {
+    invariant if is_new { @reader.is_in_step(connection) }
     invariant @replies.is_holding or protocol.parse_tape_line returned :sync
 
     connection.mark_idle()
