@@ -1,3 +1,5 @@
+import sim
+import tasks
 import ./matrix
 import ./protocol
 
@@ -24,12 +26,22 @@ test "a snapshot holds the tape as it was at its start, though messages come whi
   expect restored.tape.highest_seq == 6
 }
 
-test "a saved cancel still counts, though it has a lower number than its print" {
-  var restored = State.new()
-  for row in batch(["PRINT 1 A 10 1 in", "PRINT 3 A 99 100 in", "CANCEL 2 3"]).entries {
-    restored.restore(row)
-  }
+// Returns A's statistics once the lines are restored as a snapshot's rows, or none if that stops.
+fn statistics_on_restoring(lines: [Str]) -> Statistics? {
+  tasks.isolated(() => {
+    var restored = State.new()
+    for row in batch(lines).entries { restored.restore(row) }
 
-  expect restored.tape.market.statistics("A")
+    restored.tape.market.statistics("A")
+  }) catch _ {
+    return none
+  }
+}
+
+test "a snapshot isn't restored if it has a cancel with a lower number than its print" {
+  sim.allow_panics(1)
+  prints: List<Str> = ["PRINT 1 A 10 1 in", "PRINT 3 A 99 100 in"]
+  expect statistics_on_restoring(prints + ["CANCEL 2 3"]) is none
+  expect statistics_on_restoring(prints + ["CANCEL 4 3"])
     == Statistics { last: 10, high: 10, low: 10, volume: 1 }
 }
