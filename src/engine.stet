@@ -39,6 +39,9 @@ pub State is state_machine.InRows {
   }
 
   fn restore(edit self, entry: Entry) {
+    // No saved message is passed over, which would give other figures.
+    claim @tape.journal.get(entry.message.seq)?.message == entry.message
+
     @tape.append(entry) catch _ { refused_on_restore() }
   }
 }

@@ -65,7 +65,7 @@ pub spec fn can_follow(history: [Entry], entry: Entry) -> Bool {
     or (entry.message.report is :cancel(_) and refusal_after(history, entry) == :outdated)
 }
 
-// Says that a restart would take each message, in the same order.
+// Says that each message would be applied again, if they all came again in the same order.
 pub spec fn can_be_replayed(history: [Entry]) -> Bool {
-  every at in 0..history.size { can_follow(history[..at], history[at]) }
+  every at in 0..history.size { is_applied_after(history[..at], history[at]) }
 }
