@@ -23,6 +23,9 @@ Then, in bash, play the tape and ask as an analyst:
 - Every message stays in memory, at about 250 bytes each. On the machine that this was written on,
   a day of five million messages came in at about 70,000 a second, and took 18 s to restore.
 - Stop it with SIGTERM before you upgrade, since another build won't start on the log of a crash.
+  `DATA_NEW_RULES=1` overrides that, and judges the logged messages again by the new build's rules.
+- A folder in which an older build saved a cancel with a lower number than its print doesn't open.
+  It's left as it was, for that build to finish the day.
 
 ## The matrix
 It's a CSV file with the columns `code`, `last`, `high_low` and `volume`, and `yes` or `no` for each
@@ -113,6 +116,8 @@ These hold for every tape, from a batch of parsed messages to the figures that a
 - SYNC's number is the highest that was applied, and it has none only if nothing was. It isn't
   answered until a save has succeeded since the last message on its connection. Once a save has
   failed, that connection saves and confirms nothing more.
+- Every message in a snapshot is one that the rules apply, in that order, and restoring one passes
+  over none of its rows.
 - A snapshot's rows restore the messages, the statistics and SYNC's number as they were when it
   began, even if more messages come while it's written. None of its rows is refused.
 

@@ -42,11 +42,15 @@ pub State is state_machine.InRows {
     // No saved message is passed over, which would give other figures.
     claim @tape.journal.get(entry.message.seq)?.message == entry.message
 
-    @tape.append(entry) catch _ { refused_on_restore() }
+    @tape.apply(entry) catch _ { refused_on_restore() }
   }
 }
 
-pub fn refused_on_restore() -> never { panic("the journal has only messages that were applied") }
+// An older build could save a cancel with a lower number than its print. Starting without that
+// would change the figures, so such a folder doesn't open.
+pub fn refused_on_restore() -> never {
+  panic("the data folder has a message that the rules refuse")
+}
 
 // A batch is one command, so a crash or a full disk keeps all of it or none.
 pub data Batch is Bytes { entries: List<Entry> }

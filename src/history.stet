@@ -59,12 +59,6 @@ pub spec fn with_entries(history: [Entry], entries: [Entry]) -> [Entry] {
   with_entry(with_entries(history, entries[..entries.size - 1]), last)
 }
 
-// Says that the entry could be saved next, by this build or by one that took an outdated cancel.
-pub spec fn can_follow(history: [Entry], entry: Entry) -> Bool {
-  is_applied_after(history, entry)
-    or (entry.message.report is :cancel(_) and refusal_after(history, entry) == :outdated)
-}
-
 // Says that each message would be applied again, if they all came again in the same order.
 pub spec fn can_be_replayed(history: [Entry]) -> Bool {
   every at in 0..history.size { is_applied_after(history[..at], history[at]) }

@@ -1,6 +1,6 @@
 // Everything that the tape has reported, and the rules for taking in one more message.
 import bytes { Bytes }
-import ./history { can_be_replayed, can_follow, numbered, refusal_after, sale_after, with_entry }
+import ./history { can_be_replayed, numbered, refusal_after, sale_after, with_entry }
 import ./instrument { Sale }
 import ./market { Market, differs_only_by }
 import ./matrix { Matrix, Rights }
@@ -106,23 +106,6 @@ pub fn Tape.apply(edit self, entry: Entry) fails Refusal {
     fail Refusal.number_in_use
   }
 
-  if entry.message.report is :cancel(target) and seq < target {
-    _ = @find_standing(target)  // Its reasons come first.
-    fail Refusal.outdated
-  }
-
-  @append(entry)
-}
-
-// A restart calls this directly. An older build may have saved a cancel with a lower number than
-// its print, and that still counts, since a restart never changes a statistic.
-pub fn Tape.append(edit self, entry: Entry) fails Refusal {
-  claim if can_follow((old @journal).values(), entry) {
-    succeeds and @journal.values() == (old @journal).values() + [entry]
-  }
-
-  seq = entry.message.seq
-  if @journal.has(seq) { fail Refusal.number_in_use }
   change = @change_for(entry)
   @market.set(change.symbol, change.print, change.sale)
   @journal[seq] = entry
@@ -140,6 +123,7 @@ fn Tape.change_for(self, entry: Entry) -> Change fails Refusal {
     }
     :cancel(target) => {
       (symbol, _) = @find_standing(target)
+      if seq < target { fail Refusal.outdated }
       Change { symbol, print: target, sale: none }
     }
     :correct(target, trade) => {
