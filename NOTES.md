@@ -1,20 +1,7 @@
 # Notes
 
 ## Open questions about the spec
-- **Can a sequence number be far too high?** It's believed. That print then stays last until it's
-  cancelled, by a still higher number, and SYNC answers with that number for the rest of the day.
-  Refusing it would take a limit on gaps, which the spec doesn't give.
-- **When does a trading day end?** The spec doesn't say, so nothing resets by itself. One data
-  folder holds one run of sequence numbers, and a new day needs a new folder.
-- **What does a code that isn't in the matrix grant?** Nothing. The print is still recorded, so the
-  tape can cancel or correct it.
-- **Does an edited matrix apply to earlier prints?** No. A print keeps the rights that it was given
-  when it arrived, so a restart never changes a statistic. A correction is judged by the matrix
-  that's loaded when the correction arrives.
-- **What may a correction change?** The price, the size and the codes. It can't change the
-  instrument, the print's place on the tape or its out-of-sequence flag, so a print that was marked
-  out of sequence can never become last.
-- **Who opens the tape's connection?** The tape connects to the listener, as analysts do.
+None.
 
 ## Rules that must always hold
 1. A print marked out of sequence may move high and low, but it never changes last.
@@ -31,6 +18,15 @@
 9. No part of a skipped line is ever taken as a message.
 
 ## Other rules that a user would notice
+- The tape connects to the listener, as analysts do.
+- A data folder holds one trading day, with one run of sequence numbers. Nothing resets by itself.
+- A code that isn't in the matrix grants nothing. The print is still recorded, so the tape can
+  cancel or correct it.
+- An edited matrix applies only to later messages. A print keeps the rights that it was given when
+  it arrived, and a correction is judged by the matrix that's loaded when the correction arrives.
+- A correction can't change the symbol, the print's place on the tape or its out-of-sequence flag.
+- A sequence number is believed, however high. A limit on gaps could shut the real tape out after
+  an outage.
 - Sequence numbers start anywhere from 0, may have gaps and may arrive in any order. A gap isn't
   reported, and SYNC's number doesn't say that every lower one has come.
 - A cancel or a correction that arrives before its print is refused and not remembered, so the tape

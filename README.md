@@ -52,7 +52,17 @@ to go back further: a message that was applied is ignored, and one that was refu
 again. A tape whose numbers don't always rise, or that shares them with another, has to go back to
 its own last confirmed SYNC, and a message that came before its print may be applied this time.
 
-Any other line changes nothing, takes no sequence number, is logged, and gets one of these replies:
+**A sequence number is believed, however high.** A print with a wrong one that's far too high stays
+last, if it's eligible, whatever comes after it. To take it out, cancel it with a still higher
+number that the tape won't use: `CANCEL 900000001 900000000` for `PRINT 900000000 …`. Then send the
+print again with its right number. SYNC answers with the highest number for the rest of the day,
+even after that cancel, so a tape that went on from SYNC's number would skip its prints. It has to
+go back to its own last confirmed SYNC instead. A print with the largest number,
+9223372036854775807, can't be cancelled, and then only a new folder and the day's tape again will
+mend the figures.
+
+A line that's refused changes nothing, takes no sequence number, is logged, and gets one of these
+replies:
 
 | Reply | Why |
 |-|-|

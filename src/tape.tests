@@ -114,6 +114,15 @@ test "a cancel has to be numbered after its print, but not after the print's cor
   expect tape.market.statistics("A") == Statistics {}
 }
 
+test "a print whose number is far too high stays last, until a still higher number cancels it" {
+  var tape = tape_after(["PRINT 900000000 A 99 1 in", "PRINT 2 A 10 1 in"])
+  expect tape.market.statistics("A").last == 99
+  expect tape.apply(entry("CANCEL 3 900000000")) fails :outdated
+  tape.apply(entry("CANCEL 900000001 900000000"))
+  expect tape.market.statistics("A") == Statistics { last: 10, high: 10, low: 10, volume: 1 }
+  expect tape.highest_seq == 900_000_001
+}
+
 test "the tape agrees with a plain model after every message" (steps: List<Step>) {
   var tape = Tape.new(), model = Model.new()
   for step in steps {
