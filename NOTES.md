@@ -1,7 +1,10 @@
 # Notes
 
 ## Open questions about the spec
-None.
+- **May `DATA_NEW_RULES=1` open an old crash's log with other figures?** It can, if the log is from
+  a build that applied a cancel numbered below its print. A log doesn't say whether a message was
+  applied or refused, so that one looks just like a log that has to open. Without the setting,
+  another build's log is always refused.
 
 ## Rules that must always hold
 1. A print marked out of sequence may move high and low, but it never changes last.

@@ -126,15 +126,19 @@ These hold for every tape, from a batch of parsed messages to the figures that a
 - SYNC's number is the highest that was applied, and it has none only if nothing was. It isn't
   answered until a save has succeeded since the last message on its connection. Once a save has
   failed, that connection saves and confirms nothing more.
-- Every message in a snapshot is one that the rules apply, in that order, and restoring one passes
-  over none of its rows.
+- Every message in a snapshot is one that the rules apply, in that order. A restore either takes
+  each row or stops.
 - A snapshot's rows restore the messages, the statistics and SYNC's number as they were when it
   began, even if more messages come while it's written. None of its rows is refused.
 
-The proofs stop at the text of a line on one side, and at Stet's state_machine library on the other,
-which carries batches and queries to the rules, and writes the log and the snapshots. The calls
-that hand those to it are only tested. No proof says that the server never panics or runs out of
-memory.
+These hold for every connection to the tape port, however its bytes arrive:
+- For as long as its lines are being read, it's sent no reply unless it has sent SYNC.
+- Each line is read from its start, so the rest of one that's skipped is never read as a new line.
+
+The other proofs stop at the text of a line on one side, and at Stet's state_machine library on the
+other, which carries batches and queries to the rules, and writes the log and the snapshots. The
+calls that hand those to it are only tested. No proof says that the server never panics or runs out
+of memory.
 
 ## What's only tested
 - Reading the matrix, and parsing and writing lines.
@@ -142,7 +146,11 @@ memory.
 - That lines which come together share one wait for the disk, unless a SYNC is between them, and
   that SYNC's answer doesn't wait for the lines after it.
 - That half a line is never applied, and that a tape can go on after a disconnect.
-- What happens to a tape that doesn't read its replies, and what's logged.
+- That a tape that never sends SYNC or reads has every good line counted, and what happens to one
+  that stops reading after a SYNC.
+- Which refusals are kept or counted before SYNC, that they're sent at SYNC or at the end, and
+  what's logged.
+- That a known tape goes on after an unknown or long line, and that any other connection is closed.
 - That a restart restores whatever was confirmed by SYNC or shown to an analyst, through kills,
   power failures and disk faults.
 - That the whole server agrees with a plain model on random tapes, with repeated and late numbers,
