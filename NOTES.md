@@ -1,10 +1,7 @@
 # Notes
 
 ## Open questions about the spec
-- **May `DATA_NEW_RULES=1` open an old crash's log with other figures?** It can, if the log is from
-  a build that applied a cancel numbered below its print. A log doesn't say whether a message was
-  applied or refused, so that one looks just like a log that has to open. Without the setting,
-  another build's log is always refused.
+None.
 
 ## Rules that must always hold
 1. A print marked out of sequence may move high and low, but it never changes last.
@@ -19,6 +16,10 @@
    wherever it pauses and whatever is refused, so long as it begins with a command and the server
    can save.
 9. No part of a skipped line is ever taken as a message.
+10. Under one matrix, messages with different numbers leave the same figures, in whatever order they
+    come.
+11. No query sees a print without the cancels and corrections that waited for it.
+12. GAPS and STATUS report every missing number, and no other.
 
 ## Other rules that a user would notice
 - The tape connects to the listener, as analysts do.
@@ -26,14 +27,21 @@
 - A code that isn't in the matrix grants nothing. The print is still recorded, so the tape can
   cancel or correct it.
 - An edited matrix applies only to later messages. A print keeps the rights that it was given when
-  it arrived, and a correction is judged by the matrix that's loaded when the correction arrives.
+  it arrived, and a correction is judged by the matrix that's loaded when the correction arrives,
+  even if it then waits for its print.
 - A correction can't change the symbol, the print's place on the tape or its out-of-sequence flag.
 - A sequence number is believed, however high. A limit on gaps could shut the real tape out after
   an outage.
-- Sequence numbers start anywhere from 0, may have gaps and may arrive in any order. A gap isn't
-  reported, and SYNC's number doesn't say that every lower one has come.
-- A cancel or a correction that arrives before its print is refused and not remembered, so the tape
-  has to send it again. A refused message leaves its number free.
+- Sequence numbers start anywhere from 0, may have gaps and may arrive in any order. SYNC's number
+  doesn't say that every lower one has come, and STATUS's `complete` does.
+- A cancel or a correction waits if it refers to a lower number that no accepted message has. It
+  waits for as long as that's so, even if the number is 0, was refused or is in an UNUSED range. So
+  messages can be waiting while none is missing.
+- A refused message accounts for its number, and leaves it free. Nothing makes a number missing
+  again once it's accounted for, so an UNUSED can't be taken back.
+- A folder from before GAPS has no record of its refused messages, so their numbers aren't accounted
+  for until the tape sends them again.
+- `DATA_NEW_RULES=1` may give other figures from an old crash's log.
 - Cancels and corrections name the print's own number, and never that of an earlier correction.
 - A symbol or a code is 1 to 64 visible ASCII characters, and case matters, as it does in commands.
 - A price may be zero or negative, and is within about 92 billion of zero. It's never rounded, so
