@@ -7,7 +7,7 @@ import ./history { refusal_after, with_entries, with_entry }
 import ./instrument { Statistics, are_official }
 import ./market { Page }
 import ./message { Seq, Symbol }
-import ./tape { Entry, Refusal, Tape }
+import ./tape { Dropped, Entry, Refusal, Tape }
 
 const max_page_rows = 1000  // The tape waits while a page is made.
 
@@ -42,7 +42,7 @@ pub State is state_machine.InRows {
     // No saved message is passed over, which would give other figures.
     claim @tape.journal.get(entry.message.seq)?.message == entry.message
 
-    @tape.apply(entry) catch _ { refused_on_restore() }
+    _ = @tape.apply(entry) catch _ { refused_on_restore() }
   }
 }
 
@@ -55,33 +55,36 @@ pub fn refused_on_restore() -> never {
 // A batch is one command, so a crash or a full disk keeps all of it or none.
 pub data Batch is Bytes { entries: List<Entry> }
 pub data Refused { position: Size, seq: Seq, reason: Refusal }  // Its position is in the batch.
+pub data Outcome { refused: List<Refused> = [], dropped: List<Dropped> = [] }
 pub data NoRefusal {}  // A batch as a whole is never refused.
 
 pub type Query = statistics(Symbol) | page(start: Symbol?) | highest_seq
 pub type Finding = statistics(Statistics) | page(Page) | highest_seq(Seq?)
 
-pub shared port Engine =
-  state_machine.Machine<State, Batch, Query, List<Refused>, NoRefusal, Finding>
+pub shared port Engine = state_machine.Machine<State, Batch, Query, Outcome, NoRefusal, Finding>
 
 // Restores what's in the folder, and then keeps it up to date for as long as `serve` runs.
 pub fn run(folder: Path, serve: concurrent fn() fails error.Error) {
   state_machine.run(Engine, folder, State.new, execute: execute, look_up: look_up, serve: serve)
 }
 
-pub fn execute(edit state: State, batch: Batch) -> List<Refused> {
+pub fn execute(edit state: State, batch: Batch) -> Outcome {
   spec before = (old state).tape.journal.values()
   claim state.tape.journal.values() == with_entries(before, batch.entries)
-  claim result == refusals(before, batch.entries)
+  claim result.refused == refusals(before, batch.entries)
   claim identical(state, State { ..old state, tape: state.tape })
 
-  var refused = List<Refused>()
+  var outcome = Outcome {}
   for position, entry in batch.entries {
-    state.tape.apply(entry) catch reason {
-      refused.push(Refused { position, seq: entry.message.seq, reason })
+    dropped = state.tape.apply(entry) catch reason {
+      outcome.refused.push(Refused { position, seq: entry.message.seq, reason })
+      continue
     }
+
+    outcome.dropped.append(dropped)
   }
 
-  refused
+  outcome
 }
 
 // Those of the entries that are refused when their turn comes, in order.
@@ -110,8 +113,8 @@ fn look_up(state: State, query: Query) -> Finding {
   }
 }
 
-// Applies the entries in order, and returns those that were refused.
-pub fn record(take entries: List<Entry>) -> List<Refused> {
+// Applies the entries in order.
+pub fn record(take entries: List<Entry>) -> Outcome {
   state_machine.execute(Engine, Batch { entries }) catch NoRefusal(_) {
     panic("a batch is never refused")
   }

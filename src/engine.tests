@@ -18,7 +18,7 @@ test "a snapshot holds the tape as it was at its start, though messages come whi
   state.begin_rows()
   while state.next_row() is some(row) {
     restored.restore(row)
-    expect execute(edit state, batch(["CANCEL 7 2", "PRINT 1 A 99 100 in"])).is_empty()
+    expect execute(edit state, batch(["CANCEL 7 2", "PRINT 1 A 99 100 in"])).refused.is_empty()
   }
 
   expect restored.tape.market.statistics("A")

@@ -1,22 +1,24 @@
 // What must never go wrong for an analyst, stated on the statistics that they're shown. The server
 // doesn't call these functions. Each is proved to return true for every tape and every instrument.
 import ./engine { Batch, State }
-import ./history { is_applied_after }
+import ./history { is_accepted_after, is_cancelled }
 import ./instrument { Sale, Statistics, are_official, eligible_volume, is_last, sets_last }
 import ./message { Seq, Symbol }
 import ./tape { Entry, Tape }
 
-// A new print and its later cancel are both accepted, and leave every statistic as it was.
+// A new print and its later cancel leave every statistic as it was. Both are accepted, unless
+// another cancel was waiting for that print.
 pub fn cancel_undoes_print(take tape: Tape, print: Entry, cancel: Entry, symbol: Symbol) -> Bool {
   require print.message.report is :print(_) and cancel.message.report == :cancel(print.message.seq)
   require not tape.journal.has(print.message.seq) and not tape.journal.has(cancel.message.seq)
   require cancel.message.seq > print.message.seq
   claim succeeds and result
+  claim Tape.apply never failed or is_cancelled((old tape).journal.values(), print.message.seq)
 
   spec sales_before = tape.market.standing(symbol)
   before = tape.market.statistics(symbol)
-  tape.apply(print)
-  tape.apply(cancel)
+  _ = tape.apply(print)
+  _ = tape.apply(cancel) catch _ {}
   after = tape.market.statistics(symbol)
   proof same_statistics(before, sales_before, after, tape.market.standing(symbol))
   after == before
@@ -29,7 +31,7 @@ pub fn out_of_sequence_keeps_last(take tape: Tape, entry: Entry, symbol: Symbol)
 
   spec sales_before = tape.market.standing(symbol)
   before = tape.market.statistics(symbol)
-  tape.apply(entry) catch _ {}
+  _ = tape.apply(entry) catch _ {}
   after = tape.market.statistics(symbol)
   proof same_last(before, sales_before, after, tape.market.standing(symbol))
   after.last == before.last
@@ -46,7 +48,7 @@ spec fn concerns_out_of_sequence_print(tape: Tape, entry: Entry) -> Bool {
   }
 }
 
-// A tape whose numbers rise can go back as far as it likes. Whether a message was applied or
+// A tape whose numbers rise can go back as far as it likes. Whether a message was accepted or
 // refused the first time, it changes nothing when it comes again, even under another matrix.
 pub fn resending_changes_nothing(
   take tape: Tape,
@@ -58,15 +60,15 @@ pub fn resending_changes_nothing(
   proved require every entry in later { entry.message.seq > first.message.seq }
   claim result
 
-  tape.apply(first) catch _ {}
+  _ = tape.apply(first) catch _ {}
   for entry in later {
-    invariant not is_applied_after(tape.journal.values(), again)
+    invariant not is_accepted_after(tape.journal.values(), again)
 
-    tape.apply(entry) catch _ {}
+    _ = tape.apply(entry) catch _ {}
   }
 
   before = tape.journal.values()
-  tape.apply(again) catch _ {}
+  _ = tape.apply(again) catch _ {}
   tape.journal.values() == before
 }
 

@@ -1,5 +1,5 @@
 // What a history means, for the claims to refer to. A history is the list of the messages that were
-// applied, in the order they came. None of this is built into the server.
+// accepted, in the order they came. None of this is built into the server.
 import ./instrument { Sale }
 import ./message { Seq, Symbol }
 import ./tape { Entry, Refusal, sale_of }
@@ -9,23 +9,43 @@ pub spec fn numbered(history: [Entry], seq: Seq) -> Entry? {
   if last.message.seq == seq { last } else { numbered(history[..history.size - 1], seq) }
 }
 
-// How the print `seq` counts toward `symbol`. It's none unless it's of that symbol, and still
-// stands.
-pub spec fn sale_after(history: [Entry], symbol: Symbol, seq: Seq) -> Sale? {
-  last = history.last() else return none
-  before = sale_after(history[..history.size - 1], symbol, seq)
-  match last.message.report {
-    :print(print) if last.message.seq == seq and print.symbol == symbol => {
-      sale_of(last, print.trade, print.is_out_of_sequence)
-    }
-    :cancel(target) if target == seq => none
-    :correct(target, trade) if target == seq =>
-      sale_of(last, trade, (try before).is_out_of_sequence)
-    else => before
+// The number of the print that a cancel or a correction can apply to, which is below its own.
+pub spec fn amended_by(entry: Entry) -> Seq? {
+  match entry.message.report {
+    :cancel(target) | :correct(target, _) if target < entry.message.seq => target
+    else => none
   }
 }
 
-// Why the entry is refused if it comes next, or none if it's applied or is a repeat.
+pub spec fn is_cancelled(history: [Entry], seq: Seq) -> Bool {
+  any entry in history {
+    amended_by(entry) == seq and entry.message.report is :cancel(_)
+  }
+}
+
+// Of the cancels and corrections of the print `seq`, the one with the highest number.
+pub spec fn latest_amendment(history: [Entry], seq: Seq) -> Entry? {
+  last = history.last() else return none
+  before = latest_amendment(history[..history.size - 1], seq)
+  if amended_by(last) != seq { return before }
+  if before is some(earlier) and earlier.message.seq > last.message.seq { before } else { last }
+}
+
+// How the print `seq` counts toward `symbol`. It's none unless it's of that symbol, and still
+// stands. Its cancels and corrections count wherever they are in the history, even ahead of it.
+pub spec fn sale_after(history: [Entry], symbol: Symbol, seq: Seq) -> Sale? {
+  entry = try numbered(history, seq)
+  :print(print) = entry.message.report else return none
+  if print.symbol != symbol or is_cancelled(history, seq) { return none }
+  if latest_amendment(history, seq) is some(latest)
+      and latest.message.report is :correct(_, trade) {
+    sale_of(latest, trade, print.is_out_of_sequence)
+  } else {
+    sale_of(entry, print.trade, print.is_out_of_sequence)
+  }
+}
+
+// Why the entry is refused if it comes next, or none if it's accepted or is a repeat.
 pub spec fn refusal_after(history: [Entry], entry: Entry) -> Refusal? {
   if numbered(history, entry.message.seq) is some(earlier) {
     return if earlier.message == entry.message { none } else { :number_in_use }
@@ -34,7 +54,10 @@ pub spec fn refusal_after(history: [Entry], entry: Entry) -> Refusal? {
   match entry.message.report {
     :print(_) => none
     :cancel(target) | :correct(target, _) => {
-      named = numbered(history, target) else return :no_such_print
+      named = numbered(history, target) else {
+        return if target < entry.message.seq { none } else { :no_such_print }
+      }
+
       :print(print) = named.message.report else return :no_such_print
       sale = sale_after(history, print.symbol, target) else return :already_cancelled
       lowest = if entry.message.report is :correct(_, _) { sale.as_of } else { target }
@@ -43,12 +66,12 @@ pub spec fn refusal_after(history: [Entry], entry: Entry) -> Refusal? {
   }
 }
 
-pub spec fn is_applied_after(history: [Entry], entry: Entry) -> Bool {
+pub spec fn is_accepted_after(history: [Entry], entry: Entry) -> Bool {
   numbered(history, entry.message.seq) is none and refusal_after(history, entry) is none
 }
 
 pub spec fn with_entry(history: [Entry], entry: Entry) -> [Entry] {
-  if is_applied_after(history, entry) { history + [entry] } else { history }
+  if is_accepted_after(history, entry) { history + [entry] } else { history }
 }
 
 // The history once each of the entries has come, in order.
@@ -59,7 +82,7 @@ pub spec fn with_entries(history: [Entry], entries: [Entry]) -> [Entry] {
   with_entry(with_entries(history, entries[..entries.size - 1]), last)
 }
 
-// Says that each message would be applied again, if they all came again in the same order.
+// Says that each message would be accepted again, if they all came again in the same order.
 pub spec fn can_be_replayed(history: [Entry]) -> Bool {
-  every at in 0..history.size { is_applied_after(history[..at], history[at]) }
+  every at in 0..history.size { is_accepted_after(history[..at], history[at]) }
 }

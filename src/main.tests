@@ -169,6 +169,30 @@ test "a cancel of a number that's still to come doesn't cancel that print when i
   })
 }
 
+test "a waiting correction keeps the rights that it came with, through a restart" {
+  with_server(() => {
+    expect send("tape", "CORRECT 26 25 40 30 P\nSYNC\n") == "SAVED 26\n"
+    stop(each(Stop.all))
+    io.save("m.csv", "code,last,high_low,volume\nP,no,no,no\n")
+    start([])
+    expect statistics("ACME") == "last=- high=- low=- volume=0"
+    expect send_tape("PRINT 25 ACME 13 5 out P\nSYNC\n") == "SAVED 26\n"
+    expect statistics("ACME") == "last=- high=40 low=40 volume=30"
+  })
+}
+
+test "a waiting message that has no effect is logged once, and gets no reply" {
+  with_server(() => {
+    since = checkpoint()
+    lines = "CANCEL 3 1\nCORRECT 4 1 7 7\nCANCEL 5 2\nPRINT 1 ACME 10 1 in\nCANCEL 2 0\nSYNC\n"
+    expect send("tape", lines + lines) == "SAVED 5\nSAVED 5\n"
+    start([])
+    expect since.log_lines().count(line => line.contains("had no effect")) == 2
+    expect since.was_logged("message 4 had no effect, after waiting: already_cancelled")
+    expect since.was_logged("message 5 had no effect, after waiting: no_such_print")
+  })
+}
+
 test "replies to a burst come in order, and whatever wasn't counted is logged" {
   with_server(() => {
     since = checkpoint()
@@ -272,9 +296,9 @@ test "LIST gives the instruments that have prints, in order, a thousand at a tim
 test "a tape hears nothing until its first SYNC, and from then on is answered at once" {
   with_server(() => {
     expect send_tape("PRINT 20001 ACME 10 1 in\n") == ""
-    expect send_tape("CANCEL 20002 0\nPRINT x\n") == ""
+    expect send_tape("CANCEL 20002 20002\nPRINT x\n") == ""
     expect send("tape", "SYNC\n") == "ERR no_such_print 20002\nERR malformed\nSAVED 20001\n"
-    expect send("tape", "CANCEL 20003 0\n") == "ERR no_such_print 20003\n"
+    expect send("tape", "CANCEL 20003 20003\n") == "ERR no_such_print 20003\n"
   })
 }
 
@@ -297,7 +321,7 @@ test "before its first SYNC, a tape's first thousand refusals are kept, and the 
 test "a shutdown sends the refusals that were held back, even in the middle of a line" {
   with_server(() => {
     (unfinished, refusal) = each(("", ""), ("PRINT 2 AC", ""), ("x".repeat(2000), "ERR too_long\n"))
-    expect send_tape("CANCEL 1 0\n{unfinished}") == ""
+    expect send_tape("CANCEL 1 1\n{unfinished}") == ""
     send_sigterm()
     expect send("tape", "") == "ERR no_such_print 1\n{refusal}"
   })
@@ -305,7 +329,7 @@ test "a shutdown sends the refusals that were held back, even in the middle of a
 
 test "a tape that can't be saved gets the refusals that were held back, and then ERR down" {
   with_server(() => {
-    expect send_tape("CANCEL 1 0\n{"PRINT x\n".repeat(1000)}") == ""
+    expect send_tape("CANCEL 1 1\n{"PRINT x\n".repeat(1000)}") == ""
     set_disk_fault(:full)
     reply = write_bytes("tape", "PRINT x\nPRINT 2 ACME 10 1 in\n", 1m)
     expect reply.bytes().utf8_lossy()
@@ -474,7 +498,7 @@ test "a tape that has sent SYNC isn't kept from a reply while later messages wai
     expect send_tape(morning) == "SAVED 3\n"
     set_disk_fault(:slow(10s))
     (line, reply) =
-      each(("SYNC", "SAVED 4\n"), ("CANCEL 5 0\nSYNC", "ERR no_such_print 5\nSAVED 4\n"))
+      each(("SYNC", "SAVED 4\n"), ("CANCEL 5 5\nSYNC", "ERR no_such_print 5\nSAVED 4\n"))
     lines = "PRINT 4 ACME 9 1 in\n{line}\nPRINT 6 ACME 9 1 in\nSYNC\n"
     expect write_bytes("tape", lines, 15s).bytes().utf8_lossy() == reply
     expect write_bytes("tape", "", 15s).bytes() == "SAVED 6\n"

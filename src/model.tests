@@ -7,11 +7,13 @@ pub type ModelCode = regular | a | b | c | unlisted
 pub type ModelCodes = List<ModelCode> where it.size <= 4
 pub data Terms { price: Few, size: Few, codes: ModelCodes }
 
-// A message's number is counted from the highest that was sent before it.
-pub type Number = next | after_gap(Few) | lower(Few)
+// A message's number is counted from the highest that was sent before it, or is one that an earlier
+// cancel or correction named.
+pub type Number = next | after_gap(Few) | lower(Few) | named(back: Few)
 
-// A cancel or a correction counts back through the prints that were sent, or through all numbers.
-pub type Target = print(back: Few) | number(back: Few)
+// A cancel or a correction counts back through the prints that were sent, through all numbers, or
+// through those that were skipped.
+pub type Target = print(back: Few) | number(back: Few) | skipped(back: Few)
 
 pub type Step =
   | print(number: Number, is_a: Bool, is_late: Bool, terms: Terms)
@@ -22,6 +24,8 @@ pub type Step =
 
 type Report = print(symbol: Text, is_late: Bool, terms: Terms) | cancel(Int) | correct(Int, Terms)
 data Sent { seq: Int, report: Report }
+
+data Early { sent: Sent, target: Int, edition: Int }
 
 data ModelPrint {
   seq: Int,
@@ -35,7 +39,9 @@ data ModelPrint {
 
 pub type Model {
   sent: List<Sent> = [],
-  applied: List<Sent> = [],
+  accepted: List<Sent> = [],
+  waiting: List<Early> = [],
+  pub readonly without_effect: List<Int> = [],
   prints: List<ModelPrint> = [],
   edition: Int = 0,
 }
@@ -93,17 +99,29 @@ fn Model.seq(self, number: Number) -> Int {
     :next => @highest_sent() + 1
     :after_gap(gap) => @highest_sent() + 2 + gap
     :lower(by) => max(@highest_sent() - by, 0)
+    :named(back) => count_back(@sent.filter_map(sent => sent.target()), back)
   }
 }
 
 fn Model.target_seq(self, target: Target) -> Int {
   match target {
     :print(back) => {
-      prints = @sent.filter(sent => sent.report is :print(_, _, _))
-      if prints.is_empty() { 10 } else { prints[prints.size - 1 - back % prints.size].seq }
+      count_back(@sent.filter(sent => sent.target() is none).map(sent => sent.seq), back)
     }
     :number(back) => max(@highest_sent() - back, 0)
+    :skipped(back) => {
+      numbers = List.filled_by(@highest_sent(), seq => Int(seq))
+      count_back(numbers.filter(seq => not @sent.any(sent => sent.seq == seq)), back)
+    }
   }
+}
+
+fn count_back(numbers: [Int], back: Few) -> Int {
+  if numbers.is_empty() { 10 } else { numbers[numbers.size - 1 - back % numbers.size] }
+}
+
+fn Sent.target(self) -> Int? {
+  if @report is :cancel(target) | :correct(target, _) { target } else { none }
 }
 
 fn Sent.line(self) -> Text {
@@ -122,8 +140,8 @@ fn Terms.words(self, flag: Str) -> Text {
 
 // Returns why the message is refused, if it is.
 fn Model.receive(edit self, sent: Sent) -> Text? {
-  if @applied.has(sent) { return none }
-  if @applied.any(earlier => earlier.seq == sent.seq) { return "number_in_use" }
+  if @accepted.has(sent) { return none }
+  if @accepted.any(earlier => earlier.seq == sent.seq) { return "number_in_use" }
 
   match sent.report {
     :print(symbol, is_late, terms) => {
@@ -131,25 +149,46 @@ fn Model.receive(edit self, sent: Sent) -> Text? {
       @prints.push(ModelPrint { seq, symbol, is_late, terms, edition: @edition, as_of: seq })
     }
     :cancel(target) | :correct(target, _) => {
-      at = @prints.find_where(print => print.seq == target) else return "no_such_print"
-      if @prints[at].is_cancelled { return "already_cancelled" }
-      if sent.seq < target { return "outdated" }
-      if sent.report is :correct(_, terms) {
-        if sent.seq < @prints[at].as_of { return "outdated" }
-        @prints[at] = ModelPrint { ..@prints[at], terms, edition: @edition, as_of: sent.seq }
-      } else {
-        @prints[at].is_cancelled = true
+      if target < sent.seq and not @accepted.any(earlier => earlier.seq == target) {
+        @waiting.push(Early { sent, target, edition: @edition })
+      } else if @amend(sent, target, @edition) is some(reason) {
+        return reason
       }
     }
   }
 
-  @applied.push(sent)
+  @accepted.push(sent)
+  ready = @waiting.filter(early => early.target == sent.seq)
+  @waiting.retain(early => early.target != sent.seq)
+  for early in ready.sorted_by(early => early.sent.seq) {
+    if @amend(early.sent, early.target, early.edition) is not none {
+      @without_effect.push(early.sent.seq)
+    }
+  }
+
+  none
+}
+
+// Applies a cancel or a correction, or returns why it can't be.
+fn Model.amend(edit self, sent: Sent, target: Int, edition: Int) -> Text? {
+  at = @prints.find_where(print => print.seq == target) else return "no_such_print"
+  if @prints[at].is_cancelled { return "already_cancelled" }
+  if sent.seq < target { return "outdated" }
+  if sent.report is :correct(_, terms) {
+    if sent.seq < @prints[at].as_of { return "outdated" }
+    @prints[at] = ModelPrint { ..@prints[at], terms, edition, as_of: sent.seq }
+  } else {
+    @prints[at].is_cancelled = true
+  }
+
   none
 }
 
 // ## The answers
 
-pub fn Model.reply_to_sync(self) -> Text { "SAVED {shown(@applied.map(sent => sent.seq).max())}\n" }
+pub fn Model.reply_to_sync(self) -> Text {
+  "SAVED {shown(@accepted.map(sent => sent.seq).max())}\n"
+}
 
 pub fn Model.reply_to_get(self, symbol: Str) -> Text {
   own = @standing(symbol)

@@ -74,7 +74,7 @@ test "a tape that's cut off in the middle of a line sends again, and nothing is 
 // Returns how long after its first line a tape hears of a refusal, if it does. The tape goes on to
 // send a print every 10 ms for a second, each of which ends with half of the next.
 fn delay_of_refusal(opening: Str) -> Int? {
-  var steps: List<Step> = [dial(1000, 7001), send(0, "{opening}CANCEL 1 0\nPRINT")]
+  var steps: List<Step> = [dial(1000, 7001), send(0, "{opening}CANCEL 1 1\nPRINT")]
   for seq in 2..102 { steps.push(send(10, " {seq} ACME 10 1 in\nPRINT")) }
 
   var heard_at = List<Int>()
@@ -112,7 +112,7 @@ test "replies that were held back are sent when the tape ends its side, after an
   )
   steps: List<Step> = [
     dial(1000, 7001),
-    send(10, "CANCEL 1 0\nPRINT\n{ending}"),
+    send(10, "CANCEL 1 1\nPRINT\n{ending}"),
     Step { after_ms: 10, action: :shutdown },
   ]
   expect lines_heard([Client { name: "tape", steps }])

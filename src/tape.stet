@@ -1,10 +1,11 @@
 // Everything that the tape has reported, and the rules for taking in one more message.
 import bytes { Bytes }
-import ./history { can_be_replayed, numbered, refusal_after, sale_after, with_entry }
+import ./history { amended_by, can_be_replayed, numbered, refusal_after, sale_after, with_entry }
 import ./instrument { Sale }
 import ./market { Market, differs_only_by }
 import ./matrix { Matrix, Rights }
 import ./message { Message, Print, Seq, Symbol, Trade }
+import ./waiting { Waiting }
 
 // A message, with the rights that its codes had when it arrived. They're saved with it, so that an
 // edit to the matrix can't change what a restart restores.
@@ -20,23 +21,30 @@ pub fn Entry.of(take message: Message, matrix: Matrix) -> Entry {
   Entry { message, rights }
 }
 
-fn Entry.sale(self, trade: Trade, is_out_of_sequence: Bool) -> Sale {
+// How `print` counts after this entry, which is that print, its cancel or its correction.
+fn Entry.sale(self, print: Print) -> Sale? {
+  trade = match @message.report {
+    :print(Print { trade, .. }) | :correct(_, trade) => trade
+    :cancel(_) => return none
+  }
+
   Sale {
     price: trade.price,
     size: trade.size,
     rights: @rights,
-    is_out_of_sequence,
+    is_out_of_sequence: print.is_out_of_sequence,
     as_of: @message.seq,
   }
 }
 
 pub type Tape {
-  // The messages that were applied, in the order they came.
+  // The messages that were accepted, in the order they came.
   pub readonly journal: Map<Seq, Entry> = Map(),
   pub readonly market: Market = Market.new(),
+  pub readonly waiting: Waiting = Waiting.new(),
   pub readonly highest_seq: Seq? = none,
 }
-  // A tape resumes after this number, so it's always that of a message that was applied.
+  // A tape resumes after this number, so it's always that of a message that was accepted.
   claim if @highest_seq is some(highest) { @journal.has(highest) }
   claim every seq, _ in @journal { @highest_seq is some(highest) and seq <= highest }
 
@@ -71,15 +79,19 @@ pub type Refusal =
   | already_cancelled
   | outdated  // It has a lower number than its print, or than the correction that it would replace.
 
+// A message that stopped waiting, and couldn't apply. It keeps its number.
+pub data Dropped { seq: Seq, reason: Refusal }
+
 pub fn Tape.new() -> Tape {
   claim result.journal.is_empty()
 
   Tape {}
 }
 
-// A message that's refused changes nothing, and leaves its number free. One that was applied before
-// is ignored, so a tape that isn't sure what arrived can send it again.
-pub fn Tape.apply(edit self, entry: Entry) fails Refusal {
+// A message that's refused changes nothing, and leaves its number free. One that was accepted
+// before is ignored, so a tape that isn't sure what arrived can send it again. The result is the
+// messages that waited for this one's number in vain.
+pub fn Tape.apply(edit self, entry: Entry) -> List<Dropped> fails Refusal {
   spec number = entry.message.seq
   claim if fails or (old @journal).has(number) { identical(self, old self) }
   claim if not (old @journal).has(number) { takes_effect(old self, self, entry, succeeds) }
@@ -102,64 +114,77 @@ pub fn Tape.apply(edit self, entry: Entry) fails Refusal {
   seq = entry.message.seq
   if @journal.get(seq) is some(earlier) {
     // The rights aren't compared, since the matrix may have been edited in between.
-    if earlier.message == entry.message { return }
+    if earlier.message == entry.message { return [] }
     fail Refusal.number_in_use
   }
 
-  change = @change_for(entry)
-  @market.set(change.symbol, change.print, change.sale)
-  @journal[seq] = entry
-  @highest_seq = max(seq, @highest_seq else seq)
-}
-
-// Each message changes one print, which counts as `sale` from then on.
-data Change { symbol: Symbol, print: Seq, sale: Sale? }
-
-fn Tape.change_for(self, entry: Entry) -> Change fails Refusal {
-  Message { seq, report } = entry.message
-  match report {
-    :print(Print { symbol, is_out_of_sequence, trade }) => {
-      Change { symbol, print: seq, sale: entry.sale(trade, is_out_of_sequence) }
+  dropped = match entry.message.report {
+    :print(print) => {
+      (sale, too_late) = settle(entry, print, @waiting.release(seq), @journal)
+      @market.set(print.symbol, seq, sale)
+      too_late.map(early => Dropped { seq: early, reason: :already_cancelled })
     }
-    :cancel(target) => {
-      (symbol, _) = @find_standing(target)
-      if seq < target { fail Refusal.outdated }
-      Change { symbol, print: target, sale: none }
-    }
-    :correct(target, trade) => {
-      (symbol, sale) = @find_standing(target)
-      if seq < sale.as_of { fail Refusal.outdated }
-      Change { symbol, print: target, sale: entry.sale(trade, sale.is_out_of_sequence) }
+    :cancel(target) | :correct(target, _) => {
+      if target < seq and not @journal.has(target) {
+        @waiting.add(target, seq)
+      } else {
+        print = @print_to_amend(entry.message, target)
+        @market.set(print.symbol, target, entry.sale(print))
+      }
+
+      @waiting.release(seq).map(early => Dropped { seq: early, reason: :no_such_print })
     }
   }
+
+  @journal[seq] = entry
+  @highest_seq = max(seq, @highest_seq else seq)
+  dropped
 }
 
-// Finds the print that a cancel or a correction refers to.
-fn Tape.find_standing(self, target: Seq) -> (Symbol, Sale) fails Refusal {
+// Takes a new print through the messages that waited for it, which are in rising order. Returns how
+// it then counts, and those that follow a cancel.
+fn settle(entry: Entry, print: Print, early: [Seq], journal: Map<Seq, Entry>) -> (Sale?, [Seq]) {
+  var sale = entry.sale(print)
+  for at, seq in early {
+    if sale is none { return (none, early[at..]) }
+    sale = journal[seq].sale(print)
+  }
+
+  (sale, [])
+}
+
+// Finds the print that a cancel or a correction refers to, if the message may change it.
+fn Tape.print_to_amend(self, message: Message, target: Seq) -> Print fails Refusal {
   entry = @journal.get(target) else fail Refusal.no_such_print
   :print(print) = entry.message.report else fail Refusal.no_such_print
   sale = @market.sale(print.symbol, target) else fail Refusal.already_cancelled
-  (print.symbol, sale)
+  lowest = if message.report is :cancel(_) { target } else { sale.as_of }
+  if message.seq < lowest { fail Refusal.outdated }
+  print
 }
 
 // ## What a message means
 
 // Says when a message with a new number is accepted, and what it then does.
 pub spec fn takes_effect(before: Tape, after: Tape, entry: Entry, is_accepted: Bool) -> Bool {
+  seq = entry.message.seq
+  if amended_by(entry) is some(target) and not before.journal.has(target) {
+    return is_accepted and identical(after.market, before.market)
+  }
+
   match entry.message.report {
     :print(print) => {
-      sale = sale_of(entry, print.trade, print.is_out_of_sequence)
-      is_accepted
-        and differs_only_by(before.market, after.market, print.symbol, entry.message.seq, sale)
+      sale = sale_after(before.journal.values() + [entry], print.symbol, seq)
+      is_accepted and differs_only_by(before.market, after.market, print.symbol, seq, sale)
     }
     :cancel(target) => {
       (symbol, _) = standing_print(before, target) else return not is_accepted
-      if entry.message.seq < target { return not is_accepted }
+      if seq < target { return not is_accepted }
       is_accepted and differs_only_by(before.market, after.market, symbol, target, none)
     }
     :correct(target, trade) => {
       (symbol, earlier) = standing_print(before, target) else return not is_accepted
-      if entry.message.seq < earlier.as_of { return not is_accepted }
+      if seq < earlier.as_of { return not is_accepted }
       sale = sale_of(entry, trade, earlier.is_out_of_sequence)
       is_accepted and differs_only_by(before.market, after.market, symbol, target, sale)
     }

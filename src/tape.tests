@@ -10,7 +10,7 @@ fn entry(line: Str) -> Entry {
 
 fn tape_after(lines: [Str]) -> Tape {
   var tape = Tape.new()
-  for line in lines { tape.apply(entry(line)) }
+  for line in lines { _ = tape.apply(entry(line)) }
 
   tape
 }
@@ -36,7 +36,7 @@ test "a high that two prints share stays until both are cancelled" {
   var tape =
     tape_after(["PRINT 1 A 20 1 in", "PRINT 2 A 20 1 in", "PRINT 3 A 5 1 in", "CANCEL 4 1"])
   expect tape.market.statistics("A").high == 20
-  tape.apply(entry("CANCEL 5 2"))
+  _ = tape.apply(entry("CANCEL 5 2"))
   expect tape.market.statistics("A").high == 5
 }
 
@@ -59,16 +59,16 @@ test "volume doesn't overflow at the largest sizes" {
 test "a corrected print keeps its place on the tape" {
   var tape = tape_after(["PRINT 1 A 100 1 in", "PRINT 2 A 11 10 in", "CORRECT 3 1 12 2"])
   expect tape.market.statistics("A") == Statistics { last: 11, high: 12, low: 11, volume: 12 }
-  tape.apply(entry("CANCEL 4 2"))
+  _ = tape.apply(entry("CANCEL 4 2"))
   expect tape.market.statistics("A") == Statistics { last: 12, high: 12, low: 12, volume: 2 }
-  tape.apply(entry("CANCEL 5 1"))
+  _ = tape.apply(entry("CANCEL 5 1"))
   expect tape.market.statistics("A") == Statistics {}
 }
 
 test "a correction's codes can take rights away and give them back" {
   var tape = tape_after(["PRINT 1 A 10 1 in", "PRINT 2 A 11 10 in", "CORRECT 3 2 11 10 T"])
   expect tape.market.statistics("A") == Statistics { last: 10, high: 10, low: 10, volume: 11 }
-  tape.apply(entry("CORRECT 4 2 11 10 9"))
+  _ = tape.apply(entry("CORRECT 4 2 11 10 9"))
   expect tape.market.statistics("A") == Statistics { last: 11, high: 11, low: 10, volume: 1 }
 }
 
@@ -83,7 +83,7 @@ test "a tape that's sent again from any point changes nothing" {
   ]
   var tape = tape_after(lines)
   for line in lines[each(0..lines.size)..] {
-    tape.apply(entry(line))
+    _ = tape.apply(entry(line))
     expect tape.market.statistics("A") == Statistics { last: 8, high: 8, low: 8, volume: 3 }
     expect tape.highest_seq == 5
   }
@@ -110,7 +110,7 @@ test "a message that's refused is told why" {
 test "a cancel has to be numbered after its print, but not after the print's corrections" {
   var tape = tape_after(["PRINT 5 A 10 5 in", "CORRECT 7 5 11 5"])
   expect tape.apply(entry("CANCEL 4 5")) fails :outdated
-  tape.apply(entry("CANCEL 6 5"))
+  _ = tape.apply(entry("CANCEL 6 5"))
   expect tape.market.statistics("A") == Statistics {}
 }
 
@@ -118,13 +118,48 @@ test "a print whose number is far too high stays last, until a still higher numb
   var tape = tape_after(["PRINT 900000000 A 99 1 in", "PRINT 2 A 10 1 in"])
   expect tape.market.statistics("A").last == 99
   expect tape.apply(entry("CANCEL 3 900000000")) fails :outdated
-  tape.apply(entry("CANCEL 900000001 900000000"))
+  _ = tape.apply(entry("CANCEL 900000001 900000000"))
   expect tape.market.statistics("A") == Statistics { last: 10, high: 10, low: 10, volume: 1 }
   expect tape.highest_seq == 900_000_001
 }
 
+test "cancels and corrections that come early take effect with their print, in rising order" {
+  var tape = tape_after(["PRINT 1 A 10 1 in", "CORRECT 9 2 12 50", "CORRECT 7 2 20 70 T"])
+  _ = tape.apply(entry("CANCEL 6 3"))
+  expect tape.market.statistics("A") == Statistics { last: 10, high: 10, low: 10, volume: 1 }
+  expect tape.waiting.size() == 3 and tape.highest_seq == 9
+
+  for line in ["PRINT 3 A 99 500 in", "PRINT 2 A 5 10 out"] {
+    expect tape.apply(entry(line)).is_empty()
+  }
+
+  expect tape.market.statistics("A") == Statistics { last: 10, high: 12, low: 10, volume: 51 }
+  expect tape.waiting.size() == 0
+}
+
+test "a waiting message that can't apply is dropped, and keeps its number" {
+  var tape = tape_after(["PRINT 1 A 10 1 in", "CORRECT 8 3 7 7", "CANCEL 7 3", "CANCEL 6 3"])
+  (line, numbers, reason): (Text, List<Seq>, Refusal) = each(
+    ("PRINT 3 A 99 1 in", [7, 8], :already_cancelled),
+    ("CORRECT 3 1 10 1", [6, 7, 8], :no_such_print),
+    ("CANCEL 3 2", [6, 7, 8], :no_such_print),  // This one waits too.
+  )
+  expect tape.apply(entry(line)) == numbers.map(seq => Dropped { seq, reason })
+  expect tape.apply(entry("CORRECT 8 3 7 7")).is_empty()
+  expect tape.apply(entry("PRINT 8 A 1 1 in")) fails :number_in_use
+  expect tape.market.statistics("A") == Statistics { last: 10, high: 10, low: 10, volume: 1 }
+}
+
+test "a message goes on waiting if one that's refused has its print's number" {
+  var tape = tape_after(["CANCEL 1 0"])
+  expect tape.apply(entry("CANCEL 0 5")) fails :no_such_print
+  expect tape.waiting.size() == 1
+  _ = tape.apply(entry("PRINT 0 A 10 1 in"))
+  expect tape.market.statistics("A") == Statistics {}
+}
+
 test "the tape agrees with a plain model after every message" (steps: List<Step>) {
-  var tape = Tape.new(), model = Model.new()
+  var tape = Tape.new(), model = Model.new(), without_effect = List<Int>()
   for step in steps {
     (line, expected_reply) = model.take_step(step)
     if line.is_empty() { continue }
@@ -132,11 +167,14 @@ test "the tape agrees with a plain model after every message" (steps: List<Step>
     :message(message) = protocol.parse_tape_line(line) else panic("the line is malformed")
     eligibility = matrix.parse(model.matrix_csv())
     var reply = ""
-    tape.apply(Entry.of(message, eligibility)) catch reason {
+    dropped = tape.apply(Entry.of(message, eligibility)) catch reason {
       reply = protocol.refusal_line(message.seq, reason)
+      []
     }
 
-    expect reply == expected_reply
+    for early in dropped { without_effect.push(early.seq) }
+
+    expect reply == expected_reply and without_effect == model.without_effect
     expect protocol.saved_line(tape.highest_seq) == model.reply_to_sync()
     expect protocol.page_lines(tape.market.page(none, 2)) == model.reply_to_list()
     for symbol in ["A", "B"] {

@@ -1,4 +1,4 @@
-// Handles a connection from the tape. A message that's applied gets no reply, so a tape that wants
+// Handles a connection from the tape. A message that's accepted gets no reply, so a tape that wants
 // to know what's saved sends SYNC.
 import error
 import server/listener
@@ -19,7 +19,7 @@ type Session {
   reader: Reader = Reader.new(),
   replies: Replies = Replies.new(),
   is_known_tape: Bool = false,  // Whether one of its lines has started with a command.
-  last_seq: Seq? = none,  // The latest message of this connection that was applied or refused.
+  last_seq: Seq? = none,  // The latest message of this connection that was accepted or refused.
 }
 
 type NotATape {}  // Its sender may be speaking some other protocol.
@@ -149,7 +149,7 @@ fn Session.serve(edit self, edit connection: listener.Connection, matrix: Matrix
   }
 }
 
-// Saves the entries, and then answers the lines that weren't applied, in the order they came.
+// Saves the entries, and then answers the lines that weren't accepted, in the order they came.
 fn Session.save(
   edit self,
   edit connection: listener.Connection,
@@ -159,14 +159,18 @@ fn Session.save(
   var answers = take pending.answers
   if pending.entries.last()?.message.seq is some(last_seq) {
     log_unlisted_codes(pending.entries, matrix)
-    refusals = engine.record(take pending.entries) catch failure {
+    outcome = engine.record(take pending.entries) catch failure {
       @replies.add_refusals(edit connection, answers.map(answer => answer.1))
       fail failure
     }
 
-    for refused in refusals {
+    for refused in outcome.refused {
       Log.line("refused message {refused.seq} from the tape: {refused.reason.name}")
       answers.push((refused.position, protocol.refusal_line(refused.seq, refused.reason)))
+    }
+
+    for dropped in outcome.dropped {
+      Log.line("message {dropped.seq} had no effect, after waiting: {dropped.reason.name}")
     }
 
     @last_seq = last_seq

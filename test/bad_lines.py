@@ -62,7 +62,7 @@ def line_larger_than_memory_is_skipped():
 def tape_that_never_reads_loses_nothing_to_many_refusals():
     count = 20_000
     with server("many"):
-        bad_lines = f"CANCEL 999999 888888\nPRINT x\nHALT A\n{'x' * 1025}\n"
+        bad_lines = f"CANCEL 888888 999999\nPRINT x\nHALT A\n{'x' * 1025}\n"
         lines = [f"{bad_lines}PRINT {seq} A 10 1 in\n" for seq in range(count)]
         send(TAPE_PORT, "".join(lines)).close()
         wait_for_statistics("A", f"last=10 high=10 low=10 volume={count}")

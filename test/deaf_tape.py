@@ -43,14 +43,14 @@ def wait_for(find):
 
 def refusal_in_a_burst_loses_nothing():
     with connect(TAPE_PORT) as tape:
-        tape.sendall(f"CANCEL 25000 0\n{prints('A', 25_001, 25_001 + COUNT)}".encode())
+        tape.sendall(f"CANCEL 25000 25000\n{prints('A', 25_001, 25_001 + COUNT)}".encode())
     wait_for(lambda: volume("A") == COUNT)
     assert "cut off" not in LOG.read_text()
 
 
 def refusal_before_a_pause_loses_nothing():
     with connect(TAPE_PORT) as tape:
-        tape.sendall(b"CANCEL 1 0\n")
+        tape.sendall(b"CANCEL 1 1\n")
         time.sleep(1)
         tape.sendall(prints("ACME", 2, 2 + COUNT).encode())
     wait_for(lambda: volume("ACME") == COUNT or "cut off" in LOG.read_text())
@@ -67,7 +67,7 @@ def failed_reply_loses_no_line_that_came_with_it():
 def unread_reply_is_logged_and_sync_recovers():
     first, end = 100_000, 100_000 + COUNT
     with connect(TAPE_PORT) as tape:
-        tape.sendall(f"{prints('B', first, first + 1)}SYNC\nCANCEL 1 0\n".encode())
+        tape.sendall(f"{prints('B', first, first + 1)}SYNC\nCANCEL 1 1\n".encode())
         tape.recv(1, socket.MSG_PEEK)  # The reply has come, and is left unread.
         tape.sendall(prints("B", first + 1, end).encode())
     cut = wait_for(lambda: re.search(r"nothing after its message (\d+)", LOG.read_text()))
