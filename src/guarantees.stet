@@ -72,6 +72,29 @@ pub fn resending_changes_nothing(
   tape.journal.values() == before
 }
 
+// Entries with different numbers leave the same statistics, in whatever order they come.
+pub fn order_changes_no_figure(one: [Entry], other: [Entry], symbol: Symbol) -> Bool {
+  proved require is_permutation(one, other) and have_different_numbers(one)
+  claim result
+
+  tape_after(one).market.statistics(symbol) == tape_after(other).market.statistics(symbol)
+}
+
+spec fn have_different_numbers(entries: [Entry]) -> Bool {
+  every j in 0..entries.size {
+    every i in 0..j { entries[i].message.seq != entries[j].message.seq }
+  }
+}
+
+fn tape_after(entries: [Entry]) -> Tape {
+  var tape = Tape.new()
+  for entry in entries {
+    _ = tape.apply(entry) catch _ {}
+  }
+
+  tape
+}
+
 // A snapshot restores the journal, the statistics and SYNC's number as they were at its start,
 // whatever batches come between its rows. None of its rows is refused.
 pub fn snapshot_restores_tape(take state: State, batches: [Batch], symbol: Symbol) -> Bool {

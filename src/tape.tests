@@ -1,3 +1,5 @@
+import random
+import ./guarantees
 import ./instrument { Statistics }
 import ./matrix
 import ./model { Model, Step }
@@ -181,5 +183,26 @@ test "the tape agrees with a plain model after every message" (steps: List<Step>
       expect protocol.statistics_line(symbol, tape.market.statistics(symbol))
         == model.reply_to_get(symbol)
     }
+  }
+}
+
+test "messages with different numbers leave the same figures in any order" (
+  steps: List<Step>,
+  seed: u64,
+) {
+  var model = Model.new(), by_number = Map<Seq, Entry>(), rng = random.new(seed)
+  eligibility = matrix.parse(model.matrix_csv())
+  for step in steps {
+    if protocol.parse_tape_line(model.take_step(step).0) is :message(message) {
+      by_number[message.seq] = Entry.of(message, eligibility)
+    }
+  }
+
+  in_order = by_number.values().sorted_by(sent => sent.message.seq)
+  var shuffled = copy in_order
+  rng.shuffle(edit shuffled)
+  for symbol in ["A", "B"] {
+    expect guarantees.order_changes_no_figure(in_order, shuffled, symbol)
+    expect guarantees.order_changes_no_figure(in_order, in_order.reversed(), symbol)
   }
 }
