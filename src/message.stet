@@ -17,6 +17,9 @@ pub data Print { symbol: Symbol, is_out_of_sequence: Bool, trade: Trade }
 // A `target` is the sequence number of an earlier print.
 pub type Report = print(Print) | cancel(target: Seq) | correct(target: Seq, trade: Trade)
 
+// The numbers from `first` to `last`, both included.
+pub data Span { first: Seq, last: Seq } where first <= last
+
 pub data Message { seq: Seq, report: Report }
 
 pub fn Message.codes(self) -> [Code] {
