@@ -1,48 +1,91 @@
-// Keeps the Tape on disk, and shares it among the connections. A call returns only when what it
-// changed or saw is saved.
+// Keeps the Tape and its gaps on disk, and shares them among the connections. A call returns only
+// when what it changed or saw is saved.
 import bytes { Bytes }
 import error
 import server/state_machine
+import ./gaps { Gaps }
 import ./history { refusal_after, with_entries, with_entry }
 import ./instrument { Statistics, are_official }
 import ./market { Page }
-import ./message { Seq, Symbol }
+import ./message { Seq, Span, Symbol }
 import ./tape { Dropped, Entry, Refusal, Tape }
 
 const max_page_rows = 1000  // The tape waits while a page is made.
 
 pub type State {
   pub readonly tape: Tape,
-  pub readonly snapshot_position: Size = 0,  // The next row of the snapshot that's being written.
-  pub readonly snapshot_size: Size = 0,
+  pub readonly gaps: Gaps = Gaps.new(),
+  // What was accounted for with no message to show for it in the journal.
+  pub readonly spans: List<Span> = [],
+  // The snapshot that's being written has this many entries, and then this many spans.
+  pub readonly snapshot_entries: Size = 0,
+  pub readonly snapshot_spans: Size = 0,
+  pub readonly snapshot_position: Size = 0,  // Its next row.
 }
-  claim @snapshot_position <= @snapshot_size <= @tape.journal.size
+  claim @snapshot_entries <= @tape.journal.size and @snapshot_spans <= @spans.size
+  claim @snapshot_position <= @snapshot_entries + @snapshot_spans
 
 pub fn State.new() -> State { State { tape: Tape.new() } }
 
-// A snapshot is just the journal, from which everything else is rebuilt. The journal only grows at
-// its end, so it can be written a little at a time while the tape goes on.
-pub State is state_machine.InRows {
-  Row = Entry
+// A message accounts for its number, even if it's refused.
+fn State.receive(edit self, entry: Entry) -> List<Dropped> fails Refusal {
+  number = Span { first: entry.message.seq, last: entry.message.seq }
+  dropped = @tape.apply(entry) catch reason {
+    @account_for(number)
+    fail reason
+  }
 
-  fn each_row(self, _save: fn(take Entry)) {}
+  @gaps.account_for(number)
+  dropped
+}
+
+fn State.account_for(edit self, span: Span) {
+  if @gaps.covers(span) { return }
+  @gaps.account_for(span)
+  @spans.push(span)
+}
+
+pub data Row { content: RowContent }
+pub type RowContent = entry(Entry) | span(Span)
+
+// Before there were gaps to save, a row was just an Entry.
+pub Row is Bytes {
+  is_saved = true
+  version = 2
+  fn upgrade(take old: Entry) -> Row { Row { content: :entry(old) } }
+}
+
+// A snapshot is just the journal and the spans, from which everything else is rebuilt. They only
+// grow at their ends, so they can be written a little at a time while the tape goes on.
+pub State is state_machine.InRows {
+  Row = Row
+
+  fn each_row(self, _save: fn(take Row)) {}
 
   fn begin_rows(edit self) {
     @snapshot_position = 0
-    @snapshot_size = @tape.journal.size
+    @snapshot_entries = @tape.journal.size
+    @snapshot_spans = @spans.size
   }
 
-  fn next_row(edit self) -> Entry? {
-    if @snapshot_position >= @snapshot_size { return none }
+  fn next_row(edit self) -> Row? {
+    at = @snapshot_position
+    if at >= @snapshot_entries + @snapshot_spans { return none }
     @snapshot_position += 1
-    @tape.journal.value_at(@snapshot_position - 1)
+    if at < @snapshot_entries { return Row { content: :entry(@tape.journal.value_at(at)) } }
+    Row { content: :span(@spans[at - @snapshot_entries]) }
   }
 
-  fn restore(edit self, entry: Entry) {
+  fn restore(edit self, row: Row) {
     // No saved message is passed over, which would give other figures.
-    claim @tape.journal.get(entry.message.seq)?.message == entry.message
+    claim if row.content is :entry(entry) {
+      @tape.journal.get(entry.message.seq)?.message == entry.message
+    }
 
-    _ = @tape.apply(entry) catch _ { refused_on_restore() }
+    match row.content {
+      :entry(entry) => _ = @receive(entry) catch _ { refused_on_restore() }
+      :span(span) => @account_for(span)
+    }
   }
 }
 
@@ -58,8 +101,10 @@ pub data Refused { position: Size, seq: Seq, reason: Refusal }  // Its position 
 pub data Outcome { refused: List<Refused> = [], dropped: List<Dropped> = [] }
 pub data NoRefusal {}  // A batch as a whole is never refused.
 
-pub type Query = statistics(Symbol) | page(start: Symbol?) | highest_seq
-pub type Finding = statistics(Statistics) | page(Page) | highest_seq(Seq?)
+pub data Status { complete: Seq, missing: Int, waiting: Size }
+
+pub type Query = statistics(Symbol) | page(start: Symbol?) | highest_seq | status
+pub type Finding = statistics(Statistics) | page(Page) | highest_seq(Seq?) | status(Status)
 
 pub shared port Engine = state_machine.Machine<State, Batch, Query, Outcome, NoRefusal, Finding>
 
@@ -72,11 +117,16 @@ pub fn execute(edit state: State, batch: Batch) -> Outcome {
   spec before = (old state).tape.journal.values()
   claim state.tape.journal.values() == with_entries(before, batch.entries)
   claim result.refused == refusals(before, batch.entries)
-  claim identical(state, State { ..old state, tape: state.tape })
+  claim identical(state, State {
+    ..old state,
+    tape: state.tape,
+    gaps: state.gaps,
+    spans: state.spans,
+  })
 
   var outcome = Outcome {}
   for position, entry in batch.entries {
-    dropped = state.tape.apply(entry) catch reason {
+    dropped = state.receive(entry) catch reason {
       outcome.refused.push(Refused { position, seq: entry.message.seq, reason })
       continue
     }
@@ -104,12 +154,17 @@ fn look_up(state: State, query: Query) -> Finding {
     }
     :page(start) => result is :page(found) and market.is_page(found, start, 1000)
     :highest_seq => result == :highest_seq(state.tape.highest_seq)
+    :status => result is :status(_)
   }
 
   match query {
     :statistics(symbol) => :statistics(state.tape.market.statistics(symbol))
     :page(start) => :page(state.tape.market.page(start, max_page_rows))
     :highest_seq => :highest_seq(state.tape.highest_seq)
+    :status => {
+      waiting = state.tape.waiting.size()
+      :status(Status { complete: state.gaps.complete(), missing: state.gaps.missing, waiting })
+    }
   }
 }
 
@@ -144,6 +199,15 @@ pub fn highest_seq() -> Seq? {
   }
 
   :highest_seq(found) = ask(:highest_seq) else wrong_finding()
+  found
+}
+
+pub fn status() -> Status {
+  claim if succeeds {
+    last ask(Query.status) returned found and found == :status(result)
+  }
+
+  :status(found) = ask(:status) else wrong_finding()
   found
 }
 

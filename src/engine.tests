@@ -26,11 +26,25 @@ test "a snapshot holds the tape as it was at its start, though messages come whi
   expect restored.tape.highest_seq == 6
 }
 
+test "a snapshot holds the gaps and the waiting messages as they were at its start" {
+  var state = State.new(), restored = State.new()
+  _ = execute(edit state, batch(["CANCEL 3 2", "CANCEL 5 5", "CANCEL 5 5", "CANCEL 7 7"]))
+  expect state.spans.size == 2  // A refusal that's repeated adds nothing to save.
+  state.begin_rows()
+  while state.next_row() is some(row) {
+    restored.restore(row)
+    _ = execute(edit state, batch(["PRINT 2 A 10 1 in", "CANCEL 1 1", "CANCEL 6 6"]))
+  }
+
+  expect look_up(restored, :status) == :status(Status { complete: 0, missing: 4, waiting: 1 })
+  expect look_up(state, :status) == :status(Status { complete: 3, missing: 1, waiting: 0 })
+}
+
 // Returns A's statistics once the lines are restored as a snapshot's rows, or none if that stops.
 fn statistics_on_restoring(lines: [Str]) -> Statistics? {
   tasks.isolated(() => {
     var restored = State.new()
-    for row in batch(lines).entries { restored.restore(row) }
+    for entry in batch(lines).entries { restored.restore(Row { content: :entry(entry) }) }
 
     restored.tape.market.statistics("A")
   }) catch _ {

@@ -106,10 +106,11 @@ pub fn snapshot_restores_tape(take state: State, batches: [Batch], symbol: Symbo
   var restored = State.new()
   state.begin_rows()
   while state.next_row() is some(row) {
-    invariant state.snapshot_size == saved.size and saved.is_prefix_of(state.tape.journal.values())
-    invariant restored.tape.journal.values() == saved[..state.snapshot_position]
+    invariant state.snapshot_entries == saved.size
+    invariant saved.is_prefix_of(state.tape.journal.values())
+    invariant restored.tape.journal.values() == saved[..min(state.snapshot_position, saved.size)]
 
-    if batches.get(restored.tape.journal.size) is some(batch) {
+    if batches.get(state.snapshot_position - 1) is some(batch) {
       _ = engine.execute(edit state, batch)
     }
 

@@ -559,6 +559,7 @@ fn expect_answers_of(model: Model) {
   connect_to("analyst", 8090)
   expect send("analyst", "GET A\nGET B\nLIST\n")
     == model.reply_to_get("A") + model.reply_to_get("B") + model.reply_to_list()
+  expect send("analyst", "STATUS\n") == model.reply_to_status()
 }
 
 // The server only reads the matrix as it starts, so an edit brings a restart of its own.

@@ -205,6 +205,20 @@ pub fn Model.reply_to_list(self) -> Text {
   "{symbols.map(symbol => @reply_to_get(symbol)).join("")}END\n"
 }
 
+pub fn Model.reply_to_status(self) -> Text {
+  var complete = 0
+  while @is_accounted_for(complete + 1) { complete += 1 }
+
+  "STATUS complete={complete} missing={@missing().size} waiting={@waiting.size}\n"
+}
+
+fn Model.is_accounted_for(self, seq: Int) -> Bool { @sent.any(sent => sent.seq == seq) }
+
+fn Model.missing(self) -> List<Int> {
+  highest = @sent.map(sent => sent.seq).max() else 0
+  List.filled_by(highest, seq => Int(seq)).filter(seq => seq >= 1 and not @is_accounted_for(seq))
+}
+
 fn Model.standing(self, symbol: Str) -> List<ModelPrint> {
   @prints.filter(print => print.symbol == symbol and not print.is_cancelled)
 }

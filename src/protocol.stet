@@ -1,4 +1,5 @@
 // The lines that the two ports read and write. README.md describes them.
+import ./engine { Status }
 import ./instrument { Statistics }
 import ./market { Page }
 import ./message { Code, Codes, Message, Price, Print, Quantity, Seq, Symbol, Trade }
@@ -14,7 +15,7 @@ pub fn can_read_line(buffered: [u8]) -> Bool {
 // A line is :malformed if it starts with a command and goes wrong later. It's :foreign if it
 // doesn't start with one, and then its sender may be speaking some other protocol.
 pub type TapeLine = message(Message) | sync | blank | malformed | foreign
-pub type AnalystLine = get(Symbol) | list(start: Symbol?) | blank | malformed | foreign
+pub type AnalystLine = get(Symbol) | list(start: Symbol?) | status | blank | malformed | foreign
 
 pub fn parse_tape_line(line: [u8]) -> TapeLine {
   text = line.utf8_lossy()
@@ -89,7 +90,8 @@ pub fn parse_analyst_line(line: [u8]) -> AnalystLine {
     ["GET", symbol] => :get(Symbol.of(symbol) else return :malformed)
     ["LIST"] => :list(none)
     ["LIST", start] => :list(Symbol.of(start) else return :malformed)
-    ["GET" | "LIST", ..] => :malformed
+    ["STATUS"] => :status
+    ["GET" | "LIST" | "STATUS", ..] => :malformed
     [] => :blank
     else => :foreign
   }
@@ -110,6 +112,10 @@ pub fn statistics_line(symbol: Symbol, statistics: Statistics) -> Text {
 pub fn page_lines(page: Page) -> Text {
   lines = page.rows.map(((symbol, statistics)) => statistics_line(symbol, statistics)).join("")
   if page.next is some(symbol) { "{lines}MORE {symbol}\n" } else { "{lines}END\n" }
+}
+
+pub fn status_line(status: Status) -> Text {
+  "STATUS complete={status.complete} missing={status.missing} waiting={status.waiting}\n"
 }
 
 fn price_text(price: Price?) -> Text { price?.text().without_trailing_zeros() else "-" }

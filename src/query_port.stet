@@ -25,6 +25,7 @@ pub fn handle_connection(edit connection: listener.Connection) {
     reply = match protocol.parse_analyst_line(connection.read_line(protocol.max_line_size)) {
       :get(symbol) => protocol.statistics_line(symbol, engine.statistics(symbol))
       :list(start) => protocol.page_lines(engine.page(start))
+      :status => protocol.status_line(engine.status())
       :blank => continue
       :malformed => "ERR malformed\n"
       :foreign => return connection.send("ERR unknown_command\n")
