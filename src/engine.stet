@@ -3,7 +3,7 @@
 import bytes { Bytes }
 import error
 import server/state_machine
-import ./gaps { Gaps }
+import ./gaps { GapPage, Gaps }
 import ./history { refusal_after, with_entries, with_entry }
 import ./instrument { Statistics, are_official }
 import ./market { Page }
@@ -103,8 +103,14 @@ pub data NoRefusal {}  // A batch as a whole is never refused.
 
 pub data Status { complete: Seq, missing: Int, waiting: Size }
 
-pub type Query = statistics(Symbol) | page(start: Symbol?) | highest_seq | status
-pub type Finding = statistics(Statistics) | page(Page) | highest_seq(Seq?) | status(Status)
+pub type Query = statistics(Symbol) | page(start: Symbol?) | highest_seq | status | gaps(start: Seq)
+
+pub type Finding =
+  | statistics(Statistics)
+  | page(Page)
+  | highest_seq(Seq?)
+  | status(Status)
+  | gaps(GapPage)
 
 pub shared port Engine = state_machine.Machine<State, Batch, Query, Outcome, NoRefusal, Finding>
 
@@ -155,6 +161,7 @@ fn look_up(state: State, query: Query) -> Finding {
     :page(start) => result is :page(found) and market.is_page(found, start, 1000)
     :highest_seq => result == :highest_seq(state.tape.highest_seq)
     :status => result is :status(_)
+    :gaps(_) => result is :gaps(_)
   }
 
   match query {
@@ -165,6 +172,7 @@ fn look_up(state: State, query: Query) -> Finding {
       waiting = state.tape.waiting.size()
       :status(Status { complete: state.gaps.complete(), missing: state.gaps.missing, waiting })
     }
+    :gaps(start) => :gaps(state.gaps.page(start, max_page_rows))
   }
 }
 
@@ -208,6 +216,15 @@ pub fn status() -> Status {
   }
 
   :status(found) = ask(:status) else wrong_finding()
+  found
+}
+
+pub fn gap_page(start: Seq) -> GapPage {
+  claim if succeeds {
+    last ask(:gaps(start)) returned found and found == :gaps(result)
+  }
+
+  :gaps(found) = ask(:gaps(start)) else wrong_finding()
   found
 }
 

@@ -291,6 +291,18 @@ test "LIST gives the instruments that have prints, in order, a thousand at a tim
   })
 }
 
+test "GAPS gives the runs of missing numbers, in order, a thousand at a time" {
+  with_server(() => {
+    prints = List.filled_by(1001, i => "PRINT {3 * i + 3} ACME 1 1 in\n").join("")
+    expect send("tape", "{prints}SYNC\n") == "SAVED 3003\n"
+
+    rows = List.filled_by(1001, i => "GAP {3 * i + 1} {3 * i + 2}\n")
+    expect send("ann", each("GAPS\n", "GAPS 0\n")) == "{rows[..1000].join("")}MORE 3001\n"
+    expect send("ann", "GAPS 3\n") == "{rows[1..].join("")}END\n"
+    expect send("ann", "GAPS 3002\nGAPS 3003\n") == "GAP 3002 3002\nEND\nEND\n"
+  })
+}
+
 // ## A tape that may not be reading
 
 test "a tape hears nothing until its first SYNC, and from then on is answered at once" {
@@ -559,7 +571,8 @@ fn expect_answers_of(model: Model) {
   connect_to("analyst", 8090)
   expect send("analyst", "GET A\nGET B\nLIST\n")
     == model.reply_to_get("A") + model.reply_to_get("B") + model.reply_to_list()
-  expect send("analyst", "STATUS\n") == model.reply_to_status()
+  expect send("analyst", "STATUS\nGAPS\nGAPS 13\n")
+    == model.reply_to_status() + model.reply_to_gaps(0) + model.reply_to_gaps(13)
 }
 
 // The server only reads the matrix as it starts, so an edit brings a restart of its own.

@@ -212,6 +212,17 @@ pub fn Model.reply_to_status(self) -> Text {
   "STATUS complete={complete} missing={@missing().size} waiting={@waiting.size}\n"
 }
 
+pub fn Model.reply_to_gaps(self, start: Int) -> Text {
+  missing = @missing().filter(seq => seq >= start)
+  var reply = ""
+  for seq in missing {
+    if not missing.has(seq - 1) { reply.add("GAP {seq}") }
+    if not missing.has(seq + 1) { reply.add(" {seq}\n") }
+  }
+
+  "{reply}END\n"
+}
+
 fn Model.is_accounted_for(self, seq: Int) -> Bool { @sent.any(sent => sent.seq == seq) }
 
 fn Model.missing(self) -> List<Int> {

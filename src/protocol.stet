@@ -1,5 +1,6 @@
 // The lines that the two ports read and write. README.md describes them.
 import ./engine { Status }
+import ./gaps { GapPage }
 import ./instrument { Statistics }
 import ./market { Page }
 import ./message { Code, Codes, Message, Price, Print, Quantity, Seq, Symbol, Trade }
@@ -15,7 +16,15 @@ pub fn can_read_line(buffered: [u8]) -> Bool {
 // A line is :malformed if it starts with a command and goes wrong later. It's :foreign if it
 // doesn't start with one, and then its sender may be speaking some other protocol.
 pub type TapeLine = message(Message) | sync | blank | malformed | foreign
-pub type AnalystLine = get(Symbol) | list(start: Symbol?) | status | blank | malformed | foreign
+
+pub type AnalystLine =
+  | get(Symbol)
+  | list(start: Symbol?)
+  | gaps(start: Seq)
+  | status
+  | blank
+  | malformed
+  | foreign
 
 pub fn parse_tape_line(line: [u8]) -> TapeLine {
   text = line.utf8_lossy()
@@ -90,8 +99,10 @@ pub fn parse_analyst_line(line: [u8]) -> AnalystLine {
     ["GET", symbol] => :get(Symbol.of(symbol) else return :malformed)
     ["LIST"] => :list(none)
     ["LIST", start] => :list(Symbol.of(start) else return :malformed)
+    ["GAPS"] => :gaps(1)
+    ["GAPS", start] => :gaps(parse_seq(start) else return :malformed)
     ["STATUS"] => :status
-    ["GET" | "LIST" | "STATUS", ..] => :malformed
+    ["GET" | "LIST" | "GAPS" | "STATUS", ..] => :malformed
     [] => :blank
     else => :foreign
   }
@@ -112,6 +123,11 @@ pub fn statistics_line(symbol: Symbol, statistics: Statistics) -> Text {
 pub fn page_lines(page: Page) -> Text {
   lines = page.rows.map(((symbol, statistics)) => statistics_line(symbol, statistics)).join("")
   if page.next is some(symbol) { "{lines}MORE {symbol}\n" } else { "{lines}END\n" }
+}
+
+pub fn gap_lines(page: GapPage) -> Text {
+  lines = page.runs.map(run => "GAP {run.first} {run.last}\n").join("")
+  if page.next is some(seq) { "{lines}MORE {seq}\n" } else { "{lines}END\n" }
 }
 
 pub fn status_line(status: Status) -> Text {

@@ -33,6 +33,11 @@ test "a tape line with a bad field is malformed" {
   expect parse_tape_line(line) is :malformed
 }
 
+test "GAPS or STATUS with a bad field is malformed" {
+  line = each("GAPS x", "GAPS -1", "GAPS 1 2", "GAPS 9223372036854775808", "STATUS 1")
+  expect parse_analyst_line(line) is :malformed
+}
+
 test parse_price {
   "5"                     => 5
   "-37.63"                => -37.63
@@ -84,5 +89,5 @@ test "a line can be read once its end has come, or more has than the longest lin
 
 test "any bytes can be parsed" (line: List<u8>) {
   _ = parse_tape_line(concat([each("", "PRINT ", "PRINT 1 ACME "), line]))
-  _ = parse_analyst_line(concat([each("", "GET "), line]))
+  _ = parse_analyst_line(concat([each("", "GET ", "GAPS "), line]))
 }

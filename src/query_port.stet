@@ -20,11 +20,16 @@ pub fn handle_connection(edit connection: listener.Connection) {
     last protocol.parse_analyst_line returned line and line == :list(start)
   }
 
+  claim before engine.gap_page(start) {
+    last protocol.parse_analyst_line returned line and line == :gaps(start)
+  }
+
   loop {
     connection.mark_idle()
     reply = match protocol.parse_analyst_line(connection.read_line(protocol.max_line_size)) {
       :get(symbol) => protocol.statistics_line(symbol, engine.statistics(symbol))
       :list(start) => protocol.page_lines(engine.page(start))
+      :gaps(start) => protocol.gap_lines(engine.gap_page(start))
       :status => protocol.status_line(engine.status())
       :blank => continue
       :malformed => "ERR malformed\n"
