@@ -95,8 +95,9 @@ pub fn refused_on_restore() -> never {
   panic("the data folder has a message that the rules refuse")
 }
 
-// A batch is one command, so a crash or a full disk keeps all of it or none.
-pub data Batch is Bytes { entries: List<Entry> }
+// A batch is one command, so a crash or a full disk keeps all of it or none. Its unused numbers
+// are kept apart, since it makes no difference where they came among the entries.
+pub data Batch is Bytes { entries: List<Entry>, unused: List<Span> = [] }
 pub data Refused { position: Size, seq: Seq, reason: Refusal }  // Its position is in the batch.
 pub data Outcome { refused: List<Refused> = [], dropped: List<Dropped> = [] }
 pub data NoRefusal {}  // A batch as a whole is never refused.
@@ -140,6 +141,8 @@ pub fn execute(edit state: State, batch: Batch) -> Outcome {
     outcome.dropped.append(dropped)
   }
 
+  for span in batch.unused { state.account_for(span) }
+
   outcome
 }
 
@@ -176,11 +179,9 @@ fn look_up(state: State, query: Query) -> Finding {
   }
 }
 
-// Applies the entries in order.
-pub fn record(take entries: List<Entry>) -> Outcome {
-  state_machine.execute(Engine, Batch { entries }) catch NoRefusal(_) {
-    panic("a batch is never refused")
-  }
+// Applies the batch's entries in order, and accounts for its numbers.
+pub fn record(take batch: Batch) -> Outcome {
+  state_machine.execute(Engine, batch) catch NoRefusal(_) { panic("a batch is never refused") }
 }
 
 pub fn statistics(symbol: Symbol) -> Statistics {

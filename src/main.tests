@@ -303,6 +303,15 @@ test "GAPS gives the runs of missing numbers, in order, a thousand at a time" {
   })
 }
 
+test "UNUSED alone makes a tape known, and is saved by the time that SYNC is answered" {
+  with_server(() => {
+    expect send_tape("UNUSED 0 99\nHALT 100 ACME\nSYNC\n") == "ERR unknown_command\nSAVED -\n"
+    stop(each(Stop.all))
+    start([])
+    expect send("ann", "STATUS\n") == "STATUS complete=99 missing=0 waiting=0\n"
+  })
+}
+
 // ## A tape that may not be reading
 
 test "a tape hears nothing until its first SYNC, and from then on is answered at once" {
@@ -383,7 +392,7 @@ test "a known tape goes on after an unknown line or a long one, but a stranger i
 
 test "any line that starts with a command makes a tape known, even a malformed one" {
   with_server(() => {
-    opening = each("PRINT", "CANCEL", "CORRECT", "SYNC 1", "  PRINT".pad_end(1024))
+    opening = each("PRINT", "CANCEL", "CORRECT", "UNUSED", "SYNC 1", "  PRINT".pad_end(1024))
     expect send_tape("{opening}\n") == ""
     expect send("tape", "HALT 1 ACME\n{"x".repeat(1025)}\nPRINT 1 ACME 10 1 in\n") == ""
     expect statistics("ACME") == "last=10 high=10 low=10 volume=1"

@@ -19,6 +19,7 @@ pub type Step =
   | print(number: Number, is_a: Bool, is_late: Bool, terms: Terms)
   | cancel(number: Number, target: Target)
   | correct(number: Number, target: Target, terms: Terms)
+  | unused(first: Number, more: Few)
   | repeat(back: Few)
   | edit_matrix
 
@@ -39,6 +40,7 @@ data ModelPrint {
 
 pub type Model {
   sent: List<Sent> = [],
+  unused: List<Int> = [],
   accepted: List<Sent> = [],
   waiting: List<Early> = [],
   pub readonly without_effect: List<Int> = [],
@@ -80,6 +82,12 @@ pub fn Model.take_step(edit self, step: Step) -> (Text, Text) {
     :cancel(number, target) => Sent { seq: @seq(number), report: :cancel(@target_seq(target)) }
     :correct(number, target, terms) => {
       Sent { seq: @seq(number), report: :correct(@target_seq(target), terms) }
+    }
+    :unused(number, more) => {
+      first = @seq(number)
+      for seq in first..=first + more { @unused.push(seq) }
+
+      return ("UNUSED {first} {first + more}\n", "")
     }
     :repeat(back) => @sent.get(@sent.size - 1 - back) else return ("", "")
     :edit_matrix => {
@@ -223,10 +231,12 @@ pub fn Model.reply_to_gaps(self, start: Int) -> Text {
   "{reply}END\n"
 }
 
-fn Model.is_accounted_for(self, seq: Int) -> Bool { @sent.any(sent => sent.seq == seq) }
+fn Model.is_accounted_for(self, seq: Int) -> Bool {
+  @unused.has(seq) or @sent.any(sent => sent.seq == seq)
+}
 
 fn Model.missing(self) -> List<Int> {
-  highest = @sent.map(sent => sent.seq).max() else 0
+  highest = (@sent.map(sent => sent.seq) + @unused).max() else 0
   List.filled_by(highest, seq => Int(seq)).filter(seq => seq >= 1 and not @is_accounted_for(seq))
 }
 

@@ -3,7 +3,7 @@ import ./engine { Status }
 import ./gaps { GapPage }
 import ./instrument { Statistics }
 import ./market { Page }
-import ./message { Code, Codes, Message, Price, Print, Quantity, Seq, Symbol, Trade }
+import ./message { Code, Codes, Message, Price, Print, Quantity, Seq, Span, Symbol, Trade }
 import ./tape { Refusal }
 
 pub const max_line_size = 1024
@@ -15,7 +15,7 @@ pub fn can_read_line(buffered: [u8]) -> Bool {
 
 // A line is :malformed if it starts with a command and goes wrong later. It's :foreign if it
 // doesn't start with one, and then its sender may be speaking some other protocol.
-pub type TapeLine = message(Message) | sync | blank | malformed | foreign
+pub type TapeLine = message(Message) | unused(Span) | sync | blank | malformed | foreign
 
 pub type AnalystLine =
   | get(Symbol)
@@ -33,6 +33,7 @@ pub fn parse_tape_line(line: [u8]) -> TapeLine {
     ["PRINT", ..] => parse_print(words[1..])
     ["CANCEL", ..] => parse_cancel(words[1..])
     ["CORRECT", ..] => parse_correction(words[1..])
+    ["UNUSED", ..] => return :unused(parse_span(words[1..]) else return :malformed)
     ["SYNC"] => return :sync
     ["SYNC", ..] => none
     [] => return :blank
@@ -66,6 +67,13 @@ fn parse_correction(fields: [Str]) -> Message? {
   [seq, target, price, size, ..] = fields else return none
   trade = try parse_trade(price, size, fields[4..])
   Message { seq: try parse_seq(seq), report: :correct(try parse_seq(target), trade) }
+}
+
+fn parse_span(fields: [Str]) -> Span? {
+  [first_word, last_word] = fields else return none
+  first = try parse_seq(first_word)
+  last = try parse_seq(last_word)
+  if first <= last { Span { first, last } } else { none }
 }
 
 fn parse_trade(price: Str, size: Str, code_words: [Str]) -> Trade? {

@@ -14,6 +14,12 @@ test "a tape line with a bad field is malformed" {
     "CORRECT 2 1 10 0",
     "CORRECT 2 1 10 5 A B C D E",
     "SYNC 1",
+    "UNUSED",
+    "UNUSED 1",
+    "UNUSED 1 2 3",
+    "UNUSED 2 1",
+    "UNUSED -1 1",
+    "UNUSED 1 9223372036854775808",
     "PRINT",
     "PRINT 1 ACME 10 100",
     "PRINT 1 ACME 10 100 T",
@@ -88,6 +94,6 @@ test "a line can be read once its end has come, or more has than the longest lin
 }
 
 test "any bytes can be parsed" (line: List<u8>) {
-  _ = parse_tape_line(concat([each("", "PRINT ", "PRINT 1 ACME "), line]))
+  _ = parse_tape_line(concat([each("", "UNUSED 1 ", "PRINT ", "PRINT 1 ACME "), line]))
   _ = parse_analyst_line(concat([each("", "GET ", "GAPS "), line]))
 }

@@ -164,7 +164,7 @@ test "the tape agrees with a plain model after every message" (steps: List<Step>
   var tape = Tape.new(), model = Model.new(), without_effect = List<Int>()
   for step in steps {
     (line, expected_reply) = model.take_step(step)
-    if line.is_empty() { continue }
+    if line.is_empty() or step is :unused(_, _) { continue }
 
     :message(message) = protocol.parse_tape_line(line) else panic("the line is malformed")
     eligibility = matrix.parse(model.matrix_csv())

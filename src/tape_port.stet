@@ -3,9 +3,9 @@
 import error
 import server/listener
 import ./burst { Burst, Reader }
-import ./engine
+import ./engine { Batch }
 import ./matrix { Matrix }
-import ./message { Code, Seq }
+import ./message { Code, Seq, Span }
 import ./protocol
 import ./replies { Replies }
 import ./tape { Entry }
@@ -30,9 +30,14 @@ pub fn handle_connection(edit connection: listener.Connection, matrix: Matrix) {
   claim before engine.record(_) { engine.record never failed }
   claim before engine.highest_seq() { engine.record never failed }
 
-  // SYNC is answered with the engine's number, once every message that was read has been saved.
+  // SYNC is answered with the engine's number, once every message that was read has been saved,
+  // and every UNUSED.
   claim before engine.highest_seq() {
     after Entry.of(_, _) returned _ { engine.record returned _ }
+  }
+
+  claim before engine.highest_seq() {
+    after protocol.parse_tape_line(_) returned :unused(_) { engine.record returned _ }
   }
 
   claim before protocol.saved_line(seq) {
@@ -73,6 +78,7 @@ fn Session.log_cut_off(self, reason: listener.EndReason) {
 // The lines that have been read, and are still to be saved and answered.
 type Pending {
   entries: List<Entry> = [],
+  unused: List<Span> = [],
   answers: List<(Size, Text)> = [],  // Each skipped line's, with how many entries came before it.
 }
 
@@ -108,6 +114,10 @@ fn Session.serve(edit self, edit connection: listener.Connection, matrix: Matrix
         after Entry.of(_, _) returned _ { engine.record returned _ }
       }
 
+      invariant if pending.unused.is_empty() {
+        after protocol.parse_tape_line(_) returned :unused(_) { engine.record returned _ }
+      }
+
       text = match line {
         :whole(whole) => whole
         :too_long(_) if not @is_known_tape => fail listener.EndReason.too_long
@@ -119,9 +129,10 @@ fn Session.serve(edit self, edit connection: listener.Connection, matrix: Matrix
       }
 
       parsed = protocol.parse_tape_line(text)
-      if parsed is :message(_) | :malformed | :sync { @is_known_tape = true }
+      if parsed is :message(_) | :unused(_) | :malformed | :sync { @is_known_tape = true }
       match parsed {
         :message(message) => pending.entries.push(Entry.of(message, matrix))
+        :unused(span) => pending.unused.push(span)
         :blank => {}
         :malformed => {
           Log.line("skipped a malformed line from the tape: {text.utf8_lossy()}")
@@ -149,7 +160,7 @@ fn Session.serve(edit self, edit connection: listener.Connection, matrix: Matrix
   }
 }
 
-// Saves the entries, and then answers the lines that weren't accepted, in the order they came.
+// Saves what's pending, and then answers the lines that weren't accepted, in the order they came.
 fn Session.save(
   edit self,
   edit connection: listener.Connection,
@@ -157,9 +168,11 @@ fn Session.save(
   matrix: Matrix,
 ) {
   var answers = take pending.answers
-  if pending.entries.last()?.message.seq is some(last_seq) {
+  if not pending.entries.is_empty() or not pending.unused.is_empty() {
+    last_seq = pending.entries.last()?.message.seq else @last_seq
     log_unlisted_codes(pending.entries, matrix)
-    outcome = engine.record(take pending.entries) catch failure {
+    batch = Batch { entries: take pending.entries, unused: take pending.unused }
+    outcome = engine.record(batch) catch failure {
       @replies.add_refusals(edit connection, answers.map(answer => answer.1))
       fail failure
     }
