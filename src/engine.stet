@@ -3,7 +3,7 @@
 import bytes { Bytes }
 import error
 import server/state_machine
-import ./gaps { GapPage, Gaps }
+import ./gaps { GapPage, Gaps, counts_the_missing }
 import ./history { refusal_after, with_entries, with_entry }
 import ./instrument { Statistics, are_official }
 import ./market { Page }
@@ -24,6 +24,12 @@ pub type State {
 }
   claim @snapshot_entries <= @tape.journal.size and @snapshot_spans <= @spans.size
   claim @snapshot_position <= @snapshot_entries + @snapshot_spans
+
+  // So the gaps follow from what a snapshot holds.
+  claim every number: Seq {
+    @gaps.is_accounted_for(number)
+      == (number == 0 or @tape.journal.has(number) or any span in @spans { span.has(number) })
+  }
 
 pub fn State.new() -> State { State { tape: Tape.new() } }
 
@@ -123,6 +129,16 @@ pub fn run(folder: Path, serve: concurrent fn() fails error.Error) {
 pub fn execute(edit state: State, batch: Batch) -> Outcome {
   spec before = (old state).tape.journal.values()
   claim state.tape.journal.values() == with_entries(before, batch.entries)
+
+  // The batch accounts for the numbers of its messages and its unused ones, and for no other.
+  claim every number: Seq {
+    state.gaps.is_accounted_for(number)
+      == ((old state).gaps.is_accounted_for(number)
+        or (any entry in batch.entries { entry.message.seq == number })
+        or any span in batch.unused { span.has(number) })
+  }
+
+  claim (old state).spans.is_prefix_of(state.spans)
   claim result.refused == refusals(before, batch.entries)
   claim identical(state, State {
     ..old state,
@@ -163,8 +179,14 @@ fn look_up(state: State, query: Query) -> Finding {
     }
     :page(start) => result is :page(found) and market.is_page(found, start, 1000)
     :highest_seq => result == :highest_seq(state.tape.highest_seq)
-    :status => result is :status(_)
-    :gaps(_) => result is :gaps(_)
+    :status => {
+      result is :status(found)
+        and (every number in 1..=found.complete { state.gaps.is_accounted_for(number) })
+        and not state.gaps.is_accounted_for(found.complete + 1)
+        and found.missing == state.gaps.missing_up_to(Int.max_value())
+        and found.waiting == state.tape.waiting.size()
+    }
+    :gaps(start) => result is :gaps(found) and state.gaps.is_page(found, start, 1000)
   }
 
   match query {
@@ -172,6 +194,7 @@ fn look_up(state: State, query: Query) -> Finding {
     :page(start) => :page(state.tape.market.page(start, max_page_rows))
     :highest_seq => :highest_seq(state.tape.highest_seq)
     :status => {
+      proof counts_the_missing(state.gaps)
       waiting = state.tape.waiting.size()
       :status(Status { complete: state.gaps.complete(), missing: state.gaps.missing, waiting })
     }

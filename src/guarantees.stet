@@ -1,7 +1,9 @@
 // What must never go wrong for an analyst, stated on the statistics that they're shown. The server
 // doesn't call these functions. Each is proved to return true for every tape and every instrument.
 import ./engine { Batch, State }
-import ./history { is_accepted_after, is_cancelled }
+import ./history {
+  amended_by, is_accepted_after, is_cancelled, latest_amendment, numbered, sale_after, with_entry,
+}
 import ./instrument { Sale, Statistics, are_official, eligible_volume, is_last, sets_last }
 import ./message { Seq, Symbol }
 import ./tape { Entry, Tape }
@@ -48,8 +50,8 @@ spec fn concerns_out_of_sequence_print(tape: Tape, entry: Entry) -> Bool {
   }
 }
 
-// A tape whose numbers rise can go back as far as it likes. Whether a message was accepted or
-// refused the first time, it changes nothing when it comes again, even under another matrix.
+// A tape can go back as far as it likes. Whether a message was accepted or refused the first time,
+// it changes nothing when it comes again, even under another matrix.
 pub fn resending_changes_nothing(
   take tape: Tape,
   first: Entry,
@@ -57,7 +59,6 @@ pub fn resending_changes_nothing(
   again: Entry,
 ) -> Bool {
   proved require again.message == first.message
-  proved require every entry in later { entry.message.seq > first.message.seq }
   claim result
 
   _ = tape.apply(first) catch _ {}
@@ -72,43 +73,80 @@ pub fn resending_changes_nothing(
   tape.journal.values() == before
 }
 
-// Entries with different numbers leave the same statistics, in whatever order they come.
+// Entries with different numbers leave the same statistics, in whatever order they come, and
+// however often each does.
 pub fn order_changes_no_figure(one: [Entry], other: [Entry], symbol: Symbol) -> Bool {
-  proved require is_permutation(one, other) and have_different_numbers(one)
+  proved require have_different_numbers(one)
+  proved require (every entry in one { other.has(entry) })
+    and every entry in other { one.has(entry) }
   claim result
 
-  tape_after(one).market.statistics(symbol) == tape_after(other).market.statistics(symbol)
+  first = tape_after(one)
+  second = tape_after(other)
+  prove every seq: Seq {
+    first.market.standing(symbol).get(seq) == second.market.standing(symbol).get(seq)
+  } by {
+    refusals_change_no_sale(first.journal.values(), one, symbol, seq)
+    refusals_change_no_sale(second.journal.values(), one, symbol, seq)
+  }
+
+  a = first.market.statistics(symbol)
+  b = second.market.statistics(symbol)
+  proof same_statistics(a, first.market.standing(symbol), b, second.market.standing(symbol))
+  a == b
 }
 
 spec fn have_different_numbers(entries: [Entry]) -> Bool {
-  every j in 0..entries.size {
-    every i in 0..j { entries[i].message.seq != entries[j].message.seq }
+  every a in entries {
+    every b in entries { a.message.seq != b.message.seq or a == b }
   }
 }
 
 fn tape_after(entries: [Entry]) -> Tape {
+  proved require have_different_numbers(entries)
+  claim keeps_what_matters(result.journal.values(), entries)
+
   var tape = Tape.new()
-  for entry in entries {
+  for at, entry in entries {
+    invariant keeps_what_matters(tape.journal.values(), entries[..at])
+
+    proof still_keeps_what_matters(tape.journal.values(), entries[..at], entry)
     _ = tape.apply(entry) catch _ {}
   }
 
   tape
 }
 
-// A snapshot restores the journal, the statistics and SYNC's number as they were at its start,
-// whatever batches come between its rows. None of its rows is refused.
-pub fn snapshot_restores_tape(take state: State, batches: [Batch], symbol: Symbol) -> Bool {
+// A snapshot restores the journal, the statistics, SYNC's number, the gaps and the waiting messages
+// as they were at its start, whatever batches come between its rows. None of its rows is refused.
+pub fn snapshot_restores_tape(
+  take state: State,
+  batches: [Batch],
+  symbol: Symbol,
+) -> ProofOnly<Bool> {
   claim engine.refused_on_restore never called
   claim result
 
   original = copy state.tape
   spec saved = original.journal.values()
+  spec spans = state.spans
+  spec gaps = state.gaps
   var restored = State.new()
   state.begin_rows()
   while state.next_row() is some(row) {
     invariant state.snapshot_entries == saved.size
     invariant saved.is_prefix_of(state.tape.journal.values())
     invariant restored.tape.journal.values() == saved[..min(state.snapshot_position, saved.size)]
+    invariant state.snapshot_spans == spans.size and spans.is_prefix_of(state.spans)
+    invariant every number: Seq {
+      if restored.gaps.is_accounted_for(number) { gaps.is_accounted_for(number) }
+    }
+
+    invariant every i in 0..state.snapshot_position - saved.size {
+      every number: Seq {
+        if spans[i].has(number) { restored.gaps.is_accounted_for(number) }
+      }
+    }
 
     if batches.get(state.snapshot_position - 1) is some(batch) {
       _ = engine.execute(edit state, batch)
@@ -125,9 +163,17 @@ pub fn snapshot_restores_tape(take state: State, batches: [Batch], symbol: Symbo
     after,
     restored.tape.market.standing(symbol),
   )
-  after == before
-    and restored.tape.highest_seq == original.highest_seq
-    and restored.tape.journal.values() == original.journal.values()
+  proof_only(
+    after == before
+      and restored.tape.highest_seq == original.highest_seq
+      and restored.tape.journal.values() == original.journal.values()
+      and every number: Seq {
+        restored.gaps.is_accounted_for(number) == gaps.is_accounted_for(number)
+          and every target: Seq {
+            restored.tape.waiting.has(target, number) == original.waiting.has(target, number)
+          }
+      }
+  )
 }
 
 // ## Lemmas
@@ -158,4 +204,48 @@ proof fn same_statistics(
   permutation_of_equal_maps(a_sales, b_sales)
   prove a.high == b.high
   prove a.low == b.low
+}
+
+// Says that the history has only entries that were sent, and lacks none that could change a print.
+spec fn keeps_what_matters(history: [Entry], sent: [Entry]) -> Bool {
+  (every entry in history { sent.has(entry) })
+    and every entry in sent { history.has(entry) or is_moot(history, entry) }
+}
+
+// Says that it's a cancel or a correction that can't change its print, whatever comes next.
+spec fn is_moot(history: [Entry], entry: Entry) -> Bool {
+  target = amended_by(entry) else return entry.message.report is not :print(_)
+  (numbered(history, target) is some(named) and named.message.report is not :print(_))
+    or is_cancelled(history, target)
+    or (entry.message.report is :correct(_, _)
+      and latest_amendment(history, target) is some(latest)
+      and entry.message.seq < latest.message.seq)
+}
+
+proof fn still_keeps_what_matters(history: [Entry], sent: [Entry], entry: Entry) {
+  require keeps_what_matters(history, sent)
+  require every earlier in sent { earlier.message.seq != entry.message.seq or earlier == entry }
+  claim keeps_what_matters(with_entry(history, entry), sent + [entry])
+
+  if is_accepted_after(history, entry) {
+    prove (history + [entry])[..history.size] == history
+    prove every earlier in sent {
+      if is_moot(history, earlier) { is_moot(history + [entry], earlier) }
+    }
+  } else {
+    prove history.has(entry) or is_moot(history, entry)
+  }
+}
+
+proof fn refusals_change_no_sale(history: [Entry], sent: [Entry], symbol: Symbol, seq: Seq) {
+  require keeps_what_matters(history, sent) and have_different_numbers(sent)
+  claim sale_after(history, symbol, seq) == sale_after(sent, symbol, seq)
+
+  if numbered(sent, seq) is some(entry) and entry.message.report is :print(_) {
+    prove numbered(history, seq) == entry
+    prove is_cancelled(history, seq) == is_cancelled(sent, seq)
+    if not is_cancelled(sent, seq) {
+      prove latest_amendment(history, seq) == latest_amendment(sent, seq)
+    }
+  }
 }

@@ -5,6 +5,11 @@ import ./message { Seq, Symbol }
 import ./tape { Entry, Refusal, sale_of }
 
 pub spec fn numbered(history: [Entry], seq: Seq) -> Entry? {
+  claim if result is some(found) { found.message.seq == seq and history.has(found) }
+  claim if result is none {
+    every entry in history { entry.message.seq != seq }
+  }
+
   last = history.last() else return none
   if last.message.seq == seq { last } else { numbered(history[..history.size - 1], seq) }
 }
@@ -25,6 +30,13 @@ pub spec fn is_cancelled(history: [Entry], seq: Seq) -> Bool {
 
 // Of the cancels and corrections of the print `seq`, the one with the highest number.
 pub spec fn latest_amendment(history: [Entry], seq: Seq) -> Entry? {
+  claim if result is some(found) { amended_by(found) == seq and history.has(found) }
+  claim every entry in history {
+    if amended_by(entry) == seq {
+      result is some(found) and entry.message.seq <= found.message.seq
+    }
+  }
+
   last = history.last() else return none
   before = latest_amendment(history[..history.size - 1], seq)
   if amended_by(last) != seq { return before }
@@ -85,4 +97,36 @@ pub spec fn with_entries(history: [Entry], entries: [Entry]) -> [Entry] {
 // Says that each message would be accepted again, if they all came again in the same order.
 pub spec fn can_be_replayed(history: [Entry]) -> Bool {
   every at in 0..history.size { is_accepted_after(history[..at], history[at]) }
+}
+
+// ## Lemmas
+
+// Says how a message with a new number changes a print that came before it.
+pub spec fn follows_step(history: [Entry], entry: Entry, symbol: Symbol, seq: Seq) -> Bool {
+  before = sale_after(history, symbol, seq)
+  after = sale_after(history + [entry], symbol, seq)
+  if seq == entry.message.seq {
+    after is none or (entry.message.report is :print(print) and print.symbol == symbol)
+  } else if amended_by(entry) != seq or before is none {
+    after == before
+  } else if entry.message.report is :correct(_, trade) and before is some(sale) {
+    after
+      == if entry.message.seq < sale.as_of {
+        sale
+      } else {
+        sale_of(entry, trade, sale.is_out_of_sequence)
+      }
+  } else {
+    after is none
+  }
+}
+
+pub proof fn one_more(history: [Entry], entry: Entry, symbol: Symbol, seq: Seq) {
+  require numbered(history, entry.message.seq) is none
+  claim follows_step(history, entry, symbol, seq)
+
+  prove (history + [entry])[..history.size] == history
+  prove is_cancelled(history + [entry], seq)
+    == (is_cancelled(history, seq)
+      or (amended_by(entry) == seq and entry.message.report is :cancel(_)))
 }

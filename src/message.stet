@@ -20,6 +20,8 @@ pub type Report = print(Print) | cancel(target: Seq) | correct(target: Seq, trad
 // The numbers from `first` to `last`, both included.
 pub data Span { first: Seq, last: Seq } where first <= last
 
+pub spec fn Span.has(self, number: Int) -> Bool { @first <= number <= @last }
+
 pub data Message { seq: Seq, report: Report }
 
 pub fn Message.codes(self) -> [Code] {

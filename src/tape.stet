@@ -1,6 +1,9 @@
 // Everything that the tape has reported, and the rules for taking in one more message.
 import bytes { Bytes }
-import ./history { amended_by, can_be_replayed, numbered, refusal_after, sale_after, with_entry }
+import ./history {
+  amended_by, can_be_replayed, is_cancelled, latest_amendment, numbered, follows_step, one_more,
+  refusal_after, sale_after, with_entry,
+}
 import ./instrument { Sale }
 import ./market { Market, differs_only_by }
 import ./matrix { Matrix, Rights }
@@ -57,6 +60,17 @@ pub type Tape {
   }
 
   claim can_be_replayed(@journal.values())
+  claim every seq, entry in @journal { entry.message.seq == seq }
+
+  // A message waits for just as long as no accepted one has the number that it refers to.
+  claim every target: Seq {
+    every seq: Seq {
+      @waiting.has(target, seq)
+        == (@journal.get(seq) is some(entry)
+          and amended_by(entry) == target
+          and not @journal.has(target))
+    }
+  }
 
   // Whatever counts toward an instrument was printed for it, and still has the flag it came with.
   // No correction is numbered before its print.
@@ -118,11 +132,19 @@ pub fn Tape.apply(edit self, entry: Entry) -> List<Dropped> fails Refusal {
     fail Refusal.number_in_use
   }
 
+  spec history = @journal.values()
+  prove every symbol: Symbol {
+    every other: Seq { follows_step(history, entry, symbol, other) }
+  } by {
+    one_more(history, entry, symbol, other)
+  }
+
   dropped = match entry.message.report {
     :print(print) => {
-      (sale, too_late) = settle(entry, print, @waiting.release(seq), @journal)
+      early = @waiting.release(seq)
+      (sale, too_late) = settle(entry, print, early, @journal)
       @market.set(print.symbol, seq, sale)
-      too_late.map(early => Dropped { seq: early, reason: :already_cancelled })
+      too_late.map(late => Dropped { seq: late, reason: :already_cancelled })
     }
     :cancel(target) | :correct(target, _) => {
       if target < seq and not @journal.has(target) {
@@ -136,7 +158,14 @@ pub fn Tape.apply(edit self, entry: Entry) -> List<Dropped> fails Refusal {
     }
   }
 
+  prove every symbol: Symbol {
+    every other: Seq {
+      @market.standing(symbol).get(other) == sale_after(history + [entry], symbol, other)
+    }
+  }
+
   @journal[seq] = entry
+  prove @journal.values() == history + [entry]
   @highest_seq = max(seq, @highest_seq else seq)
   dropped
 }
@@ -144,8 +173,42 @@ pub fn Tape.apply(edit self, entry: Entry) -> List<Dropped> fails Refusal {
 // Takes a new print through the messages that waited for it, which are in rising order. Returns how
 // it then counts, and those that follow a cancel.
 fn settle(entry: Entry, print: Print, early: [Seq], journal: Map<Seq, Entry>) -> (Sale?, [Seq]) {
+  proved require entry.message.report == :print(print)
+  proved require every seq, saved in journal { saved.message.seq == seq }
+  proved require not journal.has(entry.message.seq)
+  proved require every seq: Seq {
+    early.has(seq) == (journal.get(seq) is some(saved) and amended_by(saved) == entry.message.seq)
+  }
+
+  proved require every j in 0..early.size {
+    every i in 0..j { early[i] < early[j] }
+  }
+
+  claim result.0 == sale_after(journal.values() + [entry], print.symbol, entry.message.seq)
+
+  spec number = entry.message.seq
+  spec history = journal.values() + [entry]
+  prove numbered(history, number) == entry
+  prove every seq in early {
+    journal.get(seq) is some(saved) and history.has(saved) and amended_by(saved) == number
+  }
+
+  prove every saved in history {
+    if amended_by(saved) == number {
+      journal.get(saved.message.seq) == saved and early.has(saved.message.seq)
+    }
+  }
+
+  prove is_cancelled(history, number)
+    == any seq in early { journal[seq].message.report is :cancel(_) }
+  prove latest_amendment(history, number)
+    == if early.last() is some(seq) { journal.get(seq) } else { none }
+
   var sale = entry.sale(print)
   for at, seq in early {
+    invariant sale == if at == 0 { entry.sale(print) } else { journal[early[at - 1]].sale(print) }
+    invariant every i in 0..at - 1 { journal[early[i]].message.report is not :cancel(_) }
+
     if sale is none { return (none, early[at..]) }
     sale = journal[seq].sale(print)
   }
