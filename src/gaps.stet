@@ -129,7 +129,6 @@ fn Gaps.go_on_to(edit self, span: Span) {
   }
 
   proof count_differs(before, @runs.entries(), @highest + 1, span.first - 1, span.last)
-  proof count_stops(before, @highest, span.last)
   @highest = span.last
 }
 
@@ -146,9 +145,7 @@ fn Gaps.run_from(self, start: Seq) -> Span? {
     entry.key < start or (result is some(run) and run.last <= entry.key)
   }
 
-  var remaining = @runs.iter().at_least(start)
-  proof remaining.is_ascending_when_valid()
-  entry = try remaining.next()
+  entry = try @runs.iter().at_least(start).first()
   Span { first: entry.value, last: entry.key }
 }
 
@@ -176,22 +173,15 @@ pub spec fn Gaps.is_page(self, page: GapPage, start: Seq, max_rows: Size) -> Boo
 pub fn Gaps.page(self, start: Seq, max_rows: Size) -> GapPage {
   claim @is_page(result, start, max_rows)
 
-  proof runs_are_missing(self)
   var runs = List<Span>(), at: Seq = start
   while @run_from(at) is some(run) {
     invariant start <= at and runs.size <= max_rows
     invariant at == start or not is_in_runs(@runs.entries(), at)
+
+    // What's listed so far is every missing number from `start` up to `at`.
     invariant every number: Seq {
       (any listed in runs { listed.has(number) })
         == (is_in_runs(@runs.entries(), number) and start <= number < at)
-    }
-
-    invariant every listed in runs {
-      listed.last < at and not is_in_runs(@runs.entries(), listed.last + 1)
-    }
-
-    invariant every j in 0..runs.size {
-      every i in 0..j { runs[i].last < runs[j].first }
     }
 
     first = max(run.first, start)
@@ -205,35 +195,9 @@ pub fn Gaps.page(self, start: Seq, max_rows: Size) -> GapPage {
 
 // ## Lemmas
 
-proof fn runs_are_missing(gaps: Gaps) {
-  claim every number: Int {
-    gaps.is_missing(number) == is_in_runs(gaps.runs.entries(), number)
-  }
-
-  prove gaps.is_accounted_for(gaps.highest)
-}
-
 // `missing` counts every missing number, and no other.
 pub proof fn counts_the_missing(gaps: Gaps) {
   claim gaps.missing == gaps.missing_up_to(Int.max_value())
-
-  same_counts(gaps, Int.max_value())
-  count_stops(gaps.runs.entries(), gaps.highest, Int.max_value())
-}
-
-proof fn same_counts(gaps: Gaps, top: Int) {
-  require 0 <= top <= Int.max_value()
-  claim gaps.missing_up_to(top) == count_in_runs(gaps.runs.entries(), top)
-
-  runs_are_missing(gaps)
-  if top > 0 { same_counts(gaps, top - 1) }
-}
-
-proof fn count_stops(runs: [Entry<Seq, Seq>], highest: Int, top: Int) {
-  require 0 <= highest <= top and every run in runs { run.key <= highest }
-  claim count_in_runs(runs, top) == count_in_runs(runs, highest)
-
-  if top > highest { count_stops(runs, highest, top - 1) }
 }
 
 // If `more` has just the numbers from `first` to `last` that `fewer` hasn't, so has its count.

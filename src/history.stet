@@ -124,9 +124,4 @@ pub spec fn follows_step(history: [Entry], entry: Entry, symbol: Symbol, seq: Se
 pub proof fn one_more(history: [Entry], entry: Entry, symbol: Symbol, seq: Seq) {
   require numbered(history, entry.message.seq) is none
   claim follows_step(history, entry, symbol, seq)
-
-  prove (history + [entry])[..history.size] == history
-  prove is_cancelled(history + [entry], seq)
-    == (is_cancelled(history, seq)
-      or (amended_by(entry) == seq and entry.message.report is :cancel(_)))
 }

@@ -1,7 +1,7 @@
 // Everything that the tape has reported, and the rules for taking in one more message.
 import bytes { Bytes }
 import ./history {
-  amended_by, can_be_replayed, is_cancelled, latest_amendment, numbered, follows_step, one_more,
+  amended_by, can_be_replayed, follows_step, is_cancelled, latest_amendment, numbered, one_more,
   refusal_after, sale_after, with_entry,
 }
 import ./instrument { Sale }
@@ -188,17 +188,11 @@ fn settle(entry: Entry, print: Print, early: [Seq], journal: Map<Seq, Entry>) ->
 
   spec number = entry.message.seq
   spec history = journal.values() + [entry]
-  prove numbered(history, number) == entry
   prove every seq in early {
     journal.get(seq) is some(saved) and history.has(saved) and amended_by(saved) == number
   }
 
-  prove every saved in history {
-    if amended_by(saved) == number {
-      journal.get(saved.message.seq) == saved and early.has(saved.message.seq)
-    }
-  }
-
+  // The messages that waited are all of this print's cancels and corrections.
   prove is_cancelled(history, number)
     == any seq in early { journal[seq].message.report is :cancel(_) }
   prove latest_amendment(history, number)

@@ -76,8 +76,6 @@ fn Waiting.first_for(self, target: Seq) -> Seq? {
     if @has(target, seq) { result is some(first) and first <= seq }
   }
 
-  var remaining = @keys.iter().at_least((target, 0))
-  proof remaining.is_ascending_when_valid()
-  (awaited, seq) = (try remaining.next()).key
+  (awaited, seq) = (try @keys.iter().at_least((target, 0)).first()).key
   if awaited == target { seq } else { none }
 }
