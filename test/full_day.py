@@ -88,12 +88,12 @@ def listing():
         start = line.split()[1]
 
 
-def start_server():
+def start_server(folder="data"):
     global server
     began = time.monotonic()
     server = subprocess.Popen(
         [os.environ["PROGRAM"], f"--tape=127.0.0.1:{TAPE_PORT}", f"--query=127.0.0.1:{QUERY_PORT}",
-         f"--matrix={MATRIX_FILE}", "--data=data"], stdout=subprocess.PIPE)
+         f"--matrix={MATRIX_FILE}", f"--data={folder}"], stdout=subprocess.PIPE)
     assert server.stdout.readline() and server.stdout.readline(), "the server didn't start"
     print(f"started in {time.monotonic() - began:.1f} s")
 
@@ -128,6 +128,26 @@ def try_widest_lines():
         for symbol in symbols]
 
 
+def try_late_messages():
+    """Holds back one message in forty, and sends those at the end, in any order."""
+    late = random.Random(2).sample(range(1, COUNT - 1), COUNT // 40)
+    tape, analyst, held = Client(TAPE_PORT), Client(QUERY_PORT), set(late)
+    on_time = [line for seq, line in enumerate(lines) if seq not in held]
+    waiting = sum(not line.startswith("PRINT") and int(line.split()[2]) in held for line in on_time)
+    assert tape.ask("".join(on_time) + "SYNC\n") == f"SAVED {COUNT - 1}\n"
+    assert analyst.ask("STATUS\n") == (
+        f"STATUS complete={min(late) - 1} missing={len(late)} waiting={waiting}\n")
+
+    # A late correction is refused if a later one, or a cancel, has overtaken it.
+    reply = tape.ask("".join(lines[seq] for seq in late) + "SYNC\n")
+    while reply.startswith(("ERR outdated ", "ERR already_cancelled ")):
+        assert lines[int(reply.split()[2])].startswith("CORRECT "), reply
+        reply = tape.replies.readline()
+    assert reply == f"SAVED {COUNT - 1}\n"
+    assert analyst.ask("STATUS\n") == f"STATUS complete={COUNT - 1} missing=0 waiting=0\n"
+    assert listing() == expected
+
+
 lines, standing = make_tape()
 expected = expected_listing(standing)
 try:
@@ -151,6 +171,11 @@ try:
     send_while_analysts_ask(lines)  # The whole day again, which has to change nothing.
     assert listing() == expected
     try_widest_lines()
+    server.kill()
+    server.wait()
+
+    start_server("late")
+    try_late_messages()
 finally:
     server.kill()
     server.wait()

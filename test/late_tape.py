@@ -18,7 +18,8 @@ LOG = Path("server.log")
 def server(folder):
     process = subprocess.Popen(
         [os.environ["PROGRAM"], f"--tape=127.0.0.1:{TAPE_PORT}", f"--query=127.0.0.1:{QUERY_PORT}",
-         f"--matrix={MATRIX_FILE}", f"--data={folder}"], stdout=subprocess.PIPE, stderr=LOG.open("w"))
+         f"--matrix={MATRIX_FILE}", f"--data={folder}"],
+        stdout=subprocess.PIPE, stderr=LOG.open("w"))
     try:
         assert process.stdout.readline() and process.stdout.readline(), "the server didn't start"
         yield process
@@ -42,7 +43,7 @@ def sync_after(lines):
 
 
 def expect_at_once(query, reply):
-    """The best of five, so that a busy machine doesn't count. Going through the gaps takes longer."""
+    """Times the best of five rounds, so that a busy machine doesn't count."""
     times = []
     for _ in range(5):
         began = time.monotonic()
