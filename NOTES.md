@@ -10,7 +10,7 @@ None.
 4. Volume is always the summed size of the eligible prints that haven't been cancelled.
 5. Last, high and low always come from the eligible prints that still stand, as last corrected.
 6. No print is counted twice, however often the tape sends it, and half a line is never a print.
-   A tape whose numbers rise changes nothing by sending any message again.
+   A tape changes nothing by sending any message again.
 7. A restart loses nothing that the tape was told is saved, or that an analyst was shown.
 8. A tape that never sends SYNC and never reads, and closes normally, has every good line counted,
    wherever it pauses and whatever is refused, so long as it begins with a command and the server

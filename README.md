@@ -2,7 +2,8 @@
 
 A server that listens to a tape of trades, and keeps each instrument's official last price, high,
 low and volume. Each print's condition codes decide which of those it may update. Cancels and
-corrections are applied exactly, and a restart restores everything.
+corrections are applied exactly, even if they come ahead of their prints. Analysts can ask which
+sequence numbers are missing, and a restart restores everything.
 
 ## Running it
 
@@ -23,7 +24,10 @@ Then, in bash, play the tape and ask as an analyst:
 - Every message stays in memory, at about 250 bytes each. On the machine that this was written on,
   a day of five million messages came in at about 70,000 a second, and took 18 s to restore.
 - Stop it with SIGTERM before you upgrade, since another build won't start on the log of a crash.
-  `DATA_NEW_RULES=1` overrides that, and judges the logged messages again by the new build's rules.
+  `DATA_NEW_RULES=1` overrides that, and judges the logged messages again by the new build's rules,
+  which may give other figures.
+- A folder from before GAPS and STATUS opens with the same figures. Once this build has run on it,
+  the older one can't.
 - A folder in which an older build saved a cancel with a lower number than its print doesn't open.
   It's left as it was, for that build to finish the day.
 
@@ -40,17 +44,30 @@ that isn't in the matrix grants nothing, and is logged.
     PRINT seq symbol price size in|out [code …]     out means out of sequence
     CANCEL seq print-seq
     CORRECT seq print-seq price size [code …]       replaces the price, the size and the codes
+    UNUSED first last                               no message is due with these numbers
     SYNC                                            answers SAVED seq, or SAVED - if there's none
 
 Each message has a sequence number of its own. A price is plain digits with up to eight decimal
 places, such as `10` or `-0.25`. A size is a whole number from 1 up, and there are at most four
 codes. Last is the price of the eligible print with the highest sequence number.
 
-A message that's applied gets no reply. SYNC is answered once everything before it is on disk, with
-the highest number that was applied. After a disconnect, send SYNC and go on from there. It's safe
-to go back further: a message that was applied is ignored, and one that was refused is refused
+A message that's accepted gets no reply. SYNC is answered once everything before it is on disk, with
+the highest number that was accepted. After a disconnect, send SYNC and go on from there. It's safe
+to go back further: a message that was accepted is ignored, and one that was refused is refused
 again. A tape whose numbers don't always rise, or that shares them with another, has to go back to
-its own last confirmed SYNC, and a message that came before its print may be applied this time.
+its own last confirmed SYNC, or to the number after STATUS's `complete`, which skips no gap.
+
+**A cancel or a correction waits** if it refers to a number below its own that no accepted message
+has. It's accepted and saved, and changes no figure yet. When the print comes, it and all that
+waited for it take effect in one step, in the order of their numbers. One that follows a cancel has
+no effect, and nor has one whose print's number is taken by an accepted cancel or correction. It
+stops waiting, is logged, gets no reply and keeps its number.
+
+**UNUSED** is for numbers that went to halts or heartbeats, or that lie below the tape's first. It
+accounts for `first` to `last`, both included, so they aren't reported as missing. It has no number
+of its own, gets no reply, and changes neither the figures nor SYNC's number, though SYNC confirms
+that it's saved. It may overlap anything, and a message with one of its numbers is treated as any
+other. It's malformed if `first` is above `last`.
 
 **A sequence number is believed, however high.** A print with a wrong one that's far too high stays
 last, if it's eligible, whatever comes after it. To take it out, cancel it with a still higher
@@ -59,23 +76,24 @@ print again with its right number. SYNC answers with the highest number for the 
 even after that cancel, so a tape that went on from SYNC's number would skip its prints. It has to
 go back to its own last confirmed SYNC instead. A print with the largest number,
 9223372036854775807, can't be cancelled, and then only a new folder and the day's tape again will
-mend the figures.
+mend the figures. The numbers below a wrong one are reported as missing until they come, even if its
+message was refused. STATUS's `complete` is still safe to resume from.
 
-A line that's refused changes nothing, takes no sequence number, is logged, and gets one of these
+A line that's refused changes no figure, takes no sequence number, is logged, and gets one of these
 replies:
 
 | Reply | Why |
 |-|-|
-| `ERR unknown_command` | Its first word isn't one of the four above |
+| `ERR unknown_command` | Its first word isn't one of the five above |
 | `ERR too_long` | It has over 1,024 bytes, not counting its ending. It's skipped to its end |
 | `ERR malformed` | A field is missing or invalid |
 | `ERR number_in_use seq` | A different message has that number |
-| `ERR no_such_print seq` | No print has the number that it refers to |
+| `ERR no_such_print seq` | No print has the number that it refers to, and it can't wait for one |
 | `ERR already_cancelled seq` | That print was cancelled |
 | `ERR outdated seq` | It's numbered before its print, or it's a correction before the latest one |
 
 **A tape has to begin with a command.** A connection is known to be a tape once it has sent a line,
-within the size limit, whose first word is PRINT, CANCEL, CORRECT or SYNC. Until then,
+within the size limit, whose first word is PRINT, CANCEL, CORRECT, UNUSED or SYNC. Until then,
 `ERR unknown_command` or `ERR too_long` closes it, and nothing behind that line is counted, so that
 another protocol's request can't report trades. After that, no refusal closes it.
 
@@ -96,10 +114,18 @@ everything, end with SYNC, and read up to `SAVED` before you close.
 
     GET symbol        answers STAT symbol last=… high=… low=… volume=…, with - for no price
     LIST [symbol]     answers a STAT line for each instrument in order, from that symbol on
+    GAPS [from]       answers GAP first last for each run of missing numbers, from that number on
+    STATUS            answers STATUS complete=… missing=… waiting=…
 
-A listing ends with `END`, or after 1,000 lines with `MORE symbol`, which is where to ask from next.
-A command with bad fields gets `ERR malformed`. The connection is closed after `ERR unknown_command`
-or `ERR too_long` (a line of over 1,024 bytes).
+A number is *accounted for* once a well-formed message with it has come, even one that's refused, or
+an UNUSED has covered it. It's *missing* if it's 1 or more, isn't accounted for, and is below one
+that is. GAPS gives the runs in rising order, and cuts one that begins below `from` to begin there.
+`complete` is the highest number such that all from 1 to it are accounted for, or 0. `missing`
+counts the missing numbers, and `waiting` the cancels and corrections that are waiting.
+
+Each reply is of one moment. A listing ends with `END`, or after 1,000 lines with `MORE symbol` or
+`MORE number`, which is where to ask from next. A command with bad fields gets `ERR malformed`. The
+connection is closed after `ERR unknown_command` or `ERR too_long` (a line of over 1,024 bytes).
 
 Either port closes the connection after `ERR busy` (too many connections) or `ERR down` (it can't
 save, as when the disk or memory is full). After `ERR down`, a tape should connect again and send
@@ -109,27 +135,38 @@ SYNC.
 These hold for every tape, from a batch of parsed messages to the figures that a query finds:
 - A print that's out of sequence never changes last, and nor does its cancel or its correction.
 - A print's codes give it a right exactly when every one of them has it in the loaded matrix.
-- A new print and then its cancel, with a new and higher number, are both accepted, and leave every
-  instrument's statistics as they were.
+- A new print and then its cancel, with a new and higher number, leave every instrument's statistics
+  as they were. Both are accepted, unless another cancel was waiting for that print.
 - Volume is the summed size of the eligible prints that haven't been cancelled. Last, high and low
   are the latest, highest and lowest price of the uncancelled prints that are eligible for each.
   A corrected print counts as it was last corrected.
-- A message changes only the print that it's about. One that's repeated or refused changes nothing.
-- If only higher numbers have come since a message, sending it again changes nothing, even if it was
-  refused the first time.
+- A message changes only the print that it's about. One that's repeated, refused or waiting changes
+  no figure.
+- A cancel or a correction waits for just as long as no accepted message has the lower number that
+  it refers to. A print never counts without those that waited for it.
+- Messages with different numbers, whose codes were given the same rights, leave the same statistics
+  in whatever order they come.
+- Sending a message again changes no figure, whatever has come since, even if it was refused the
+  first time.
 - Every message of a batch is taken in order, and just the refused ones are reported, each with the
   reason in the table above.
 - GET finds the statistics of the symbol that was asked for.
 - A page of LIST has every instrument with an uncancelled print, from its start up to its `MORE`
   symbol or the end, once each and in order, and with the figures that GET would find just then.
   Only a page of 1,000 has a `MORE`.
-- SYNC's number is the highest that was applied, and it has none only if nothing was. It isn't
-  answered until a save has succeeded since the last message on its connection. Once a save has
-  failed, that connection saves and confirms nothing more.
-- Every message in a snapshot is one that the rules apply, in that order. A restore either takes
+- A batch accounts for the numbers of its messages, refused or not, and its unused ones, and no
+  other.
+- A page of GAPS has every missing number from its start up to its `MORE` number or the end, and no
+  other, in whole runs and in order. Only a page of 1,000 has a `MORE`.
+- STATUS's `complete` and `missing` are just as they're defined above.
+- SYNC's number is the highest that was accepted, and it has none only if nothing was. It isn't
+  answered until a save has succeeded since the last message or UNUSED on its connection. Once a
+  save has failed, that connection saves and confirms nothing more.
+- Every message in a snapshot is one that the rules accept, in that order. A restore either takes
   each row or stops.
-- A snapshot's rows restore the messages, the statistics and SYNC's number as they were when it
-  began, even if more messages come while it's written. None of its rows is refused.
+- A snapshot's rows restore the messages, the statistics, SYNC's number, the gaps and the waiting
+  messages as they were when it began, even if more messages come while it's written. None of its
+  rows is refused.
 
 These hold for every connection to the tape port, however its bytes arrive:
 - For as long as its lines are being read, it's sent no reply unless it has sent SYNC.
@@ -145,6 +182,9 @@ of memory.
 - That each line of a connection goes into a batch once and in order, and that each reply is sent.
 - That lines which come together share one wait for the disk, unless a SYNC is between them, and
   that SYNC's answer doesn't wait for the lines after it.
+- STATUS's count of the waiting messages, and which of them are logged as having had no effect.
+- That GAPS and STATUS answer at once with a million gaps, or with 200,000 messages waiting.
+- That a folder from before GAPS opens with the same figures, and its messages accounted for.
 - That half a line is never applied, and that a tape can go on after a disconnect.
 - That a tape that never sends SYNC or reads has every good line counted, and what happens to one
   that stops reading after a SYNC.
@@ -153,8 +193,8 @@ of memory.
 - That a known tape goes on after an unknown or long line, and that any other connection is closed.
 - That a restart restores whatever was confirmed by SYNC or shown to an analyst, through kills,
   power failures and disk faults.
-- That the whole server agrees with a plain model on random tapes, with repeated and late numbers,
-  restarts and edits to the matrix.
+- That the whole server agrees with a plain model on random tapes, with repeated, late and unused
+  numbers, restarts and edits to the matrix.
 - That too many analysts get `ERR busy` and don't shut the tape out, and that full memory gives the
   tape `ERR down` and loses nothing that was confirmed.
 
