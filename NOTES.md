@@ -1,11 +1,15 @@
 # Notes
 
 ## Open questions about the spec
-None.
+- **May a print that's marked `out` be a stand-in?** The ticket that brought `first` defines a
+  stand-in by its codes alone, but rule 1 says that such a print never changes last. Rule 1 is kept,
+  so `PRINT 1 THIN 20 100 out P` leaves THIN with no last. Only the flag marks a print: one that's
+  `in` with the sample matrix's Z, "Sold out of sequence", is a stand-in, as that ticket asks.
 
 ## Rules that must always hold
 1. A print marked out of sequence may move high and low, but it never changes last.
-2. A print updates last, high-low or volume only if every one of its codes allows that.
+2. A print updates last, high-low or volume only if every one of its codes allows that. `first`
+   allows last only as a stand-in.
 3. A print and then its cancel leave every statistic exactly as it was before the print.
 4. Volume is always the summed size of the eligible prints that haven't been cancelled.
 5. Last, high and low always come from the eligible prints that still stand, as last corrected.
@@ -20,12 +24,17 @@ None.
     come.
 11. No query sees a print without the cancels and corrections that waited for it.
 12. GAPS and STATUS report every missing number, and no other.
+13. A stand-in never takes last away from a print whose codes all say `yes` to last.
+14. On a day when the matrix never says `first`, no print is a stand-in.
 
 ## Other rules that a user would notice
 - The tape connects to the listener, as analysts do.
 - A data folder holds one trading day, with one run of sequence numbers. Nothing resets by itself.
 - A code that isn't in the matrix grants nothing. The print is still recorded, so the tape can
   cancel or correct it.
+- A print that's in sequence is a stand-in if one of its codes says `first` for last, and the rest
+  say `first` or `yes`. An instrument that would otherwise have no last takes the price of its
+  lowest-numbered stand-in that still stands, as last corrected.
 - An edited matrix applies only to later messages. A print keeps the rights that it was given when
   it arrived, and a correction is judged by the matrix that's loaded when the correction arrives,
   even if it then waits for its print.
