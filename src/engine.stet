@@ -103,7 +103,9 @@ pub fn refused_on_restore() -> never {
 
 // A batch is one command, so a crash or a full disk keeps all of it or none. Its unused numbers
 // are kept apart, since it makes no difference where they came among the entries.
-pub data Batch is Bytes { entries: List<Entry>, unused: List<Span> = [] }
+pub data Batch { entries: List<Entry>, unused: List<Span> = [] }
+pub Batch is Bytes { is_saved = true }
+
 pub data Refused { position: Size, seq: Seq, reason: Refusal }  // Its position is in the batch.
 pub data Outcome { refused: List<Refused> = [], dropped: List<Dropped> = [] }
 pub data NoRefusal {}  // A batch as a whole is never refused.

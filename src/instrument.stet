@@ -12,7 +12,7 @@ pub data Sale {
   as_of: Seq,  // The print's own number, or that of its latest correction.
 }
 
-fn Sale.may_be_last(self) -> Bool { @rights.last and not @is_out_of_sequence }
+fn Sale.may_be_last(self) -> Bool { @rights.last is :yes and not @is_out_of_sequence }
 
 // A price is none if no print is eligible to set it.
 pub data Statistics {
@@ -31,7 +31,9 @@ pub spec fn are_official(statistics: Statistics, sales: Map<Seq, Sale>) -> Bool 
     and statistics.volume == eligible_volume(sales)
 }
 
-pub spec fn sets_last(sale: Sale) -> Bool { sale.rights.last and not sale.is_out_of_sequence }
+pub spec fn sets_last(sale: Sale) -> Bool {
+  sale.rights.last is :yes and not sale.is_out_of_sequence
+}
 
 pub spec fn is_last(last: Price?, sales: Map<Seq, Sale>) -> Bool {
   price = last else return every _, sale in sales { not sets_last(sale) }

@@ -1,11 +1,26 @@
 // The eligibility matrix, which says what a print with each condition code may update.
+import bytes { Bytes }
 import csv
 import ./message { Code }
 
-pub data Rights { last: Bool, high_low: Bool, volume: Bool }
+// With `first`, a print can only stand in for last, while its instrument has no other.
+pub type LastRight = yes | first | no
 
-pub const all_rights = Rights { last: true, high_low: true, volume: true }
-pub const no_rights = Rights { last: false, high_low: false, volume: false }
+pub data Rights { last: LastRight, high_low: Bool, volume: Bool }
+
+pub Rights is Bytes {
+  version = 2
+  fn upgrade(take old: RightsV1) -> Rights {
+    Rights { last: if old.last { :yes } else { :no }, high_low: old.high_low, volume: old.volume }
+  }
+}
+
+// How rights were saved before a matrix could say `first`.
+data RightsV1 { last: Bool, high_low: Bool, volume: Bool }
+pub RightsV1 is Bytes
+
+pub const all_rights = Rights { last: :yes, high_low: true, volume: true }
+pub const no_rights = Rights { last: :no, high_low: false, volume: false }
 
 pub type Matrix { pub readonly rows: Map<Code, Rights> }
 
@@ -13,7 +28,10 @@ pub fn Matrix.has(self, code: Code) -> Bool { @rows.has(code) }
 
 // A print with no codes is a regular sale, and a code that the matrix lacks grants nothing.
 pub fn Matrix.rights(self, codes: [Code]) -> Rights {
-  claim result.last == every code in codes { @rows.get(code) is some(row) and row.last }
+  claim (result.last is :yes) == every code in codes { @rows.get(code)?.last == :yes }
+  claim (result.last is :first)
+    == ((any code in codes { @rows.get(code)?.last == :first })
+      and every code in codes { @rows.get(code) is some(row) and row.last is :yes | :first })
   claim result.high_low == every code in codes { @rows.get(code) is some(row) and row.high_low }
   claim result.volume == every code in codes { @rows.get(code) is some(row) and row.volume }
 
@@ -21,7 +39,7 @@ pub fn Matrix.rights(self, codes: [Code]) -> Rights {
   for code in codes {
     granted = @rows.get(code) else no_rights
     rights = Rights {
-      last: rights.last and granted.last,
+      last: weaker(rights.last, granted.last),
       high_low: rights.high_low and granted.high_low,
       volume: rights.volume and granted.volume,
     }
@@ -30,10 +48,17 @@ pub fn Matrix.rights(self, codes: [Code]) -> Rights {
   rights
 }
 
+table weaker(one: LastRight, other: LastRight) -> LastRight {
+  :yes | :yes => :yes
+  :no  | _    => :no
+  _    | :no  => :no
+  _    | _    => :first
+}
+
 // ## The file
 
 type Cell = yes | no
-data Row is csv.Csv { code: Code, last: Cell, high_low: Cell, volume: Cell }
+data Row is csv.Csv { code: Code, last: LastRight, high_low: Cell, volume: Cell }
 
 pub data RepeatedCode { code: Code }
 
@@ -47,7 +72,7 @@ pub fn parse(text: Str) -> Matrix {
   for row in csv.decode<Row>(text, ',', csv.RecordOptions { trim_cells: true }) {
     if rows.has(row.code) { fail RepeatedCode { code: row.code } }
     rows[row.code] = Rights {
-      last: row.last is :yes,
+      last: row.last,
       high_low: row.high_low is :yes,
       volume: row.volume is :yes,
     }

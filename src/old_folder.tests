@@ -1,4 +1,4 @@
-// Opens a data folder that was written before the server kept gaps.
+// Opens data folders that older builds wrote.
 import codec
 import io
 import net
@@ -7,10 +7,10 @@ import ./main
 
 with scenarios
 
-// That build was stopped with SIGTERM after these lines, of which it refused the fourth:
+// A build without GAPS was stopped with SIGTERM after these lines, of which it refused the fourth:
 //   PRINT 1 ACME 10 100 in, PRINT 2 ACME 12 10 out, PRINT 5 ACME 11 1 in T, CANCEL 6 3,
 //   PRINT 7 BETA 5 5 in, CORRECT 8 1 9 50, CANCEL 9 7
-const snapshot_base64 = """
+const before_gaps = """
   CgoKCgoKCgoKCgoKCgoKCgoKCgoKCgoKCgoKCgoKCgoKCgoKCgoKCgoKCgoKCjExNzIwNTI3MTEgIzIgMzcyCgozODcwNzQ5
   NTkyIDAgUoKCIBYsg29HU0v4uwEBAYJQLZvCwb+cg28/KqL7Ss+DSBduTvz6YBsAypo7GGREQUNNRQABgoIgFiyDb0dTS/i7
   AQEBglAtm8LBv5yDbz8qovtKz4NIF25O/PpgGwCMhkf7SkRBQ01FAQKCgiAWLINvR1NL+LsBAACCUC2bwsG/nINvPyqi+0rP
@@ -19,19 +19,35 @@ const snapshot_base64 = """
   ODQyMTM0OTYgMSAK
   """
 
+// A build without `first` was stopped in the same way after these, when P's row was no,yes,yes:
+//   PRINT 1 OLD 20 100 in P, PRINT 5 ACME 10 1 in, CORRECT 7 6 12 10 P, UNUSED 3 4
+const before_first = """
+  CgoKCgoKCgoKCgoKCgoKCgoKCgoKCgoKCgoKCgoKCgoKCgoKCgoKCgoKCgoKCjMyMjk0ODg1MDcgIzIgMjg2CgozODEwMjg0
+  NDM3IDAgUoIAAHxTAsFQHYKCIBYsg29HU0v4uwEBAIJQLZvCwb+cg28/KqL7Ss+DSBduTvz6YUFQGwCUNXcYZENPTEQAAYIA
+  AHxTAsFQHYKCIBYsg29HU0v4uwEBAYJQLZvCwb+cg28/KqL7Ss+DSBduTvz6YBsAypo7AURBQ01FAAWCAAB8UwLBUB2CgiAW
+  LINvR1NL+LsBAQCCUC2bwsISjwaDSBduTvz6YUFQGwCMhkf7SgeCAAB8UwLBwKuCwJD4uwMECgoyMTg0MjEzNDk2IDEgCg==
+  """
+
 fn send(port: net.Port, text: Str) -> Text {
   connect_to("client", port)
   write_bytes("client", text, 1s).bytes().utf8_lossy()
 }
 
-test "an older folder opens with the same figures, and its messages are accounted for" {
+// The server isn't started yet.
+fn with_folder(snapshot_base64: Str, matrix_rows: Str, scenario: fn()) {
   settings = ["--tape=127.0.0.1:7001", "--query=127.0.0.1:8090", "--matrix=m.csv", "--data=data"]
   scenarios.run(main.main, autostart: false, settings: settings, () => {
     snapshot = codec.from_base64(snapshot_base64.replace("\n", "")) else panic("it isn't base64")
-    io.save("m.csv", "code,last,high_low,volume\n")
+    io.save("m.csv", "code,last,high_low,volume\n{matrix_rows}")
     io.make_folders("data")
     io.save("data/state_machine.0", "\n{"-".repeat(62)}\n")
     io.save("data/state_machine.1", snapshot)
+    scenario()
+  })
+}
+
+test "an older folder opens with the same figures, and its messages are accounted for" {
+  with_folder(before_gaps, "", () => {
     figures = "STAT ACME last=9 high=12 low=9 volume=61\nEND\n"
 
     start([])
@@ -40,5 +56,16 @@ test "an older folder opens with the same figures, and its messages are accounte
 
     start([])
     expect send(8090, "LIST\nSTATUS\n") == "{figures}STATUS complete=2 missing=2 waiting=1\n"
+  })
+}
+
+test "a folder from before `first` opens with the same figures, and its rights stay as they were" {
+  with_folder(before_first, "P,first,yes,yes\n", () => {
+    start([])
+    expect send(8090, "GET OLD\n") == "STAT OLD last=- high=20 low=20 volume=100\n"
+    expect send(8090, "GET ACME\n") == "STAT ACME last=10 high=10 low=10 volume=1\n"
+    expect send(7001, "PRINT 1 OLD 20 100 in P\nPRINT 6 NEW 5 5 in P\nSYNC\n") == "SAVED 7\n"
+    expect send(8090, "LIST NEW\n")
+      == "STAT NEW last=- high=12 low=12 volume=10\nSTAT OLD last=- high=20 low=20 volume=100\nEND\n"
   })
 }

@@ -12,7 +12,8 @@ import ./waiting { Waiting }
 
 // A message, with the rights that its codes had when it arrived. They're saved with it, so that an
 // edit to the matrix can't change what a restart restores.
-pub data Entry is Bytes { message: Message, rights: Rights }
+pub data Entry { message: Message, rights: Rights }
+pub Entry is Bytes { is_saved = true }
 
 pub fn Entry.of(take message: Message, matrix: Matrix) -> Entry {
   claim result.message == old message
