@@ -13,6 +13,7 @@ pub data Sale {
 }
 
 fn Sale.may_be_last(self) -> Bool { @rights.last is :yes and not @is_out_of_sequence }
+fn Sale.may_stand_in(self) -> Bool { @rights.last is :first and not @is_out_of_sequence }
 
 // A price is none if no print is eligible to set it.
 pub data Statistics {
@@ -35,12 +36,34 @@ pub spec fn sets_last(sale: Sale) -> Bool {
   sale.rights.last is :yes and not sale.is_out_of_sequence
 }
 
+pub spec fn is_stand_in(sale: Sale) -> Bool {
+  sale.rights.last is :first and not sale.is_out_of_sequence
+}
+
 pub spec fn is_last(last: Price?, sales: Map<Seq, Sale>) -> Bool {
+  if any _, sale in sales { sets_last(sale) } {
+    is_regular_last(last, sales)
+  } else {
+    is_first_stand_in(last, sales)
+  }
+}
+
+// What last would be if there were no stand-ins.
+pub spec fn is_regular_last(last: Price?, sales: Map<Seq, Sale>) -> Bool {
   price = last else return every _, sale in sales { not sets_last(sale) }
   any seq, sale in sales {
     sets_last(sale)
       and sale.price == price
       and every later, other in sales { later <= seq or not sets_last(other) }
+  }
+}
+
+spec fn is_first_stand_in(last: Price?, sales: Map<Seq, Sale>) -> Bool {
+  price = last else return every _, sale in sales { not is_stand_in(sale) }
+  any seq, sale in sales {
+    is_stand_in(sale)
+      and sale.price == price
+      and every earlier, other in sales { earlier >= seq or not is_stand_in(other) }
   }
 }
 
@@ -71,15 +94,22 @@ pub spec fn eligible_volume(sales: Map<Seq, Sale>) -> Int {
 pub type Instrument {
   pub readonly sales: Map<Seq, Sale> = Map(),  // The prints that still stand.
   last_prices: SortedMap<Seq, Price> = SortedMap.new(),
+  stand_in_prices: SortedMap<Seq, Price> = SortedMap.new(),
   range_prices: SortedMap<(Price, Seq), ()> = SortedMap.new(),
   volume: i128 = 0,
 }
-  claim @last_prices.is_valid() and @range_prices.is_valid()
+  claim @last_prices.is_valid() and @stand_in_prices.is_valid() and @range_prices.is_valid()
   claim every seq, sale in @sales {
     if sets_last(sale) { @last_prices.get(seq) == sale.price }
   }
   claim every entry in @last_prices.entries() {
     @sales.get(entry.key) is some(sale) and sets_last(sale)
+  }
+  claim every seq, sale in @sales {
+    if is_stand_in(sale) { @stand_in_prices.get(seq) == sale.price }
+  }
+  claim every entry in @stand_in_prices.entries() {
+    @sales.get(entry.key) is some(sale) and is_stand_in(sale)
   }
   claim every seq, sale in @sales {
     if sale.rights.high_low { @range_prices.has((sale.price, seq)) }
@@ -99,7 +129,7 @@ pub fn Instrument.statistics(self) -> Statistics {
   claim are_official(result, @sales)
 
   Statistics {
-    last: @last_prices.last().map(entry => entry.value),
+    last: @last_prices.last()?.value else @stand_in_prices.first()?.value,
     high: @range_prices.last().map(entry => entry.key.0),
     low: @range_prices.first().map(entry => entry.key.0),
     volume: @volume,
@@ -120,6 +150,7 @@ fn Instrument.add(edit self, seq: Seq, sale: Sale) {
 
   @sales[seq] = sale
   if sale.may_be_last() { _ = @last_prices.put(seq, sale.price) }
+  if sale.may_stand_in() { _ = @stand_in_prices.put(seq, sale.price) }
   if sale.rights.high_low { _ = @range_prices.put((sale.price, seq), ()) }
   if sale.rights.volume { @volume += sale.size }
 }
@@ -127,6 +158,7 @@ fn Instrument.add(edit self, seq: Seq, sale: Sale) {
 fn Instrument.remove(edit self, seq: Seq) {
   sale = @sales.swap_remove(seq) else return
   _ = @last_prices.remove(seq)
+  _ = @stand_in_prices.remove(seq)
   _ = @range_prices.remove((sale.price, seq))
   if sale.rights.volume { @volume -= sale.size }
 }

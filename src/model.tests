@@ -3,7 +3,7 @@
 // from a list of prints.
 
 pub type Few = Int where 0 <= it <= 3  // With so few values, prices tie and numbers collide.
-pub type ModelCode = regular | a | b | c | unlisted
+pub type ModelCode = regular | a | b | c | d | unlisted
 pub type ModelCodes = List<ModelCode> where it.size <= 4
 pub data Terms { price: Few, size: Few, codes: ModelCodes }
 
@@ -52,10 +52,13 @@ pub fn Model.new() -> Model { Model {} }
 
 // ## The matrix
 
-// Each of the codes a, b and c withholds one right, and each edit moves them on to the next.
+// Three of the codes a to d each withhold one right, and the fourth says `first` for last. Each
+// edit moves them on to the next.
 fn code_without(right: Int, edition: Int) -> ModelCode {
-  [ModelCode.a, :b, :c][(right + edition) % 3]
+  [ModelCode.a, :b, :c, :d][(right + edition) % 4]
 }
+
+fn code_with_first(edition: Int) -> ModelCode { code_without(3, edition) }
 
 pub fn Model.matrix_csv(self) -> Text {
   """
@@ -64,12 +67,15 @@ pub fn Model.matrix_csv(self) -> Text {
     {code_without(0, @edition).name},no,yes,yes
     {code_without(1, @edition).name},yes,no,yes
     {code_without(2, @edition).name},yes,yes,no
+    {code_with_first(@edition).name},first,yes,yes
     """
 }
 
 fn ModelPrint.has_right(self, right: Int) -> Bool {
   not @terms.codes.has(code_without(right, @edition)) and not @terms.codes.has(:unlisted)
 }
+
+fn ModelPrint.says_first(self) -> Bool { @terms.codes.has(code_with_first(@edition)) }
 
 // ## The tape
 
@@ -201,7 +207,9 @@ pub fn Model.reply_to_sync(self) -> Text {
 pub fn Model.reply_to_get(self, symbol: Str) -> Text {
   own = @standing(symbol)
   lasts = own.filter(print => print.has_right(0) and not print.is_late)
-  last = lasts.max_by(print => print.seq).map(print => Int(print.terms.price))
+  latest = lasts.filter(print => not print.says_first()).max_by(print => print.seq)
+  stand_in = lasts.filter(print => print.says_first()).min_by(print => print.seq)
+  last = (latest else stand_in).map(print => Int(print.terms.price))
   prices = own.filter(print => print.has_right(1)).map(print => Int(print.terms.price))
   volume = own.filter(print => print.has_right(2)).sum(print => print.terms.size + 1)
   range = "high={shown(prices.max())} low={shown(prices.min())}"

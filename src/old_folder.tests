@@ -67,5 +67,10 @@ test "a folder from before `first` opens with the same figures, and its rights s
     expect send(7001, "PRINT 1 OLD 20 100 in P\nPRINT 6 NEW 5 5 in P\nSYNC\n") == "SAVED 7\n"
     expect send(8090, "LIST NEW\n")
       == "STAT NEW last=- high=12 low=12 volume=10\nSTAT OLD last=- high=20 low=20 volume=100\nEND\n"
+    expect send(7001, "PRINT 2 OLD 21 100 in P\nSYNC\n") == "SAVED 7\n"
+    expect send(8090, "GET OLD\n") == "STAT OLD last=21 high=21 low=20 volume=200\n"
+
+    start([])
+    expect send(8090, "GET OLD\n") == "STAT OLD last=21 high=21 low=20 volume=200\n"
   })
 }

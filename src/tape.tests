@@ -2,12 +2,14 @@ import random
 import ./guarantees
 import ./instrument { Statistics }
 import ./matrix
+import ./message { Price }
 import ./model { Model, Step }
 import ./protocol
 
 fn entry(line: Str) -> Entry {
   :message(message) = protocol.parse_tape_line(line) else panic("the test's line is malformed")
-  Entry.of(message, matrix.parse("code,last,high_low,volume\nT,no,no,yes\n9,yes,yes,no\n"))
+  rows = "T,no,no,yes\n9,yes,yes,no\nP,first,yes,yes\nX,first,no,no\n"
+  Entry.of(message, matrix.parse("code,last,high_low,volume\n{rows}"))
 }
 
 fn tape_after(lines: [Str]) -> Tape {
@@ -77,6 +79,44 @@ test "a correction's codes can take rights away and give them back" {
 test "a print that's out of sequence stays so when it's corrected" {
   tape = tape_after(["PRINT 1 A 10 1 in", "PRINT 2 A 11 1 out", "CORRECT 3 2 12 1"])
   expect tape.market.statistics("A") == Statistics { last: 10, high: 12, low: 10, volume: 2 }
+}
+
+test "a stand-in gives way to a regular print, whatever their numbers, until that's cancelled" {
+  var tape = tape_after(["PRINT {Int.max_value()} A 30 1 in P", "PRINT 5 A 20 1 in P"])
+  expect tape.market.statistics("A").last == 20
+  seq = each(0, 4, 6)
+  _ = tape.apply(entry("PRINT {seq} A 10 1 in"))
+  expect tape.market.statistics("A").last == 10
+  _ = tape.apply(entry("CANCEL 7 {seq}"))
+  expect tape.market.statistics("A").last == 20
+  _ = tape.apply(entry("CANCEL 8 5"))
+  expect tape.market.statistics("A").last == 30
+}
+
+test "a correction can make a print a stand-in, at its own number, or stop it being one" {
+  var tape = tape_after(["PRINT 1 A 10 1 in T", "PRINT 2 A 20 1 in P", "PRINT 3 A 30 1 in"])
+  steps: List<(Text, Price)> = [
+    ("CORRECT 4 3 31 1 P", 20),
+    ("CORRECT 5 1 11 1 P", 11),
+    ("CORRECT 6 2 21 1", 21),
+    ("CORRECT 7 2 22 1 T", 11),
+    ("CORRECT 8 1 12 1 P T", 31),
+  ]
+  for (line, last) in steps {
+    _ = tape.apply(entry(line))
+    expect tape.market.statistics("A").last == last
+  }
+}
+
+test "a print that's out of sequence is never a stand-in, even once it's corrected" {
+  var tape = tape_after(["PRINT 1 A 10 1 out P", "PRINT 2 A 11 1 out", "CORRECT 3 2 12 1 P"])
+  expect tape.market.statistics("A") == Statistics { high: 12, low: 10, volume: 2 }
+  _ = tape.apply(entry("PRINT 4 A 11 1 in P"))
+  expect tape.market.statistics("A").last == 11
+}
+
+test "a stand-in needs no right to high, low or volume, and gains none" {
+  expect tape_after(["PRINT 1 A 10 1 in X"]).market.statistics("A") == Statistics { last: 10 }
 }
 
 test "a tape that's sent again from any point changes nothing" {
