@@ -3,9 +3,9 @@ code,last,high_low,volume,meaning
 F,yes,yes,yes,Intermarket sweep
 O,yes,yes,yes,Opening print
 6,yes,yes,yes,Closing print
-4,no,yes,yes,Derivatively priced
-P,no,yes,yes,Prior reference price
-Z,no,yes,yes,Sold out of sequence
+4,first,yes,yes,Derivatively priced
+P,first,yes,yes,Prior reference price
+Z,first,yes,yes,Sold out of sequence
 C,no,no,yes,Cash sale
 I,no,no,yes,Odd lot
 T,no,no,yes,Extended hours

@@ -582,73 +582,74 @@ fn ask(queries: [Str]) -> List<Text> {
 fn lines_of(text: Str) -> List<Text> { text.lines().map(line => "{line}") }
 
 test "a day's gaps are shown, and its figures come out right as they're filled" {
-  with_server(() => {
-    expect ask(["STATUS", "GAPS"]) == ["STATUS complete=0 missing=0 waiting=0", "END"]
-    expect sync_after([
-      "PRINT 1 ACME 10 100 in",
-      "PRINT 4 ACME 11 100 in",
-      "CANCEL 6 3",
-      "CORRECT 9 2 12 50",
-      "CORRECT 7 2 20 70",
-    ]) == ["SAVED 9"]
-    expect statistics("ACME") == "last=11 high=11 low=10 volume=200"
-    expect ask(["GAPS"]) == ["GAP 2 3", "GAP 5 5", "GAP 8 8", "END"]
-    expect ask(["GAPS 3"]) == ["GAP 3 3", "GAP 5 5", "GAP 8 8", "END"]
-    expect ask(["STATUS"]) == ["STATUS complete=1 missing=4 waiting=3"]
-    expect ask(["GAPS x", "STATUS 1"]) == ["ERR malformed", "ERR malformed"]
+  with_server(() => play_day_with_gaps())
+}
 
-    // The prints come for the messages that waited.
-    kill()
-    start([])
-    expect ask(["STATUS"]) == ["STATUS complete=1 missing=4 waiting=3"]
-    expect sync_after(["PRINT 3 ACME 99 500 in", "PRINT 2 ACME 5 10 in"]) == ["SAVED 9"]
-    expect statistics("ACME") == "last=11 high=12 low=10 volume=250"
-    expect ask(["STATUS"]) == ["STATUS complete=4 missing=2 waiting=0"]
+fn play_day_with_gaps() {
+  expect ask(["STATUS", "GAPS"]) == ["STATUS complete=0 missing=0 waiting=0", "END"]
+  expect sync_after([
+    "PRINT 1 ACME 10 100 in",
+    "PRINT 4 ACME 11 100 in",
+    "CANCEL 6 3",
+    "CORRECT 9 2 12 50",
+    "CORRECT 7 2 20 70",
+  ]) == ["SAVED 9"]
+  expect statistics("ACME") == "last=11 high=11 low=10 volume=200"
+  expect ask(["GAPS"]) == ["GAP 2 3", "GAP 5 5", "GAP 8 8", "END"]
+  expect ask(["GAPS 3"]) == ["GAP 3 3", "GAP 5 5", "GAP 8 8", "END"]
+  expect ask(["STATUS"]) == ["STATUS complete=1 missing=4 waiting=3"]
+  expect ask(["GAPS x", "STATUS 1"]) == ["ERR malformed", "ERR malformed"]
 
-    // A refused message accounts for its number, and a malformed one doesn't.
-    expect sync_after(["CORRECT 8 2 30 10", "PRINT 5 ACME x 1 in"])
-      == ["ERR outdated 8", "ERR malformed", "SAVED 9"]
-    expect ask(["GAPS"]) == ["GAP 5 5", "END"]
-    send_sigterm()
-    start([])
-    expect ask(["GAPS"]) == ["GAP 5 5", "END"]
+  // The prints come for the messages that waited.
+  kill()
+  start([])
+  expect ask(["STATUS"]) == ["STATUS complete=1 missing=4 waiting=3"]
+  expect sync_after(["PRINT 3 ACME 99 500 in", "PRINT 2 ACME 5 10 in"]) == ["SAVED 9"]
+  expect statistics("ACME") == "last=11 high=12 low=10 volume=250"
+  expect ask(["STATUS"]) == ["STATUS complete=4 missing=2 waiting=0"]
 
-    // An unused number is accounted for, and a message may still take it.
-    expect sync_after(["UNUSED 5 5", "UNUSED 12 20", "UNUSED 9 8"]) == ["ERR malformed", "SAVED 9"]
-    expect ask(["GAPS", "STATUS"]) == ["GAP 10 11", "END", "STATUS complete=9 missing=2 waiting=0"]
-    expect sync_after(["PRINT 5 ACME 9 10 in"]) == ["SAVED 9"]
-    expect statistics("ACME") == "last=9 high=12 low=9 volume=260"
+  // A refused message accounts for its number, and a malformed one doesn't.
+  expect sync_after(["CORRECT 8 2 30 10", "PRINT 5 ACME x 1 in"])
+    == ["ERR outdated 8", "ERR malformed", "SAVED 9"]
+  expect ask(["GAPS"]) == ["GAP 5 5", "END"]
+  send_sigterm()
+  start([])
+  expect ask(["GAPS"]) == ["GAP 5 5", "END"]
 
-    // Two messages wait in vain.
-    expect sync_after(["CANCEL 21 10", "CORRECT 22 10 7 7", "CANCEL 23 11", "CANCEL 24 25"])
-      == ["ERR no_such_print 24", "SAVED 23"]
-    expect ask(["STATUS"]) == ["STATUS complete=9 missing=2 waiting=3"]
-    since = checkpoint()
-    expect sync_after([
-      "PRINT 10 BETA 50 100 in",
-      "CANCEL 11 5",
-      "CORRECT 22 10 7 7",
-      "PRINT 23 BETA 1 1 in",
-    ]) == ["ERR number_in_use 23", "SAVED 23"]
-    expect since.was_logged("22 had no effect") and since.was_logged("23 had no effect")
-    expect ask(["LIST"]) == ["STAT ACME last=11 high=12 low=10 volume=250", "END"]
-    expect ask(["STATUS"]) == ["STATUS complete=24 missing=0 waiting=0"]
+  // An unused number is accounted for, and a message may still take it.
+  expect sync_after(["UNUSED 5 5", "UNUSED 12 20", "UNUSED 9 8"]) == ["ERR malformed", "SAVED 9"]
+  expect ask(["GAPS", "STATUS"]) == ["GAP 10 11", "END", "STATUS complete=9 missing=2 waiting=0"]
+  expect sync_after(["PRINT 5 ACME 9 10 in"]) == ["SAVED 9"]
+  expect statistics("ACME") == "last=9 high=12 low=9 volume=260"
 
-    // The matrix is edited while a correction waits.
-    expect sync_after(["CORRECT 26 25 40 30 F"]) == ["SAVED 26"]
-    io.save("m.csv", matrix_csv.replace("F,yes,yes,yes", "F,no,no,no"))
-    start([])
-    expect sync_after(["PRINT 25 ACME 13 5 out F"]) == ["SAVED 26"]
-    expect statistics("ACME") == "last=11 high=40 low=10 volume=280"
+  // Two messages wait in vain.
+  expect sync_after(["CANCEL 21 10", "CORRECT 22 10 7 7", "CANCEL 23 11", "CANCEL 24 25"])
+    == ["ERR no_such_print 24", "SAVED 23"]
+  expect ask(["STATUS"]) == ["STATUS complete=9 missing=2 waiting=3"]
+  since = checkpoint()
+  expect sync_after([
+    "PRINT 10 BETA 50 100 in",
+    "CANCEL 11 5",
+    "CORRECT 22 10 7 7",
+    "PRINT 23 BETA 1 1 in",
+  ]) == ["ERR number_in_use 23", "SAVED 23"]
+  expect since.was_logged("22 had no effect") and since.was_logged("23 had no effect")
+  expect ask(["LIST"]) == ["STAT ACME last=11 high=12 low=10 volume=250", "END"]
+  expect ask(["STATUS"]) == ["STATUS complete=24 missing=0 waiting=0"]
 
-    // There are many gaps, and one is very wide.
-    prints = List.filled_by(1001, i => "PRINT {28 + 2 * i} GAMMA 1 1 in").join("\n")
-    expect sync_after([prints, "UNUSED 9223372036854775807 9223372036854775807"]) == ["SAVED 2028"]
-    expect ask(["GAPS"])
-      == List.filled_by(1000, i => "GAP {27 + 2 * i} {27 + 2 * i}") + ["MORE 2027"]
-    expect ask(["GAPS 2027"]) == ["GAP 2027 2027", "GAP 2029 9223372036854775806", "END"]
-    expect ask(["STATUS"]) == ["STATUS complete=26 missing=9223372036854774779 waiting=0"]
-  })
+  // The matrix is edited while a correction waits.
+  expect sync_after(["CORRECT 26 25 40 30 F"]) == ["SAVED 26"]
+  io.save("m.csv", matrix_csv.replace("F,yes,yes,yes", "F,no,no,no"))
+  start([])
+  expect sync_after(["PRINT 25 ACME 13 5 out F"]) == ["SAVED 26"]
+  expect statistics("ACME") == "last=11 high=40 low=10 volume=280"
+
+  // There are many gaps, and one is very wide.
+  prints = List.filled_by(1001, i => "PRINT {28 + 2 * i} GAMMA 1 1 in").join("\n")
+  expect sync_after([prints, "UNUSED 9223372036854775807 9223372036854775807"]) == ["SAVED 2028"]
+  expect ask(["GAPS"]) == List.filled_by(1000, i => "GAP {27 + 2 * i} {27 + 2 * i}") + ["MORE 2027"]
+  expect ask(["GAPS 2027"]) == ["GAP 2027 2027", "GAP 2029 9223372036854775806", "END"]
+  expect ask(["STATUS"]) == ["STATUS complete=26 missing=9223372036854774779 waiting=0"]
 }
 
 test "when two tapes fill a gap at once, no query sees a print without what waited for it" {
@@ -690,6 +691,74 @@ test "whatever fails, the gaps and the waiting messages that were confirmed or s
     found = ask(["STATUS", "GAPS"])
     expect found == before or found == after
     if reply.has("SAVED 5") or shown == after[..1] { expect found == after }
+  })
+}
+
+// ## Stand-ins
+
+const sample_matrix: Str = embed "../matrix.csv"
+
+// Sends the lines, of which none may be refused, and returns the instrument's statistics.
+fn statistics_on_sending(lines: [Str], symbol: Str) -> Text {
+  expect sync_after(lines) is [reply] and reply.starts_with("SAVED ")
+  statistics(symbol)
+}
+
+test "later that day, a thinly traded instrument's first stand-in serves as its last" {
+  with_server(() => {
+    play_day_with_gaps()
+    io.save("m.csv", sample_matrix)
+    start([])
+    expect statistics_on_sending(
+      ["PRINT 3002 THIN 20 100 in P", "PRINT 3004 THIN 22 100 in 4"],
+      "THIN",
+    ) == "last=20 high=22 low=20 volume=200"
+    expect statistics("ACME") == "last=11 high=40 low=10 volume=280"
+
+    for (lines, expected) in [
+      // A regular print comes and goes.
+      ("PRINT 3003 THIN 21 100 in", "last=21 high=22 low=20 volume=300"),
+      ("CANCEL 3005 3003", "last=20 high=22 low=20 volume=200"),
+
+      // An earlier stand-in comes and goes, and the next is corrected twice.
+      ("PRINT 3001 THIN 19 100 in F P", "last=19 high=22 low=19 volume=300"),
+      ("CANCEL 3006 3001\nCORRECT 3007 3002 25 50 4", "last=25 high=25 low=22 volume=150"),
+      ("CORRECT 3008 3002 25 50 I", "last=22 high=22 low=22 volume=150"),
+    ] {
+      expect statistics_on_sending([lines], "THIN") == expected
+    }
+
+    // Other codes rule two prints out, and a waiting correction makes a stand-in.
+    expect statistics_on_sending(
+      ["PRINT 3009 ODD 5 10 in P I", "PRINT 3010 ODD 6 10 in P ?"],
+      "ODD",
+    ) == "last=- high=- low=- volume=10"
+    expect statistics_on_sending(["CORRECT 3012 3011 8 100 P", "PRINT 3011 ODD 7 100 in"], "ODD")
+      == "last=8 high=8 low=8 volume=110"
+
+    // An edited matrix leaves the earlier stand-ins as they are.
+    stop(each(Stop.all))
+    io.save("m.csv", sample_matrix.replace("P,first", "P,no"))
+    start([])
+    expect sync_after(["PRINT 3013 NEW 30 100 in P"]) == ["SAVED 3013"]
+    expect ask(["LIST NEW"]) == [
+      "STAT NEW last=- high=30 low=30 volume=100",
+      "STAT ODD last=8 high=8 low=8 volume=110",
+      "STAT THIN last=22 high=22 low=22 volume=150",
+      "END",
+    ]
+    expect statistics_on_sending(["PRINT 3014 NEW 31 100 in 4"], "NEW")
+      == "last=31 high=31 low=30 volume=200"
+  })
+}
+
+test "the server doesn't start if the matrix says `first` for high and low, or for volume" {
+  (row, column) = each(("P,no,first,yes", "high_low"), ("P,no,yes,first", "volume"))
+  bad = "code,last,high_low,volume\n{row}\n"
+  scenarios.run(main, autostart: false, files: [("bad.csv", bad)], () => {
+    ended = run_command("--tape=127.0.0.1:7001 --query=127.0.0.1:8090 --matrix=bad.csv --data=data")
+    expect ended.exit_code == 2
+    expect ended.stderr.contains(column)
   })
 }
 

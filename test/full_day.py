@@ -21,9 +21,10 @@ MATRIX = {row["code"]: row for row in csv.DictReader(MATRIX_FILE.open())}
 
 
 def make_tape():
-    """Returns the tape's lines, and the prints that stand at its end. Half are of one instrument."""
+    """Returns the tape's lines, and the prints that stand at its end. Nearly half are of one
+    instrument. Those whose symbols start with T have no regular print, unless it's corrected."""
     rng, codes = random.Random(1), list(MATRIX)
-    symbols = ["HOT"] * 2500 + [f"S{i}" for i in range(2500)]
+    symbols = ["HOT"] * 2500 + [f"S{i}" for i in range(2500)] + [f"T{i}" for i in range(500)]
     lines, standing = [], {}
     for seq in range(COUNT):
         price, size = rng.randint(1, 9_999_999), rng.randint(1, 10_000)
@@ -38,6 +39,9 @@ def make_tape():
             lines.append(f"CORRECT {seq} {target} {terms} {words}\n")
         else:
             symbol, flag = rng.choice(symbols), "out" if rng.random() < 0.1 else "in"
+            if symbol.startswith("T"):
+                conditions = conditions[:3] + [rng.choice("4PZ")]
+                words = " ".join(conditions)
             standing[seq] = (symbol, flag, price, size, conditions)
             lines.append(f"PRINT {seq} {symbol} {terms} {flag} {words}\n")
     return lines, standing
@@ -51,12 +55,18 @@ def expected_listing(standing):
     def allows(conditions, right):
         return all(MATRIX[code][right] == "yes" for code in conditions)
 
+    def stands_in(conditions):
+        says = {MATRIX[code]["last"] for code in conditions}
+        return "first" in says and "no" not in says
+
     def show(price):
         return "-" if price is None else f"{(Decimal(price) / 10_000).normalize():f}"
 
     listing = []
     for symbol, prints in sorted(by_symbol.items()):
         lasts = [price for flag, price, _, codes in prints if flag == "in" and allows(codes, "last")]
+        if not lasts:
+            lasts = [price for flag, price, _, codes in prints if flag == "in" and stands_in(codes)][:1]
         prices = [price for _, price, _, codes in prints if allows(codes, "high_low")]
         volume = sum(size for _, _, size, codes in prints if allows(codes, "volume"))
         listing.append(
@@ -148,6 +158,17 @@ def try_late_messages():
     assert listing() == expected
 
 
+def try_many_stand_ins():
+    """Gives one instrument only stand-ins, highest number first, and cancels all but that one."""
+    tape, analyst = Client(TAPE_PORT), Client(QUERY_PORT)
+    prints = [f"PRINT {seq} THIN {seq} 1 in P\n" for seq in range(COUNT, 0, -1)]
+    assert tape.ask("".join(prints) + "SYNC\n") == f"SAVED {COUNT}\n"
+    assert analyst.ask("GET THIN\n") == f"STAT THIN last=1 high={COUNT} low=1 volume={COUNT}\n"
+    cancels = [f"CANCEL {COUNT + seq} {seq}\n" for seq in range(1, COUNT)]
+    assert tape.ask("".join(cancels) + "SYNC\n") == f"SAVED {2 * COUNT - 1}\n"
+    assert analyst.ask("GET THIN\n") == f"STAT THIN last={COUNT} high={COUNT} low={COUNT} volume=1\n"
+
+
 lines, standing = make_tape()
 expected = expected_listing(standing)
 try:
@@ -176,6 +197,11 @@ try:
 
     start_server("late")
     try_late_messages()
+    server.kill()
+    server.wait()
+
+    start_server("thin")
+    try_many_stand_ins()
 finally:
     server.kill()
     server.wait()
