@@ -4,8 +4,11 @@ import ./engine { Batch, State }
 import ./history {
   amended_by, is_accepted_after, is_cancelled, latest_amendment, numbered, sale_after, with_entry,
 }
-import ./instrument { Sale, Statistics, are_official, eligible_volume, is_last, sets_last }
-import ./message { Seq, Symbol }
+import ./instrument {
+  Sale, Statistics, are_official, eligible_volume, is_last, is_regular_last, is_stand_in, sets_last,
+}
+import ./matrix { Matrix }
+import ./message { Message, Seq, Symbol }
 import ./tape { Entry, Tape }
 
 // A new print and its later cancel leave every statistic as it was. Both are accepted, unless
@@ -48,6 +51,41 @@ spec fn concerns_out_of_sequence_print(tape: Tape, entry: Entry) -> Bool {
         and print.is_out_of_sequence
     }
   }
+}
+
+// Stand-ins never take last away. If it could be the print `seq`, since that's in sequence and its
+// codes all say yes, then it's the price of such a print with that number or a higher one.
+pub proof fn stand_ins_never_take_last(tape: Tape, symbol: Symbol, seq: Seq) {
+  require tape.market.sale(symbol, seq) is some(sale)
+    and sale.rights.last is :yes
+    and not sale.is_out_of_sequence
+
+  claim any number, sale in tape.market.standing(symbol) {
+    number >= seq
+      and sale.rights.last is :yes
+      and not sale.is_out_of_sequence
+      and tape.market.statistics(symbol).last == sale.price
+  }
+}
+
+// If none of the day's matrices says `first`, last is what it was before there were stand-ins. Each
+// message comes with the matrix that was loaded then.
+pub fn no_stand_ins_without_first(day: [(Message, Matrix)], symbol: Symbol) -> ProofOnly<Bool> {
+  proved require every arrival in day {
+    every _, row in arrival.1.rows { row.last is not :first }
+  }
+
+  claim result
+
+  var tape = Tape.new()
+  for (message, matrix) in day {
+    invariant every entry in tape.journal.values() { entry.rights.last is not :first }
+
+    _ = tape.apply(Entry.of(message, matrix)) catch _ {}
+  }
+
+  last = tape.market.statistics(symbol).last
+  proof_only(is_regular_last(last, tape.market.standing(symbol)))
 }
 
 // A tape can go back as far as it likes. Whether a message was accepted or refused the first time,
@@ -181,11 +219,11 @@ pub fn snapshot_restores_tape(
 proof fn same_last(a: Statistics, a_sales: Map<Seq, Sale>, b: Statistics, b_sales: Map<Seq, Sale>) {
   require is_last(a.last, a_sales) and is_last(b.last, b_sales)
   require every seq, sale in a_sales {
-    if sets_last(sale) { b_sales.get(seq) == sale }
+    if sets_last(sale) or is_stand_in(sale) { b_sales.get(seq) == sale }
   }
 
   require every seq, sale in b_sales {
-    if sets_last(sale) { a_sales.get(seq) == sale }
+    if sets_last(sale) or is_stand_in(sale) { a_sales.get(seq) == sale }
   }
 
   claim a.last == b.last
