@@ -17,6 +17,7 @@ pub type Target = print(back: Few) | number(back: Few) | skipped(back: Few)
 
 pub type Step =
   | print(number: Number, is_a: Bool, is_late: Bool, terms: Terms)
+  | stand_in(number: Number, is_a: Bool, price: Few)  // A print's drawn codes seldom make one.
   | cancel(number: Number, target: Target)
   | correct(number: Number, target: Target, terms: Terms)
   | unused(first: Number, more: Few)
@@ -84,6 +85,10 @@ pub fn Model.take_step(edit self, step: Step) -> (Text, Text) {
   sent = match step {
     :print(number, is_a, is_late, terms) => {
       Sent { seq: @seq(number), report: :print(if is_a { "A" } else { "B" }, is_late, terms) }
+    }
+    :stand_in(number, is_a, price) => {
+      terms = Terms { price, size: 0, codes: [code_with_first(@edition)] }
+      return @take_step(:print(number, is_a, false, terms))
     }
     :cancel(number, target) => Sent { seq: @seq(number), report: :cancel(@target_seq(target)) }
     :correct(number, target, terms) => {
