@@ -26,18 +26,26 @@ Then, in bash, play the tape and ask as an analyst:
 - Stop it with SIGTERM before you upgrade, since another build won't start on the log of a crash.
   `DATA_NEW_RULES=1` overrides that, and judges the logged messages again by the new build's rules,
   which may give other figures.
-- A folder from before GAPS and STATUS opens with the same figures. Once this build has run on it,
-  the older one can't.
+- A folder from before `first`, or from before GAPS and STATUS, opens with the same figures. Once
+  this build has run on it, the older one can't.
 - A folder in which an older build saved a cancel with a lower number than its print doesn't open.
   It's left as it was, for that build to finish the day.
 
 ## The matrix
 It's a CSV file with the columns `code`, `last`, `high_low` and `volume`, and `yes` or `no` for each
-right. Other columns are ignored. It's read at startup, and a bad one ends the program with exit
-code 2. matrix.csv is a sample, and not any exchange's official table.
+right. `last` alone may also be `first`. Other columns are ignored. It's read at startup, and a bad
+one ends the program with exit code 2. matrix.csv is a sample, and not any exchange's official
+table.
 
 A print has a right only if all of its codes grant it, so one with no codes has all three. A code
 that isn't in the matrix grants nothing, and is logged.
+
+**`first` gives a thinly traded instrument a last price.** A print is a *stand-in* if at least one
+of its codes says `first`, the rest say `yes`, and it isn't marked `out`. A *regular* print isn't
+marked `out` either, and all of its codes say `yes` to last. While an instrument has no regular
+print, its last is the price of its stand-in with the lowest sequence number, shown with no mark.
+Otherwise stand-ins make no difference to last. A cancelled one doesn't count, and a correction can
+make a print a stand-in, at the print's own number, or stop it being one.
 
 ## The tape port
 
@@ -49,7 +57,8 @@ that isn't in the matrix grants nothing, and is logged.
 
 Each message has a sequence number of its own. A price is plain digits with up to eight decimal
 places, such as `10` or `-0.25`. A size is a whole number from 1 up, and there are at most four
-codes. Last is the price of the eligible print with the highest sequence number.
+codes. Last is the price of the regular print with the highest sequence number, or else of the first
+stand-in.
 
 A message that's accepted gets no reply. SYNC is answered once everything before it is on disk, with
 the highest number that was accepted. After a disconnect, send SYNC and go on from there. It's safe
@@ -70,7 +79,7 @@ that it's saved. It may overlap anything, and a message with one of its numbers 
 other. It's malformed if `first` is above `last`.
 
 **A sequence number is believed, however high.** A print with a wrong one that's far too high stays
-last, if it's eligible, whatever comes after it. To take it out, cancel it with a still higher
+last, if it's regular, whatever comes after it. To take it out, cancel it with a still higher
 number that the tape won't use: `CANCEL 900000001 900000000` for `PRINT 900000000 …`. Then send the
 print again with its right number. SYNC answers with the highest number for the rest of the day,
 even after that cancel, so a tape that went on from SYNC's number would skip its prints. It has to
@@ -135,11 +144,15 @@ SYNC.
 These hold for every tape, from a batch of parsed messages to the figures that a query finds:
 - A print that's out of sequence never changes last, and nor does its cancel or its correction.
 - A print's codes give it a right exactly when every one of them has it in the loaded matrix.
+  They let it stand in exactly when at least one says `first`, and the rest say `yes`.
 - A new print and then its cancel, with a new and higher number, leave every instrument's statistics
   as they were. Both are accepted, unless another cancel was waiting for that print.
-- Volume is the summed size of the eligible prints that haven't been cancelled. Last, high and low
-  are the latest, highest and lowest price of the uncancelled prints that are eligible for each.
-  A corrected print counts as it was last corrected.
+- Volume is the summed size of the eligible prints that haven't been cancelled. High and low are the
+  highest and lowest price of the uncancelled prints that are eligible for them. Last is the price
+  of the highest-numbered uncancelled regular print, or if there's none, of the lowest-numbered
+  uncancelled stand-in. A corrected print counts as it was last corrected.
+- A stand-in never takes last away from a regular print. If none of the day's matrices says `first`,
+  last comes from the regular prints alone.
 - A message changes only the print that it's about. One that's repeated, refused or waiting changes
   no figure.
 - A cancel or a correction waits for just as long as no accepted message has the lower number that
@@ -185,6 +198,8 @@ of memory.
 - STATUS's count of the waiting messages, and which of them are logged as having had no effect.
 - That GAPS and STATUS answer at once with a million gaps, or with 200,000 messages waiting.
 - That a folder from before GAPS opens with the same figures, and its messages accounted for.
+- That a folder from before `first` opens with the same figures, and none of its prints stands in
+  just because the matrix now says `first`.
 - That half a line is never applied, and that a tape can go on after a disconnect.
 - That a tape that never sends SYNC or reads has every good line counted, and what happens to one
   that stops reading after a SYNC.
