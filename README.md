@@ -141,58 +141,63 @@ save, as when the disk or memory is full). After `ERR down`, a tape should conne
 SYNC.
 
 ## What's proved
-These hold for every tape, from a batch of parsed messages to the figures that a query finds:
-- A print that's out of sequence never changes last, and nor does its cancel or its correction.
-- A print's codes give it a right exactly when every one of them has it in the loaded matrix.
-  They let it stand in exactly when at least one says `first`, and the rest say `yes`.
+The proofs are about the figures in memory. They begin once a line has been parsed, and end before a
+reply is written out. That each line reaches these rules, and that what's saved comes back from the
+disk, is only tested. No proof says that the server never panics or runs out of memory.
+
+The figures, for every tape:
+- A print that's marked `out` never changes last, and nor does its cancel or its correction.
+- A print's codes give it a right exactly when every one of them has it, in the matrix that's loaded
+  when it arrives. Unless it's marked `out`, it's a stand-in exactly when at least one says `first`,
+  and the rest say `yes`.
 - A new print and then its cancel, with a new and higher number, leave every instrument's statistics
   as they were. Both are accepted, unless another cancel was waiting for that print.
 - Volume is the summed size of the eligible prints that haven't been cancelled. High and low are the
   highest and lowest price of the uncancelled prints that are eligible for them. Last is the price
   of the highest-numbered uncancelled regular print, or if there's none, of the lowest-numbered
-  uncancelled stand-in. A corrected print counts as it was last corrected.
+  uncancelled stand-in. A corrected print counts by its highest-numbered correction.
 - A stand-in never takes last away from a regular print. If none of the day's matrices says `first`,
   last comes from the regular prints alone.
 - A message changes only the print that it's about. One that's repeated, refused or waiting changes
   no figure.
 - A cancel or a correction waits for just as long as no accepted message has the lower number that
   it refers to. A print never counts without those that waited for it.
-- Messages with different numbers, whose codes were given the same rights, leave the same statistics
-  in whatever order they come.
+- Under one matrix, messages with different numbers leave the same statistics in whatever order they
+  come.
 - Sending a message again changes no figure, whatever has come since, even if it was refused the
   first time.
-- Every message of a batch is taken in order, and just the refused ones are reported, each with the
-  reason in the table above.
+- Well-formed messages are taken in order. Just the refused ones are reported, each with its reason
+  from the table above.
+
+The answers:
 - GET finds the statistics of the symbol that was asked for.
 - A page of LIST has every instrument with an uncancelled print, from its start up to its `MORE`
   symbol or the end, once each and in order, and with the figures that GET would find just then.
   Only a page of 1,000 has a `MORE`.
-- A batch accounts for the numbers of its messages, refused or not, and its unused ones, and no
-  other.
+- A message accounts for its own number, even if it's refused, and an UNUSED for its range. Neither
+  accounts for any other number.
 - A page of GAPS has every missing number from its start up to its `MORE` number or the end, and no
   other, in whole runs and in order. Only a page of 1,000 has a `MORE`.
 - STATUS's `complete` and `missing` are just as they're defined above.
-- SYNC's number is the highest that was accepted, and it has none only if nothing was. It isn't
-  answered until a save has succeeded since the last message or UNUSED on its connection. Once a
-  save has failed, that connection saves and confirms nothing more.
-- Every message in a snapshot is one that the rules accept, in that order. A restore either takes
-  each row or stops.
-- A snapshot's rows restore the messages, the statistics, SYNC's number, the gaps and the waiting
-  messages as they were when it began, even if more messages come while it's written. None of its
-  rows is refused.
+- SYNC's number is the highest that was accepted, and it has none only if nothing was.
 
-These hold for every connection to the tape port, however its bytes arrive:
+Saving:
+- SYNC isn't answered until a save has succeeded since the last message or UNUSED on its connection.
+  That the saves hold every line before the SYNC is only tested.
+- Once a save has failed, that connection saves and confirms nothing more.
+- From time to time the server saves the whole day as a *snapshot*. What it puts in one is enough to
+  rebuild the messages, the statistics, SYNC's number, the gaps and the waiting messages as they
+  were when it began, even if more messages come meanwhile. No message in it is refused on the way
+  back.
+
+Each connection to the tape port, however its bytes arrive:
 - For as long as its lines are being read, it's sent no reply unless it has sent SYNC.
 - Each line is read from its start, so the rest of one that's skipped is never read as a new line.
 
-The other proofs stop at the text of a line on one side, and at Stet's state_machine library on the
-other, which carries batches and queries to the rules, and writes the log and the snapshots. The
-calls that hand those to it are only tested. No proof says that the server never panics or runs out
-of memory.
-
 ## What's only tested
 - Reading the matrix, and parsing and writing lines.
-- That each line of a connection goes into a batch once and in order, and that each reply is sent.
+- That each line of a connection is applied and saved once and in order, and that each reply is
+  sent.
 - That lines which come together share one wait for the disk, unless a SYNC is between them, and
   that SYNC's answer doesn't wait for the lines after it.
 - STATUS's count of the waiting messages, and which of them are logged as having had no effect.
@@ -215,5 +220,5 @@ of memory.
 
 ## What's checked as it runs
 Symbols, codes, sizes and numbers are checked against their limits as they're read, from a line or
-from the disk. A restart stops if a saved message is refused, which would take a snapshot that these
-rules didn't write.
+from the disk. A restart never passes over a message in a snapshot. It stops if one is refused,
+which can happen only if a build with other rules wrote it.
