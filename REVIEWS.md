@@ -44,3 +44,50 @@ These look deliberate, but each could hurt a user. README.md or NOTES.md names a
    that was then cut in half opened with 1,000 of its 2,000 confirmed prints, and one line in the
    log. A folder that's replaced while in use gives `ERR down`, but SYNC still confirmed prints for
    up to 7 ms, which were only in the old folder. Both are documented limits of Stet's log.
+
+## 2027-01-07, at c1bab15, a second look: no bug found
+
+### What was tried
+It was all done to the built server, in places that the review above left out.
+- Folders from five older builds, back to the first, after a stop, and after a kill with
+  `DATA_NEW_RULES=1`. Each was then sent its day again, and killed again. The figures were the same.
+  A kill soon after such a start makes the next one need the setting too.
+- A day of 36 million prints in 8,000 instruments. It came in at over 95,000 a second throughout, in
+  12 GB, and no GET took over 1.4 s. It was restored whole in about two minutes.
+- A day of 900,000 numbers with late, waiting and unused ones, against a server that was never
+  stopped: 25 stops and kills, 75 more during start-up, and 25 copies of the folder while in use.
+- Full memory with four kinds of tape at four limits, and then a restart at the same limit.
+- Floods of quotes, blank lines, long lines, repeats and UNUSED, and one line of 60 GB. A log that
+  nobody reads, and one that can't be written.
+- 20,000 tapes that each send one print and close, and more of them beside 60 busy tapes, beside 200
+  busy analysts, and while the server was paused. Every print was counted.
+- Symbols that look like HTTP or like a reply, such as `/ES` and `END`, one message spelled two
+  ways, 39 odd matrices, ports that are taken, and one data folder inside another.
+
+### For the owner to decide
+These go on from the seven above. Each is deliberate or a limit of Stet's library, but could hurt a
+user.
+
+8. **On a very large day, SIGTERM isn't enough before an upgrade, though README.md says it is.**
+   With 36 million prints the last snapshot needs more than the 20 s that it's allowed. The server
+   logs that and exits with 0, and a new build then refuses the folder, with exit code 2.
+   Nothing is lost. Stopping the old build again doesn't help, unless it's first left idle until it
+   logs `the log was rewritten`.
+9. **Analysts can't tell when the server has stopped taking prints.** With its memory full
+   (`STET_MEMORY=64M`), it stopped at print 210,000, and STATUS went on saying `complete=210000
+   missing=0 waiting=0`. A tape that doesn't read sent 150,000 more, for 8 s, before a write failed.
+   Cancels get `ERR down` too, so a bad print stays. README.md doesn't name `STET_MEMORY`.
+10. **One wrong UNUSED hides real gaps for the rest of the day.** After print 1, `UNUSED 2 20000`
+    and prints 3 and 9, STATUS gives `complete=20000 missing=0`. Nothing is logged when prints come
+    with numbers that were called unused, and a tape that resumed from `complete` would skip to
+    20,001. A refused message with a wrong number hides that one number in the same way.
+11. **A tape's last line is dropped if it has no line ending,** as when a file is played to the
+    port. With prints at 10 and 99 and then an unended `CANCEL 3 2`, GET gives `last=99` and STATUS
+    gives `missing=0`. Only the log says so, and the tape gets no refusal even if it reads.
+12. **Two easy slips in a correction change the figures, with no refusal.** One that repeats the
+    print's flag, as in `CORRECT 2 1 11 100 in`, has `in` read as an unknown code, and the trade
+    leaves every figure (see 4). One that leaves the codes out makes the print regular: after
+    `PRINT 2 A 50 5 in I`, `CORRECT 3 2 51 5` makes that odd lot last and high.
+13. **Columns of the matrix that are "ignored" can still matter.** A ditto mark (`"`) as the meaning
+    of two rows in a row is read as one quoted cell, so the second row's code is left out and grants
+    nothing. A Windows-1252 apostrophe in a meaning, or two columns named `note`, gives exit code 2.
