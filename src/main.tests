@@ -762,6 +762,24 @@ test "the server doesn't start if the matrix says `first` for high and low, or f
   })
 }
 
+// ## When the tape can't be saved
+
+test "STATUS says that saving has failed, until a message is saved again" {
+  with_server(() => {
+    expect sync_after(["PRINT 1 A 10 100 in"]) == ["SAVED 1"]
+    set_disk_fault(:full)
+    expect write_bytes("tape", "PRINT 2 A 11 100 in\n", 1m).bytes() == "ERR down\n"
+    expect ask(["STATUS"]) == ["STATUS complete=1 missing=0 waiting=0 saving=failed"]
+
+    set_disk_fault(:ok)
+    wait(10s)
+    expect sync_after([]) == ["SAVED 1"]
+    expect ask(["STATUS"]) == ["STATUS complete=1 missing=0 waiting=0 saving=failed"]
+    expect sync_after(["PRINT 2 A 11 100 in"]) == ["SAVED 2"]
+    expect ask(["STATUS"]) == ["STATUS complete=2 missing=0 waiting=0"]
+  })
+}
+
 // ## Drawn tapes
 
 // A run of the server, from a start to a stop. Each burst is sent in one write.

@@ -48,6 +48,11 @@ def expect_prints(count):
     assert Client(QUERY_PORT).ask("GET A\n") == f"STAT A last=10 high=10 low=10 volume={count}\n"
 
 
+def expect_status(complete, mark=""):
+    status = Client(QUERY_PORT).ask("STATUS\n")
+    assert status == f"STATUS complete={complete} missing=0 waiting=0{mark}\n", status
+
+
 def too_many_analysts_dont_shut_the_tape_out():
     with server("busy", "1G"):
         analysts = [Client(QUERY_PORT)]
@@ -76,5 +81,21 @@ def full_memory_loses_nothing_that_was_confirmed():
         expect_prints(2 * count)
 
 
+def status_shows_that_memory_is_full():
+    with server("marked", "64M"):
+        tape, start = Client(TAPE_PORT), 1
+        while tape.ask(prints_and_sync(start, start + 1000)) != "ERR down\n":
+            start += 1000
+            assert start < 1_000_000
+        volume = int(Client(QUERY_PORT).ask("GET A\n").split("volume=")[1])
+        expect_status(volume, " saving=failed")
+        assert Client(TAPE_PORT).ask("SYNC\n") == f"SAVED {volume}\n"
+        expect_status(volume, " saving=failed")
+
+    with server("marked", "1G"):
+        expect_status(volume)
+
+
 too_many_analysts_dont_shut_the_tape_out()
 full_memory_loses_nothing_that_was_confirmed()
+status_shows_that_memory_is_full()
