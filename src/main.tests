@@ -780,6 +780,50 @@ test "STATUS says that saving has failed, until a message is saved again" {
   })
 }
 
+// A line that has to be saved, one that doesn't, or something that happens to the server.
+type SavingStep = print | repeat | refused_cancel | unused | malformed | sync | restart(Stop)
+data SavingTurn { step: SavingStep, is_disk_full: Bool }
+type SavingTurns = List<SavingTurn> where it.size <= 8
+
+test "STATUS has the mark just while the latest attempt to save has failed" (turns: SavingTurns) {
+  set_time_limit(120s)
+  with_server(() => {
+    expect sync_after(["PRINT 1 A 10 1 in"]) == ["SAVED 1"]
+    var complete = 1, has_failed = false
+    for turn in turns {
+      next = complete + 1
+      line = match turn.step {
+        :print => "PRINT {next} A 10 1 in"
+        :repeat => "PRINT 1 A 10 1 in"
+        :refused_cancel => "CANCEL {next} {next}"
+        :unused => "UNUSED {next} {next}"
+        :malformed => "PRINT"
+        :sync | :restart(_) => ""
+      }
+
+      if turn.step is :restart(how) {
+        stop(how)
+        start([])
+        has_failed = false
+      }
+
+      if turn.is_disk_full { set_disk_fault(:full, optional: true) }
+      connect_to("tape", 7001)
+      reply = write_bytes("tape", "{line}\nSYNC\n", 1m).bytes()
+      if turn.step is :print | :repeat | :refused_cancel | :unused {
+        expect (reply == "ERR down\n") == turn.is_disk_full
+        has_failed = turn.is_disk_full
+        if not has_failed and turn.step is not :repeat { complete = next }
+      }
+
+      mark = if has_failed { " saving=failed" } else { "" }
+      expect ask(["STATUS"]) == ["STATUS complete={complete} missing=0 waiting=0{mark}"]
+      set_disk_fault(:ok)
+      wait(10s)
+    }
+  })
+}
+
 // ## Drawn tapes
 
 // A run of the server, from a start to a stop. Each burst is sent in one write.
