@@ -26,6 +26,7 @@
 12. GAPS and STATUS report every missing number, and no other.
 13. A stand-in never takes last away from a print whose codes all say `yes` to last.
 14. On a day when the matrix never says `first`, no print is a stand-in.
+15. While the latest attempt to save the tape has failed, STATUS says so.
 
 ## Other rules that a user would notice
 - The tape connects to the listener, as analysts do.
@@ -67,6 +68,8 @@
   that it reads.
 - A connection whose very first line is an HTTP request is closed with no reply, even if its method
   is a command, as in `PRINT / HTTP/1.1`.
+- Saving a repeated or refused message clears `saving=failed`, as any other does. A save that began
+  before the one that failed doesn't, even if it ends later.
 - Several tapes may be connected at once, and they share one run of sequence numbers.
 - A tape may be silent for any length of time. An analyst is disconnected after an idle hour. When a
   port is full, a connection that has never sent anything gives its place to a new one.

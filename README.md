@@ -23,6 +23,9 @@ Then, in bash, play the tape and ask as an analyst:
 - A data folder holds one trading day. Start each day with a new one.
 - Every message stays in memory, at about 250 bytes each. On the machine that this was written on,
   a day of five million messages came in at about 70,000 a second, and took 18 s to restore.
+- `STET_MEMORY` sets the memory limit, as in `STET_MEMORY=16G tmp/main …`. Without it, the limit is
+  the container's, or else the machine's memory. Saving stops at about three quarters of the limit,
+  so allow 500 bytes for each message of the day. If it stops, start again with a higher one.
 - Stop it with SIGTERM before you upgrade, since another build won't start on the log of a crash.
   `DATA_NEW_RULES=1` overrides that, and judges the logged messages again by the new build's rules,
   which may give other figures.
@@ -132,6 +135,12 @@ that is. GAPS gives the runs in rising order, and cuts one that begins below `fr
 `complete` is the highest number such that all from 1 to it are accounted for, or 0. `missing`
 counts the missing numbers, and `waiting` the cancels and corrections that are waiting.
 
+**STATUS ends with ` saving=failed` while the latest attempt to save the tape has failed,** as when
+the disk or memory is full. The figures are then going stale, whatever `missing` says, and the log
+says why. The mark is there by the time that the tape is sent `ERR down`. It stays until a message
+or an UNUSED from any tape is next saved, or the server restarts. A SYNC alone doesn't clear it. If
+the disk is so broken that the figures may not be on it, every query gets `ERR down` instead.
+
 Each reply is of one moment. A listing ends with `END`, or after 1,000 lines with `MORE symbol` or
 `MORE number`, which is where to ask from next. A command with bad fields gets `ERR malformed`. The
 connection is closed after `ERR unknown_command` or `ERR too_long` (a line of over 1,024 bytes).
@@ -215,6 +224,7 @@ Each connection to the tape port, however its bytes arrive:
   power failures and disk faults.
 - That the whole server agrees with a plain model on random tapes, with repeated, late and unused
   numbers, restarts and edits to the matrix.
+- That STATUS says `saving=failed` just while the latest attempt to save has failed.
 - That too many analysts get `ERR busy` and don't shut the tape out, and that full memory gives the
   tape `ERR down` and loses nothing that was confirmed.
 

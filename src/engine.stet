@@ -8,6 +8,7 @@ import ./history { refusal_after, with_entries, with_entry }
 import ./instrument { Statistics, are_official }
 import ./market { Page }
 import ./message { Seq, Span, Symbol }
+import ./saving { Saving }
 import ./tape { Dropped, Entry, Refusal, Tape }
 
 const max_page_rows = 1000  // The tape waits while a page is made.
@@ -206,7 +207,17 @@ fn look_up(state: State, query: Query) -> Finding {
 
 // Applies the batch's entries in order, and accounts for its numbers.
 pub fn record(take batch: Batch) -> Outcome {
-  state_machine.execute(Engine, batch) catch NoRefusal(_) { panic("a batch is never refused") }
+  claim if fails { Saving.note_failure called } else { Saving.note_success called }
+
+  attempt = Saving.begin()
+  outcome = state_machine.execute(Engine, batch) catch failure {
+    error.Error(cause) = failure else panic("a batch is never refused")
+    Saving.note_failure(attempt)
+    fail cause
+  }
+
+  Saving.note_success(attempt)
+  outcome
 }
 
 pub fn statistics(symbol: Symbol) -> Statistics {

@@ -12,6 +12,7 @@ import server/state_machine
 import ./engine { Engine }
 import ./matrix { Matrix }
 import ./query_port
+import ./saving { Attempts, Saving }
 import ./tape_port
 
 data Options is cli.Cli {
@@ -27,7 +28,7 @@ fn main() {
   system.private_file_modes()  // so that this machine's other users can't read what it saves
   options = cli.read<Options>("last-sale")
   eligibility = load_matrix(options.matrix)
-  with Engine = state_machine.new() {
+  with Engine = state_machine.new(), Saving = Attempts.new() {
     engine.run(options.data.path(), () => {
       _ = tasks.all(
         () => serve_tape(options.tape, eligibility),

@@ -780,6 +780,19 @@ test "STATUS says that saving has failed, until a message is saved again" {
   })
 }
 
+test "when two tapes meet a full disk at once, STATUS has the mark as soon as either is told" {
+  with_server(() => {
+    connect_to("backup", 7001)
+    set_disk_fault(:full)
+    seen = simulate(only: [], () => tasks.map(["tape", "backup"], name => {
+      expect write_bytes(name, "PRINT 1 A 10 1 in\n", 1m).bytes() == "ERR down\n"
+      send("analyst of {name}", "STATUS\n")
+    }))
+
+    expect seen.all(line => line == "STATUS complete=0 missing=0 waiting=0 saving=failed\n")
+  })
+}
+
 // A line that has to be saved, one that doesn't, or something that happens to the server.
 type SavingStep = print | repeat | refused_cancel | unused | malformed | sync | restart(Stop)
 data SavingTurn { step: SavingStep, is_disk_full: Bool }

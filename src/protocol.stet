@@ -138,8 +138,9 @@ pub fn gap_lines(page: GapPage) -> Text {
   if page.next is some(seq) { "{lines}MORE {seq}\n" } else { "{lines}END\n" }
 }
 
-pub fn status_line(status: Status) -> Text {
-  "STATUS complete={status.complete} missing={status.missing} waiting={status.waiting}\n"
+pub fn status_line(status: Status, has_saving_failed: Bool) -> Text {
+  mark = if has_saving_failed { " saving=failed" } else { "" }
+  "STATUS complete={status.complete} missing={status.missing} waiting={status.waiting}{mark}\n"
 }
 
 fn price_text(price: Price?) -> Text { price?.text().without_trailing_zeros() else "-" }

@@ -3,6 +3,7 @@ import error
 import server/listener
 import ./engine
 import ./protocol
+import ./saving { Saving }
 
 pub const options: listener.Options = listener.Options {
   idle_timeout: 1h,
@@ -30,7 +31,10 @@ pub fn handle_connection(edit connection: listener.Connection) {
       :get(symbol) => protocol.statistics_line(symbol, engine.statistics(symbol))
       :list(start) => protocol.page_lines(engine.page(start))
       :gaps(start) => protocol.gap_lines(engine.gap_page(start))
-      :status => protocol.status_line(engine.status())
+      :status => {
+        status = engine.status()  // This may wait for a save, which then decides the mark.
+        protocol.status_line(status, Saving.has_failed())
+      }
       :blank => continue
       :malformed => "ERR malformed\n"
       :foreign => return connection.send("ERR unknown_command\n")
