@@ -705,51 +705,51 @@ fn statistics_on_sending(lines: [Str], symbol: Str) -> Text {
 }
 
 test "later that day, a thinly traded instrument's first stand-in serves as its last" {
-  with_server(() => {
-    play_day_with_gaps()
-    io.save("m.csv", sample_matrix)
-    start([])
-    expect statistics_on_sending(
-      ["PRINT 3002 THIN 20 100 in P", "PRINT 3004 THIN 22 100 in 4"],
-      "THIN",
-    ) == "last=20 high=22 low=20 volume=200"
-    expect statistics("ACME") == "last=11 high=40 low=10 volume=280"
+  with_server(() => play_day_with_stand_ins())
+}
 
-    for (lines, expected) in [
-      // A regular print comes and goes.
-      ("PRINT 3003 THIN 21 100 in", "last=21 high=22 low=20 volume=300"),
-      ("CANCEL 3005 3003", "last=20 high=22 low=20 volume=200"),
+fn play_day_with_stand_ins() {
+  play_day_with_gaps()
+  io.save("m.csv", sample_matrix)
+  start([])
+  expect statistics_on_sending(
+    ["PRINT 3002 THIN 20 100 in P", "PRINT 3004 THIN 22 100 in 4"],
+    "THIN",
+  ) == "last=20 high=22 low=20 volume=200"
+  expect statistics("ACME") == "last=11 high=40 low=10 volume=280"
 
-      // An earlier stand-in comes and goes, and the next is corrected twice.
-      ("PRINT 3001 THIN 19 100 in F P", "last=19 high=22 low=19 volume=300"),
-      ("CANCEL 3006 3001\nCORRECT 3007 3002 25 50 4", "last=25 high=25 low=22 volume=150"),
-      ("CORRECT 3008 3002 25 50 I", "last=22 high=22 low=22 volume=150"),
-    ] {
-      expect statistics_on_sending([lines], "THIN") == expected
-    }
+  for (lines, expected) in [
+    // A regular print comes and goes.
+    ("PRINT 3003 THIN 21 100 in", "last=21 high=22 low=20 volume=300"),
+    ("CANCEL 3005 3003", "last=20 high=22 low=20 volume=200"),
 
-    // Other codes rule two prints out, and a waiting correction makes a stand-in.
-    expect statistics_on_sending(
-      ["PRINT 3009 ODD 5 10 in P I", "PRINT 3010 ODD 6 10 in P ?"],
-      "ODD",
-    ) == "last=- high=- low=- volume=10"
-    expect statistics_on_sending(["CORRECT 3012 3011 8 100 P", "PRINT 3011 ODD 7 100 in"], "ODD")
-      == "last=8 high=8 low=8 volume=110"
+    // An earlier stand-in comes and goes, and the next is corrected twice.
+    ("PRINT 3001 THIN 19 100 in F P", "last=19 high=22 low=19 volume=300"),
+    ("CANCEL 3006 3001\nCORRECT 3007 3002 25 50 4", "last=25 high=25 low=22 volume=150"),
+    ("CORRECT 3008 3002 25 50 I", "last=22 high=22 low=22 volume=150"),
+  ] {
+    expect statistics_on_sending([lines], "THIN") == expected
+  }
 
-    // An edited matrix leaves the earlier stand-ins as they are.
-    stop(each(Stop.all))
-    io.save("m.csv", sample_matrix.replace("P,first", "P,no"))
-    start([])
-    expect sync_after(["PRINT 3013 NEW 30 100 in P"]) == ["SAVED 3013"]
-    expect ask(["LIST NEW"]) == [
-      "STAT NEW last=- high=30 low=30 volume=100",
-      "STAT ODD last=8 high=8 low=8 volume=110",
-      "STAT THIN last=22 high=22 low=22 volume=150",
-      "END",
-    ]
-    expect statistics_on_sending(["PRINT 3014 NEW 31 100 in 4"], "NEW")
-      == "last=31 high=31 low=30 volume=200"
-  })
+  // Other codes rule two prints out, and a waiting correction makes a stand-in.
+  expect statistics_on_sending(["PRINT 3009 ODD 5 10 in P I", "PRINT 3010 ODD 6 10 in P ?"], "ODD")
+    == "last=- high=- low=- volume=10"
+  expect statistics_on_sending(["CORRECT 3012 3011 8 100 P", "PRINT 3011 ODD 7 100 in"], "ODD")
+    == "last=8 high=8 low=8 volume=110"
+
+  // An edited matrix leaves the earlier stand-ins as they are.
+  stop(each(Stop.all))
+  io.save("m.csv", sample_matrix.replace("P,first", "P,no"))
+  start([])
+  expect sync_after(["PRINT 3013 NEW 30 100 in P"]) == ["SAVED 3013"]
+  expect ask(["LIST NEW"]) == [
+    "STAT NEW last=- high=30 low=30 volume=100",
+    "STAT ODD last=8 high=8 low=8 volume=110",
+    "STAT THIN last=22 high=22 low=22 volume=150",
+    "END",
+  ]
+  expect statistics_on_sending(["PRINT 3014 NEW 31 100 in 4"], "NEW")
+    == "last=31 high=31 low=30 volume=200"
 }
 
 test "the server doesn't start if the matrix says `first` for high and low, or for volume" {
@@ -760,6 +760,49 @@ test "the server doesn't start if the matrix says `first` for high and low, or f
     expect ended.exit_code == 2
     expect ended.stderr.contains(column)
   })
+}
+
+// ## Flags among the codes
+
+test "a message with a flag among its codes is malformed, and the trade stands" {
+  with_server(() => {
+    play_day_with_stand_ins()
+    io.save("m.csv", sample_matrix)
+    start([])
+    expect sync_after([
+      "PRINT 3015 FLAG 10 100 in",
+      "CORRECT 3016 3015 11 100 in",
+      "CORRECT 3017 3015 11 100 F out",
+      "PRINT 3018 FLAG 12 100 in out",
+    ]) == ["ERR malformed", "ERR malformed", "ERR malformed", "SAVED 3015"]
+    expect statistics("FLAG") == "last=10 high=10 low=10 volume=100"
+
+    // In capitals it's a code, and it can still be a symbol.
+    expect sync_after([
+      "CORRECT 3016 3015 11 100",
+      "PRINT 3017 FLAG 50 5 in IN",
+      "PRINT 3018 out 5 10 in",
+    ]) == ["SAVED 3018"]
+    expect statistics("FLAG") == "last=11 high=11 low=11 volume=100"
+    expect statistics("out") == "last=5 high=5 low=5 volume=10"
+  })
+}
+
+fn expect_bad_matrix(contents: [u8], reason: Str) {
+  scenarios.run(main, autostart: false, files: [("bad.csv", contents)], () => {
+    ended = run_command("--tape=127.0.0.1:7001 --query=127.0.0.1:8090 --matrix=bad.csv --data=data")
+    expect ended.exit_code == 2
+    expect ended.stderr.contains(reason)
+  })
+}
+
+const header_with_meaning = "code,last,high_low,volume,meaning"
+
+test "the server doesn't start if the matrix has a row for a flag" {
+  expect_bad_matrix(
+    "{header_with_meaning}\n{each("in", "out", " out ")},no,yes,yes,Late\n",
+    "line 2",
+  )
 }
 
 // ## When the tape can't be saved
