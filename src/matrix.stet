@@ -23,6 +23,7 @@ pub const all_rights = Rights { last: :yes, high_low: true, volume: true }
 pub const no_rights = Rights { last: :no, high_low: false, volume: false }
 
 pub type Matrix { pub readonly rows: Map<Code, Rights> }
+  claim not @rows.has("in") and not @rows.has("out")  // No message could use such a row.
 
 pub fn Matrix.has(self, code: Code) -> Bool { @rows.has(code) }
 

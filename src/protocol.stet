@@ -27,6 +27,11 @@ pub type AnalystLine =
   | foreign
 
 pub fn parse_tape_line(line: [u8]) -> TapeLine {
+  // A flag is never taken for a code, which would take the trade out of every figure.
+  claim if result is :message(message) {
+    every code in message.codes() { code != "in" and code != "out" }
+  }
+
   text = line.utf8_lossy()
   words = text.words().list()
   message = match words {
