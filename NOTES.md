@@ -27,6 +27,7 @@
 13. A stand-in never takes last away from a print whose codes all say `yes` to last.
 14. On a day when the matrix never says `first`, no print is a stand-in.
 15. While the latest attempt to save the tape has failed, STATUS says so.
+16. A folder that the previous build wrote opens with the same figures.
 
 ## Other rules that a user would notice
 - The tape connects to the listener, as analysts do.

@@ -31,6 +31,8 @@ Then, in bash, play the tape and ask as an analyst:
   which may give other figures.
 - A folder from before `first`, or from before GAPS and STATUS, opens with the same figures. Once
   this build has run on it, the older one can't.
+- A message that an older build saved with `in` or `out` among its codes keeps its effect. It's
+  malformed if it's sent again, so mend the trade with a new correction.
 - A folder in which an older build saved a cancel with a lower number than its print doesn't open.
   It's left as it was, for that build to finish the day.
 
@@ -41,7 +43,8 @@ one ends the program with exit code 2. matrix.csv is a sample, and not any excha
 table.
 
 A print has a right only if all of its codes grant it, so one with no codes has all three. A code
-that isn't in the matrix grants nothing, and is logged.
+that isn't in the matrix grants nothing, and is logged. `in` and `out`, in lower case, are never
+codes, so a matrix with a row for either is bad.
 
 **`first` gives a thinly traded instrument a last price.** A print is a *stand-in* if at least one
 of its codes says `first`, the rest say `yes`, and it isn't marked `out`. A *regular* print isn't
@@ -61,7 +64,8 @@ make a print a stand-in, at the print's own number, or stop it being one.
 Each message has a sequence number of its own. A price is plain digits with up to eight decimal
 places, such as `10` or `-0.25`. A size is a whole number from 1 up, and there are at most four
 codes. Last is the price of the regular print with the highest sequence number, or else of the first
-stand-in.
+stand-in. A PRINT or a CORRECT with `in` or `out` among its codes is malformed, though either can be
+a symbol.
 
 A message that's accepted gets no reply. SYNC is answered once everything before it is on disk, with
 the highest number that was accepted. After a disconnect, send SYNC and go on from there. It's safe
@@ -150,9 +154,9 @@ save, as when the disk or memory is full). After `ERR down`, a tape should conne
 SYNC.
 
 ## What's proved
-The proofs are about the figures in memory. They begin once a line has been parsed, and end before a
-reply is written out. That each line reaches these rules, and that what's saved comes back from the
-disk, is only tested. No proof says that the server never panics or runs out of memory.
+The proofs are mostly about the figures in memory. Those begin once a line has been parsed, and end
+before a reply is written out. That each line reaches these rules, and that what's saved comes back
+from the disk, is only tested. No proof says that the server never panics or runs out of memory.
 
 The figures, for every tape:
 - A print that's marked `out` never changes last, and nor does its cancel or its correction.
@@ -199,6 +203,10 @@ Saving:
   were when it began, even if more messages come meanwhile. No message in it is refused on the way
   back.
 
+Codes:
+- No line is read as a message with `in` or `out` among its codes, and no matrix that's loaded has a
+  row for either. That they get `ERR malformed` and exit code 2 is only tested.
+
 Each connection to the tape port, however its bytes arrive:
 - For as long as its lines are being read, it's sent no reply unless it has sent SYNC.
 - Each line is read from its start, so the rest of one that's skipped is never read as a new line.
@@ -214,6 +222,7 @@ Each connection to the tape port, however its bytes arrive:
 - That a folder from before GAPS opens with the same figures, and its messages accounted for.
 - That a folder from before `first` opens with the same figures, and none of its prints stands in
   just because the matrix now says `first`.
+- That a message that was saved with `in` or `out` among its codes keeps its effect.
 - That half a line is never applied, and that a tape can go on after a disconnect.
 - That a tape that never sends SYNC or reads has every good line counted, and what happens to one
   that stops reading after a SYNC.

@@ -7,6 +7,9 @@ pub type Codes = List<Code> where it.size <= 4
 pub type Price = Decimal(8)
 pub type Quantity = Int where it >= 1
 
+// A code on the tape or in the matrix. A message that an older build saved may have any Code.
+pub type NewCode = Code where it != "in" and it != "out", "can't be in or out, which are flags"
+
 fn is_word(text: Str) -> Bool {
   1 <= text.size <= 64 and text.bytes.all(byte => byte is '!'..='~')
 }

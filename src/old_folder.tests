@@ -28,6 +28,15 @@ const before_first = """
   LINvR1NL+LsBAQCCUC2bwsISjwaDSBduTvz6YUFQGwCMhkf7SgeCAAB8UwLBwKuCwJD4uwMECgoyMTg0MjEzNDk2IDEgCg==
   """
 
+// So was a build that took a flag for a code, after these:
+//   PRINT 1 OLD 10 100 in, CORRECT 2 1 11 100 in
+const with_flag_as_code = """
+  CgoKCgoKCgoKCgoKCgoKCgoKCgoKCgoKCgoKCgoKCgoKCgoKCgoKCgoKCgoKCjM4MDMyNDY5OTUgIzIgMjE4CgoyMDkwNjg0
+  NTY1IDAgUoIAAHxTAsFQHYKCIBYshAAAb0dTS/i7AgEBwA97glAtm8LBv5yDbz8qovtKz4NIF25O/PpgGwDKmjsYZENPTEQA
+  AYIAAHxTAsFQHYKCIBYshAAAb0dTS/i7AgAAwMwNglAtm8LCEo8Bg0gXbk78+mFCaW4bAKuQQRhkAgoKMjE4NDIxMzQ5NiAx
+  IAo=
+  """
+
 fn send(port: net.Port, text: Str) -> Text {
   connect_to("client", port)
   write_bytes("client", text, 1s).bytes().utf8_lossy()
@@ -72,5 +81,18 @@ test "a folder from before `first` opens with the same figures, and its rights s
 
     start([])
     expect send(8090, "GET OLD\n") == "STAT OLD last=21 high=21 low=20 volume=200\n"
+  })
+}
+
+test "a message that was saved with a flag among its codes keeps its effect, until it's corrected" {
+  with_folder(with_flag_as_code, "", () => {
+    start([])
+    expect send(8090, "GET OLD\n") == "STAT OLD last=- high=- low=- volume=0\n"
+
+    start([])
+    expect send(8090, "GET OLD\n") == "STAT OLD last=- high=- low=- volume=0\n"
+    expect send(7001, "CORRECT 2 1 11 100 in\nCORRECT 3 1 11 100\nSYNC\n")
+      == "ERR malformed\nSAVED 3\n"
+    expect send(8090, "GET OLD\n") == "STAT OLD last=11 high=11 low=11 volume=100\n"
   })
 }

@@ -3,7 +3,7 @@ import ./engine { Status }
 import ./gaps { GapPage }
 import ./instrument { Statistics }
 import ./market { Page }
-import ./message { Code, Codes, Message, Price, Print, Quantity, Seq, Span, Symbol, Trade }
+import ./message { Code, Codes, Message, NewCode, Price, Print, Quantity, Seq, Span, Symbol, Trade }
 import ./tape { Refusal }
 
 pub const max_line_size = 1024
@@ -83,7 +83,7 @@ fn parse_span(fields: [Str]) -> Span? {
 
 fn parse_trade(price: Str, size: Str, code_words: [Str]) -> Trade? {
   var codes = List<Code>()
-  for word in code_words { codes.push(try Code.of(word)) }
+  for word in code_words { codes.push(try NewCode.of(word)) }
 
   Trade {
     price: try parse_price(price),

@@ -65,7 +65,7 @@ test "any price that an analyst is shown reads back the same" (price: Price) {
   expect parse_price(price_text(price)) == price
 }
 
-test "any message reads back from its line" (message: Message) {
+test "any message reads back from its line, unless a flag is among its codes" (message: Message) {
   line = match message.report {
     :print(Print { symbol, is_out_of_sequence, trade }) => {
       flag = if is_out_of_sequence { "out" } else { "in" }
@@ -77,7 +77,15 @@ test "any message reads back from its line" (message: Message) {
     }
   }
 
-  expect parse_tape_line(line) == :message(message)
+  has_flag = message.codes().any(code => code is "in" | "out")
+  expect parse_tape_line(line) == if has_flag { :malformed } else { :message(message) }
+}
+
+test "a flag in any place among the codes is malformed" {
+  var codes = List.filled(each(0..4), "F")
+  codes.insert(each(0..=codes.size), each("in", "out"))
+  start = each("PRINT 1 ACME 10 100 in", "PRINT 1 ACME 10 100 out", "CORRECT 2 1 10 100")
+  expect parse_tape_line("{start} {codes.join(" ")}") is :malformed
 }
 
 test "statistics are written exactly, without trailing zeros" {
