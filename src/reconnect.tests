@@ -106,7 +106,7 @@ test "a tape that has sent SYNC is answered at once" {
 test "replies that were held back are sent when the tape ends its side, after any kind of line" {
   (ending, refusals): (Text, List<Text>) = each(
     ("", []),
-    ("PRINT 2 AC", []),
+    ("PRINT 2 AC", ["tape: ERR unfinished"]),
     ("HELLO\n", ["tape: ERR unknown_command"]),
     ("x".repeat(2000), ["tape: ERR too_long"]),
   )
@@ -117,4 +117,43 @@ test "replies that were held back are sent when the tape ends its side, after an
   ]
   expect lines_heard([Client { name: "tape", steps }])
     == ["tape: ERR no_such_print 1", "tape: ERR malformed"] + refusals
+}
+
+// ## A last line with no ending
+
+// A tape that connects, sends the text and ends its side.
+fn played_at(ms: Int, name: Str, text: Str) -> Client {
+  Client { name, steps: [dial(ms, 7001), send(10, text), Step { after_ms: 10, action: :shutdown }] }
+}
+
+fn asking_at(ms: Int, name: Str, query: Str) -> Client {
+  Client { name, steps: [dial(ms, 7002), send(10, query)] }
+}
+
+test "a tape that ends its side in the middle of a line is told, and that line isn't applied" {
+  file = "PRINT 3019 FILE 10 100 in\nPRINT 3020 FILE 99 100 in\nCANCEL x\nCANCEL 3021 3020"
+  expect lines_heard([
+    played_at(1000, "file", file),
+    asking_at(1500, "ann", "GET FILE\n"),
+    played_at(2000, "cancel", "CANCEL 3021 3020\n"),
+    asking_at(2500, "bo", "GET FILE\n"),
+    played_at(3000, "sync", "SYNC"),
+    played_at(3500, "print", "SYNC\nPRINT 3022 FILE 1 1 in"),
+    played_at(4000, "spaces", "SYNC\n  "),
+    played_at(4500, "letters", "SYNC\n{"x".repeat(2000)}"),
+    asking_at(5000, "cy", "GET FILE\n"),
+  ])
+    == [
+      "file: ERR malformed",
+      "file: ERR unfinished",
+      "ann: STAT FILE last=99 high=99 low=10 volume=200",
+      "bo: STAT FILE last=10 high=10 low=10 volume=100",
+      "sync: ERR unfinished",
+      "print: SAVED 3021",
+      "print: ERR unfinished",
+      "spaces: SAVED 3021",
+      "letters: SAVED 3021",
+      "letters: ERR too_long",
+      "cy: STAT FILE last=10 high=10 low=10 volume=100",
+    ]
 }

@@ -83,6 +83,16 @@ def tape_that_ends_its_side_gets_its_refusals():
         wait_for_statistics("BETA", "last=11 high=11 low=10 volume=200")
 
 
+def last_line_with_no_ending_is_refused():
+    with server("unfinished"):
+        lines = "PRINT 1 A 10 1 in\nPRINT 2 A 99 1 in\n" + "CANCEL x\n" * 1001 + "CANCEL 3 2"
+        assert finish(send(TAPE_PORT, lines)) == (
+            "ERR malformed\n" * 1000 + "ERR more 1\nERR unfinished\n")
+        assert finish(send(TAPE_PORT, "SYNC\nSYNC")) == "SAVED 2\nERR unfinished\n"
+        assert finish(send(QUERY_PORT, "GET A")) == ""
+        wait_for_statistics("A", "last=99 high=99 low=10 volume=2")
+
+
 def shutdown_sends_the_refusals_even_in_a_long_line():
     with server("stopped") as process:
         with send(TAPE_PORT, "PRINT x\n" * 1000 + "x" * 2000) as tape:
@@ -98,4 +108,5 @@ def shutdown_sends_the_refusals_even_in_a_long_line():
 line_larger_than_memory_is_skipped()
 tape_that_never_reads_loses_nothing_to_many_refusals()
 tape_that_ends_its_side_gets_its_refusals()
+last_line_with_no_ending_is_refused()
 shutdown_sends_the_refusals_even_in_a_long_line()
