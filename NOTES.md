@@ -65,6 +65,8 @@
 - A line ends with LF or CR LF. A blank one is ignored, so it can serve as a heartbeat.
 - A line is refused as soon as it's too long, without waiting for its end. One that the tape stops
   in the middle of is logged as a cut-off.
+- A connection gets one closing error at most, so `ERR down` takes the place of `ERR unfinished`. A
+  last line of 1,025 bytes with no ending is unfinished, and a longer one is too long.
 - A SYNC with anything after it on its line is malformed. It makes a tape known, but doesn't show
   that it reads.
 - A connection whose very first line is an HTTP request is closed with no reply, even if its method

@@ -120,6 +120,11 @@ From then on, replies go out at once, so a tape that wants every refusal begins 
 tape ends its side without a SYNC, or the server has to close the connection, the refusals and any
 `ERR more n` are sent then, ahead of any closing error.
 
+**Every line needs its ending, even the last,** since half a line is never applied. A connection
+that ends its side in the middle of one gets `ERR unfinished` as its closing error, after any other
+replies, whether or not it has sent SYNC or is known as a tape. It doesn't if that part of a line is
+blank, or was already refused as too long.
+
 **A tape that has sent SYNC has to read its replies, or it can lose prints.** If it closes with one
 unread, its own system resets the connection and drops whatever was still on its way, which can be
 thousands of prints. If it lets them pile up until the network's buffers are full, it's disconnected
@@ -223,7 +228,8 @@ Each connection to the tape port, however its bytes arrive:
 - That a folder from before `first` opens with the same figures, and none of its prints stands in
   just because the matrix now says `first`.
 - That a message that was saved with `in` or `out` among its codes keeps its effect.
-- That half a line is never applied, and that a tape can go on after a disconnect.
+- That half a line is never applied, when it gets `ERR unfinished`, and that a tape can go on after
+  a disconnect.
 - That a tape that never sends SYNC or reads has every good line counted, and what happens to one
   that stops reading after a SYNC.
 - Which refusals are kept or counted before SYNC, that they're sent at SYNC or at the end, and

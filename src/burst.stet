@@ -73,6 +73,16 @@ fn Reader.skip_buffered(edit self, edit connection: listener.Connection) -> Size
   size
 }
 
+// Once a read has failed with :closed, says whether the tape ended its side in a line that's still
+// owed a refusal.
+pub fn Reader.has_unfinished_line(self, edit connection: listener.Connection) -> Bool {
+  if @is_skipping { return false }
+
+  // This fails if nothing is left, or if it was the listener that closed, at another protocol.
+  rest = connection.read_some(max_burst_size) catch _ { return false }
+  protocol.parse_tape_line(rest) is not :blank
+}
+
 pub spec fn is_between_lines(consumed: [u8]) -> Bool {
   consumed.is_empty() or consumed.last() == '\n'
 }

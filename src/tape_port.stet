@@ -56,7 +56,11 @@ pub fn handle_connection(edit connection: listener.Connection, matrix: Matrix) {
         is_mid_line = connection.buffered_size() > 0 or session.reader.is_skipping
         if reason is not :closed or is_mid_line { session.log_cut_off(reason) }
         if reason is not :aborted {
-          session.replies.release(edit connection, "")
+          is_unfinished = reason is :closed and session.reader.has_unfinished_line(edit connection)
+          session.replies.release(
+            edit connection,
+            if is_unfinished { "ERR unfinished\n" } else { "" },
+          )
           connection.mark_idle()  // Otherwise the listener takes them for half a reply, and resets.
         }
 
