@@ -788,6 +788,8 @@ test "a message with a flag among its codes is malformed, and the trade stands" 
   })
 }
 
+// ## The matrix's file
+
 fn expect_bad_matrix(contents: [u8], reason: Str) {
   scenarios.run(main, autostart: false, files: [("bad.csv", contents)], () => {
     ended = run_command("--tape=127.0.0.1:7001 --query=127.0.0.1:8090 --matrix=bad.csv --data=data")
@@ -803,6 +805,29 @@ test "the server doesn't start if the matrix has a row for a flag" {
     "{header_with_meaning}\n{each("in", "out", " out ")},no,yes,yes,Late\n",
     "line 2",
   )
+}
+
+test "the server doesn't start if ditto marks join two rows of the matrix" {
+  rows = "@,yes,yes,yes,Regular\nF,yes,yes,yes,\"\nO,yes,yes,yes,\"\n"
+  expect_bad_matrix("{header_with_meaning}\n{rows}", "line 3")
+}
+
+test "a matrix may have commas and quotes in a quoted cell, and CR LF endings" {
+  with_server(() => {
+    expect sync_after(["PRINT 3019 FILE 10 100 in"]) == ["SAVED 3019"]
+    io.save("m.csv", "{header_with_meaning}\r\n" + `F,yes,yes,yes,"Sweep, or ""ISO"""` + "\r\n")
+    start([])
+    expect statistics_on_sending(["PRINT 3022 FILE 12 100 in F"], "FILE")
+      == "last=12 high=12 low=10 volume=200"
+  })
+}
+
+test "the server doesn't start if the matrix isn't UTF-8, or repeats a column's name" {
+  contents: List<u8> = each(
+    concat(["{header_with_meaning}\nM,no,no,no,Center", [0x92], "s close\n"]),
+    concat(["{header_with_meaning},meaning\n"]),
+  )
+  expect_bad_matrix(contents, "can't use the matrix")
 }
 
 // ## When the tape can't be saved
