@@ -51,3 +51,41 @@ test "a matrix that leaves any doubt is refused" {
   )
   expect parse(text) fails _
 }
+
+// What a line may have in a column that's ignored.
+table Note  | text: Str            | is_whole: Bool {
+  plain     | "Late"               | true
+  empty     | ""                   | true
+  quoted    | `"Late, or ""odd"""` | true
+  ditto     | `"`                  | false
+  left_open | `"Late`              | false
+  with_lf   | "\"Late\nor odd\""   | false
+  with_cr   | "\"Late\ror odd\""   | false
+}
+
+data DrawnLine { note: Note, follows_blank: Bool, has_crlf: Bool }
+type DrawnLines = List<DrawnLine> where 1 <= it.size <= 5
+
+test "every line gives a row, or the first that isn't a whole row is named" (lines: DrawnLines) {
+  var text = "", line_number = 0, first_broken: Int? = none
+  for index, line in lines {
+    ending = if line.has_crlf { "\r\n" } else { "\n" }
+    cells = if index == 0 { header.trim() } else { "C{index},yes,yes,yes" }
+    text.add("{if line.follows_blank { ending } else { "" }}{cells},{line.note.text}{ending}")
+    line_number += if line.follows_blank { 2 } else { 1 }
+    if not line.note.is_whole { first_broken = first_broken else line_number }
+  }
+
+  matrix = parse(text) catch e {
+    expect first_broken is some(number) and "{e}".contains("line {number}")
+    return
+  }
+
+  expect first_broken is none
+  expect matrix.rows.keys() == List.filled_by(lines.size - 1, index => "C{index + 1}")
+}
+
+test "a line break is bad at either end of a cell that is read" {
+  row = each("\"A\n\",yes,yes,yes", "A,\"\r\nyes\",yes,yes", "A,yes,yes,\"yes\r\"")
+  expect parse("{header}{row}\n") fails _
+}
