@@ -42,6 +42,10 @@ right. `last` alone may also be `first`. Other columns are ignored. It's read at
 one ends the program with exit code 2. matrix.csv is a sample, and not any exchange's official
 table.
 
+The file must be UTF-8, with no column name repeated. Each row, and the header, must be on one line.
+A line break inside any cell is bad, even in quotes, and the error names the line where that row
+begins. So a ditto mark has to be quoted and doubled, as `""""`.
+
 A print has a right only if all of its codes grant it, so one with no codes has all three. A code
 that isn't in the matrix grants nothing, and is logged. `in` and `out`, in lower case, are never
 codes, so a matrix with a row for either is bad.

@@ -67,8 +67,20 @@ pub RepeatedCode is Shown {
   fn text(self) -> LogLine { "the code {@code} has more than one row" }
 }
 
+pub data BrokenRow { line: Int }
+
+pub BrokenRow is Shown {
+  fn text(self) -> LogLine {
+    "the row that begins on line {@line} has a line break in a cell, or a quote that isn't closed"
+  }
+}
+
 // Reads CSV with a header. Other columns than a Row's are ignored.
 pub fn parse(text: Str) -> Matrix {
+  for index, line in text.lines() {
+    if has_broken_cell(line) { fail BrokenRow { line: index + 1 } }
+  }
+
   var rows = Map<Code, Rights>()
   for row in csv.decode<Row>(text, ',', csv.RecordOptions { trim_cells: true }) {
     if rows.has(row.code) { fail RepeatedCode { code: row.code } }
@@ -80,4 +92,10 @@ pub fn parse(text: Str) -> Matrix {
   }
 
   Matrix { rows }
+}
+
+// CSV lets a quoted cell run over several lines, so two ditto marks would swallow a row.
+fn has_broken_cell(line: Str) -> Bool {
+  rows = csv.rows(line, ',') catch e { return e.kind is :unclosed_quote }
+  rows.any(cells => cells.any(cell => cell.has('\r')))
 }
