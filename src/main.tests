@@ -1,7 +1,7 @@
 // These tests run the real main on a simulated network, disk and clock.
 import server/scenarios {
   checkpoint, close, connect_to, kill, power_loss, run_command, send_sigterm, set_disk_fault, start,
-  wait, write_bytes,
+  start_build, start_command, wait, write_bytes,
 }
 import ./model { Model, Step }
 
@@ -902,6 +902,47 @@ test "STATUS has the mark just while the latest attempt to save has failed" (tur
       set_disk_fault(:ok)
       wait(10s)
     }
+  })
+}
+
+// ## Stopping for an upgrade
+
+fn exit_code_at_sigterm() -> Int {
+  since = checkpoint()
+  send_sigterm()
+  [code] = since.exit_codes() else panic("it didn't exit once")
+  code
+}
+
+test "SIGTERM on a full disk gives exit code 1, and with room the same build can stop cleanly" {
+  with_server(() => {
+    expect sync_after(["PRINT 1 A 10 100 in", "PRINT 2 A 11 100 in"]) == ["SAVED 2"]
+    set_disk_fault(:full)
+    expect exit_code_at_sigterm() == 1
+
+    set_disk_fault(:ok)
+    start([])
+    expect statistics("A") == "last=11 high=11 low=10 volume=200"
+    expect exit_code_at_sigterm() == 0
+    start_build(1, [])
+    expect statistics("A") == "last=11 high=11 low=10 volume=200"
+  })
+}
+
+// A slow disk stands in for a large day. `send_sigterm` would only wait for 30 s.
+test "stopping takes as long as the last snapshot needs" {
+  scenarios.run(main, autostart: false, files: [("m.csv", matrix_csv)], () => {
+    arguments = "--tape=127.0.0.1:7001 --query=127.0.0.1:8090 --matrix=m.csv --data=data"
+    server = start_command(arguments)
+    wait(1s)
+    expect send_tape(morning) == "SAVED 3\n"
+    set_disk_fault(:slow(2m))
+    server.signal(:term)
+    expect server.wait_for_exit(1h) == 0
+
+    set_disk_fault(:ok)
+    start_build(1, arguments.words().map(word => "{word}"))
+    expect statistics("ACME") == statistics_after(3)
   })
 }
 
