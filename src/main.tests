@@ -946,6 +946,22 @@ test "stopping takes as long as the last snapshot needs" {
   })
 }
 
+// This runs many times, with a fault at each write and sync, while a tape is still sending.
+test "whatever fails, another build can open the folder after SIGTERM and exit code 0" {
+  with_server(() => {
+    expect send_tape(morning) == "SAVED 3\n"
+    since = checkpoint()
+    (reply, _) = simulate(() => tasks.all(() => send("tape", noon), () => send_sigterm()))
+    codes = since.exit_codes()
+    expect codes.all(code => code is 0 | 1)
+
+    start_build(if codes == [0] { 1 } else { 0 }, [])
+    saved = saved_number(send_tape("SYNC\n"))
+    expect statistics("ACME") == statistics_after(saved)
+    if reply == "SAVED 6\n" { expect saved == 6 }
+  })
+}
+
 // ## Drawn tapes
 
 // A run of the server, from a start to a stop. Each burst is sent in one write.
