@@ -28,6 +28,7 @@
 14. On a day when the matrix never says `first`, no print is a stand-in.
 15. While the latest attempt to save the tape has failed, STATUS says so.
 16. A folder that the previous build wrote opens with the same figures.
+17. After SIGTERM and exit code 0, another build can open the folder.
 
 ## Other rules that a user would notice
 - The tape connects to the listener, as analysts do.
@@ -52,6 +53,8 @@
   again once it's accounted for, so an UNUSED can't be taken back.
 - A folder from before GAPS has no record of its refused messages, so their numbers aren't accounted
   for until the tape sends them again.
+- SIGTERM gives exit code 1 whenever the last snapshot fails, even if no message has come since the
+  one before. While the folder is still being loaded, SIGTERM ends the server as a kill does.
 - `DATA_NEW_RULES=1` may give other figures from an old crash's log.
 - Cancels and corrections name the print's own number, and never that of an earlier correction.
 - A symbol or a code is 1 to 64 visible ASCII characters, and case matters, as it does in commands.

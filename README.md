@@ -26,9 +26,15 @@ Then, in bash, play the tape and ask as an analyst:
 - `STET_MEMORY` sets the memory limit, as in `STET_MEMORY=16G tmp/main …`. Without it, the limit is
   the container's, or else the machine's memory. Saving stops at about three quarters of the limit,
   so allow 500 bytes for each message of the day. If it stops, start again with a higher one.
-- Stop it with SIGTERM before you upgrade, since another build won't start on the log of a crash.
-  `DATA_NEW_RULES=1` overrides that, and judges the logged messages again by the new build's rules,
-  which may give other figures.
+- **Before you upgrade, stop it with SIGTERM, and check that the exit code is 0.** It then has saved
+  the whole day as a *snapshot*, and another build can open the folder. That takes as long as the
+  day needs, so don't let a service manager kill it meanwhile.
+- **Exit code 1 after SIGTERM** means that the snapshot couldn't be saved, as on a full disk. Nothing
+  that was confirmed is lost. Mend the cause, which the log gives, and leave room for a second copy
+  of the folder. Then start the same build, and once it's listening, stop it with SIGTERM again.
+- Another build won't start on the log of a crash, or of a stop that failed. `DATA_NEW_RULES=1`
+  overrides that, and judges the logged messages again by the new build's rules, which may give
+  other figures.
 - A folder from before `first`, or from before GAPS and STATUS, opens with the same figures. Once
   this build has run on it, the older one can't.
 - A message that an older build saved with `in` or `out` among its codes keeps its effect. It's
@@ -207,7 +213,7 @@ Saving:
 - SYNC isn't answered until a save has succeeded since the last message or UNUSED on its connection.
   That the saves hold every line before the SYNC is only tested.
 - Once a save has failed, that connection saves and confirms nothing more.
-- From time to time the server saves the whole day as a *snapshot*. What it puts in one is enough to
+- From time to time the server saves the whole day as a snapshot. What it puts in one is enough to
   rebuild the messages, the statistics, SYNC's number, the gaps and the waiting messages as they
   were when it began, even if more messages come meanwhile. No message in it is refused on the way
   back.
@@ -241,6 +247,8 @@ Each connection to the tape port, however its bytes arrive:
 - That a known tape goes on after an unknown or long line, and that any other connection is closed.
 - That a restart restores whatever was confirmed by SYNC or shown to an analyst, through kills,
   power failures and disk faults.
+- That another build can open the folder after SIGTERM and exit code 0, through disk faults and on a
+  slow disk, and that a full disk gives exit code 1.
 - That the whole server agrees with a plain model on random tapes, with repeated, late and unused
   numbers, restarts and edits to the matrix.
 - That STATUS says `saving=failed` just while the latest attempt to save has failed.

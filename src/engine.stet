@@ -2,6 +2,7 @@
 // when what it changed or saw is saved.
 import bytes { Bytes }
 import error
+import server/config
 import server/state_machine
 import ./gaps { GapPage, Gaps, counts_the_missing }
 import ./history { refusal_after, with_entries, with_entry }
@@ -124,9 +125,28 @@ pub type Finding =
 
 pub shared port Engine = state_machine.Machine<State, Batch, Query, Outcome, NoRefusal, Finding>
 
-// Restores what's in the folder, and then keeps it up to date for as long as `serve` runs.
+// Restores what's in the folder, and then keeps it up to date for as long as `serve` runs. It only
+// succeeds if it has left the folder ready for another build.
 pub fn run(folder: Path, serve: concurrent fn() fails error.Error) {
-  state_machine.run(Engine, folder, State.new, execute: execute, look_up: look_up, serve: serve)
+  // When its `serve` returns, the library takes a last snapshot, but only logs that it failed or
+  // ran out of time. So that's taken here, and `stopped` keeps the library from writing the day
+  // again.
+  stopped = config.exit_error(1, "the last snapshot is saved")
+  state_machine.run(Engine, folder, State.new, execute: execute, look_up: look_up, serve: () => {
+    serve()
+    save_last_snapshot()
+    fail stopped
+  }) catch failure {
+    if failure.reason != stopped.reason { fail failure }
+  }
+}
+
+fn save_last_snapshot() {
+  if state_machine.snapshot_now(Engine) { return }
+  fail config.exit_error(
+    1,
+    "couldn't save a last snapshot, so another build may refuse the data folder. Mend the cause, start this build again, and stop it with SIGTERM",
+  )
 }
 
 pub fn execute(edit state: State, batch: Batch) -> Outcome {

@@ -23,7 +23,7 @@ data Options is cli.Cli {
 }
 
 // The exit code is 2 for a bad option or matrix, 3 if the data is in use, 4 if it's damaged, and 1
-// for any other failure.
+// for any other failure, such as a stop that can't leave the data ready for another build.
 fn main() {
   system.private_file_modes()  // so that this machine's other users can't read what it saves
   options = cli.read<Options>("last-sale")

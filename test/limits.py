@@ -1,10 +1,11 @@
 #!/usr/bin/env python3
-"""Runs the built server out of connections and out of memory, which a simulated one never is.
+"""Runs the built server out of connections, out of memory and out of room for its files.
 PROGRAM is the server, and PORT is the first of two free ports."""
 import os
 import resource
 import socket
 import subprocess
+import time
 from contextlib import contextmanager
 from pathlib import Path
 
@@ -23,7 +24,7 @@ def server(folder, memory):
         preexec_fn=lambda: resource.setrlimit(resource.RLIMIT_NOFILE, (MAX_FILES, MAX_FILES)))
     try:
         assert process.stdout.readline() and process.stdout.readline(), "the server didn't start"
-        yield
+        yield process
     finally:
         process.kill()
         process.wait()
@@ -96,6 +97,38 @@ def status_shows_that_memory_is_full():
         expect_status(volume)
 
 
+def set_disk_full(process, is_full):
+    """Stands in for a full disk, by letting the process write no byte to any file."""
+    _, hard = resource.prlimit(process.pid, resource.RLIMIT_FSIZE)
+    resource.prlimit(process.pid, resource.RLIMIT_FSIZE, (0 if is_full else hard, hard))
+
+
+def full_disk_shows_in_status_and_in_the_exit_code():
+    second = "PRINT 2 A 11 100 in\nSYNC\n"
+    with server("disk", "1G") as process:
+        assert Client(TAPE_PORT).ask("PRINT 1 A 10 100 in\nSYNC\n") == "SAVED 1\n"
+        set_disk_full(process, True)
+        assert Client(TAPE_PORT).ask(second) == "ERR down\n"
+        expect_status(1, " saving=failed")
+
+        set_disk_full(process, False)
+        deadline = time.monotonic() + 60
+        while (reply := Client(TAPE_PORT).ask(second)) != "SAVED 2\n":
+            assert reply == "ERR down\n" and time.monotonic() < deadline, reply
+            time.sleep(0.05)
+        expect_status(2)
+
+        set_disk_full(process, True)
+        process.terminate()
+        assert process.wait(60) == 1
+
+    with server("disk", "1G") as process:
+        assert Client(QUERY_PORT).ask("GET A\n") == "STAT A last=11 high=11 low=10 volume=200\n"
+        process.terminate()
+        assert process.wait(60) == 0
+
+
 too_many_analysts_dont_shut_the_tape_out()
 full_memory_loses_nothing_that_was_confirmed()
 status_shows_that_memory_is_full()
+full_disk_shows_in_status_and_in_the_exit_code()
