@@ -1,11 +1,5 @@
 # Notes
 
-## Open questions about the spec
-- **May a print that's marked `out` be a stand-in?** The ticket that brought `first` defines a
-  stand-in by its codes alone, but rule 1 says that such a print never changes last. Rule 1 is kept,
-  so `PRINT 1 THIN 20 100 out P` leaves THIN with no last. Only the flag marks a print: one that's
-  `in` with the sample matrix's Z, "Sold out of sequence", is a stand-in, as that ticket asks.
-
 ## Rules that must always hold
 1. A print marked out of sequence may move high and low, but it never changes last.
 2. A print updates last, high-low or volume only if every one of its codes allows that. `first`
@@ -38,6 +32,8 @@
 - A print that's in sequence is a stand-in if one of its codes says `first` for last, and the rest
   say `first` or `yes`. An instrument that would otherwise have no last takes the price of its
   lowest-numbered stand-in that still stands, as last corrected.
+- A print that's marked `out` is never a stand-in, even once corrected. Only the flag marks a print,
+  so one that's `in` with the sample matrix's Z, "Sold out of sequence", is a stand-in.
 - An edited matrix applies only to later messages. A print keeps the rights that it was given when
   it arrived, and a correction is judged by the matrix that's loaded when the correction arrives,
   even if it then waits for its print.
