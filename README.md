@@ -28,10 +28,11 @@ Then, in bash, play the tape and ask as an analyst:
   so allow 500 bytes for each message of the day. If it stops, start again with a higher one.
 - **Before you upgrade, stop it with SIGTERM, and check that the exit code is 0.** It then has saved
   the whole day as a *snapshot*, and another build can open the folder. That takes as long as the
-  day needs, so don't let a service manager kill it meanwhile.
-- **Exit code 1 after SIGTERM** means that the snapshot couldn't be saved, as on a full disk. Nothing
-  that was confirmed is lost. Mend the cause, which the log gives, and leave room for a second copy
-  of the folder. Then start the same build, and once it's listening, stop it with SIGTERM again.
+  day needs, so don't let a service manager kill it meanwhile. A day of 36 million prints took 47 s.
+- **Exit code 1 after SIGTERM** means that the snapshot couldn't be saved, as on a full disk.
+  Nothing that was confirmed is lost. Mend the cause, which the log gives, and leave room for a
+  second copy of the folder. Then start the same build, and once it's listening, stop it with
+  SIGTERM again.
 - Another build won't start on the log of a crash, or of a stop that failed. `DATA_NEW_RULES=1`
   overrides that, and judges the logged messages again by the new build's rules, which may give
   other figures.
