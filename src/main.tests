@@ -4,41 +4,13 @@ import server/scenarios {
   start_build, start_command, wait, write_bytes,
 }
 import ./model { Model, Step }
+import ./scenes/harness {
+  Stop, ask, command_line, matrix_csv, morning, noon, sample_matrix, saved_number, send, send_tape,
+  statistics, statistics_after, statistics_on_sending, stop, sync_after, with_server,
+  without_server,
+}
 
 with scenarios
-
-const matrix_csv = """
-  code,last,high_low,volume
-  @,yes,yes,yes
-  F,yes,yes,yes
-  P,no,yes,yes
-  T,no,no,yes
-  9,yes,yes,no
-  """
-
-// Starts the server, with a connection named "tape" that has sent SYNC, and so hears of refusals.
-fn with_server(scenario: fn()) {
-  settings = ["--tape=127.0.0.1:7001", "--query=127.0.0.1:8090", "--matrix=m.csv", "--data=data"]
-  scenarios.run(main, settings: settings, files: [("m.csv", matrix_csv)], () => {
-    expect send_tape("SYNC\n") == "SAVED -\n"
-    scenario()
-  })
-}
-
-// Sends text on the named connection, which stays open, and returns what arrives within a second.
-fn send(connection: Str, text: Str) -> Text {
-  write_bytes(connection, text, 1s).bytes().utf8_lossy()
-}
-
-// Asks for an instrument's statistics on a new connection.
-fn statistics(symbol: Str) -> Text {
-  connect_to("analyst", 8090)
-  send("analyst", "GET {symbol}\n").trim_prefix("STAT {symbol} ").trim_end()
-}
-
-fn saved_number(reply: Str) -> Int {
-  reply.trim_prefix("SAVED ").trim().to_int() else panic("no reply to SYNC")
-}
 
 test "each instrument's statistics follow its prints, and outlast a restart" {
   with_server(() => {
@@ -435,34 +407,6 @@ test "a long line that hasn't ended holds up neither its refusal nor the prints 
 
 // ## Restarts and failures
 
-const morning = "PRINT 1 ACME 10 1 in\nPRINT 2 ACME 12 10 out\nPRINT 3 ACME 8 100 in\nSYNC\n"
-const noon = "CORRECT 4 1 11 2\nCANCEL 5 3\nPRINT 6 ACME 7 1000 in P\nSYNC\n"
-
-// The statistics once the tape has been applied up to a sequence number.
-table statistics_after(seq: Int) -> Str {
-  3    => "last=8 high=12 low=8 volume=111"
-  4    => "last=8 high=12 low=8 volume=112"
-  5    => "last=11 high=12 low=11 volume=12"
-  6    => "last=11 high=12 low=7 volume=1012"
-  else => "nothing that the tape reported"
-}
-
-// Sends the text on a new connection to the tape port.
-fn send_tape(text: Str) -> Text {
-  connect_to("tape", 7001)
-  send("tape", text)
-}
-
-type Stop = shutdown | kill | power_loss
-
-fn stop(how: Stop) {
-  match how {
-    :shutdown => send_sigterm()
-    :kill => kill()
-    :power_loss => power_loss()
-  }
-}
-
 test "every kind of restart restores the statistics, and what cancels and resends need" {
   with_server(() => {
     expect send_tape(morning + noon) == "SAVED 3\nSAVED 6\n"
@@ -569,17 +513,6 @@ test "whatever fails, what was confirmed or shown is kept, and the tape can go o
 }
 
 // ## Gaps that are filled
-
-// Sends the lines and then SYNC on a new connection, and returns the replies.
-fn sync_after(lines: [Str]) -> List<Text> { lines_of(send_tape("{lines.join("\n")}\nSYNC\n")) }
-
-// Sends the queries on a new connection, and returns the replies.
-fn ask(queries: [Str]) -> List<Text> {
-  connect_to("analyst", 8090)
-  lines_of(send("analyst", "{queries.join("\n")}\n"))
-}
-
-fn lines_of(text: Str) -> List<Text> { text.lines().map(line => "{line}") }
 
 test "a day's gaps are shown, and its figures come out right as they're filled" {
   with_server(() => play_day_with_gaps())
@@ -695,14 +628,6 @@ test "whatever fails, the gaps and the waiting messages that were confirmed or s
 }
 
 // ## Stand-ins
-
-const sample_matrix: Str = embed "../matrix.csv"
-
-// Sends the lines, of which none may be refused, and returns the instrument's statistics.
-fn statistics_on_sending(lines: [Str], symbol: Str) -> Text {
-  expect sync_after(lines) is [reply] and reply.starts_with("SAVED ")
-  statistics(symbol)
-}
 
 test "later that day, a thinly traded instrument's first stand-in serves as its last" {
   with_server(() => play_day_with_stand_ins())
@@ -931,9 +856,8 @@ test "SIGTERM on a full disk gives exit code 1, and with room the same build can
 
 // A slow disk stands in for a large day. `send_sigterm` would only wait for 30 s.
 test "stopping takes as long as the last snapshot needs" {
-  scenarios.run(main, autostart: false, files: [("m.csv", matrix_csv)], () => {
-    arguments = "--tape=127.0.0.1:7001 --query=127.0.0.1:8090 --matrix=m.csv --data=data"
-    server = start_command(arguments)
+  without_server(matrix_csv, () => {
+    server = start_command(command_line)
     wait(1s)
     expect send_tape(morning) == "SAVED 3\n"
     set_disk_fault(:slow(2m))
@@ -941,7 +865,7 @@ test "stopping takes as long as the last snapshot needs" {
     expect server.wait_for_exit(1h) == 0
 
     set_disk_fault(:ok)
-    start_build(1, arguments.words().map(word => "{word}"))
+    start_build(1, [])
     expect statistics("ACME") == statistics_after(3)
   })
 }

@@ -3,6 +3,7 @@ import fake_net
 import system { FakeDisk, FakeEnv }
 import test_peers { Client, Step, send, with_peers }
 import ./main
+import ./scenes/harness
 
 fn disk() -> FakeDisk {
   var fake = FakeDisk.new()
@@ -12,9 +13,7 @@ fn disk() -> FakeDisk {
 
 with fake_net, Fs, Disk, FileInfo, FileControl = disk()
 
-with Env = FakeEnv {
-  arguments: ["--tape=127.0.0.1:7001", "--query=127.0.0.1:7002", "--matrix=m.csv", "--data=data"],
-}
+with Env = FakeEnv { arguments: harness.arguments() }
 
 fn dial(after_ms: Int, port: Int) -> Step { Step { after_ms, action: :dial(port) } }
 
@@ -57,7 +56,7 @@ test "a tape that's cut off in the middle of a line sends again, and nothing is 
 
   analyst = Client {
     name: "analyst",
-    steps: [dial(2500, 7002), send(10, "GET ACME\n"), send(4000, "GET ACME\n")],
+    steps: [dial(2500, 8090), send(10, "GET ACME\n"), send(4000, "GET ACME\n")],
   }
 
   expect lines_heard([tape, analyst]) == [
@@ -127,7 +126,7 @@ fn played_at(ms: Int, name: Str, text: Str) -> Client {
 }
 
 fn asking_at(ms: Int, name: Str, query: Str) -> Client {
-  Client { name, steps: [dial(ms, 7002), send(10, query)] }
+  Client { name, steps: [dial(ms, 8090), send(10, query)] }
 }
 
 test "a tape that ends its side in the middle of a line is told, and that line isn't applied" {

@@ -1,9 +1,8 @@
 // Opens data folders that older builds wrote.
 import codec
 import io
-import net
-import server/scenarios { connect_to, start, write_bytes }
-import ./main
+import server/scenarios { start }
+import ./harness { send_analyst, send_tape, without_server }
 
 with scenarios
 
@@ -37,17 +36,10 @@ const with_flag_as_code = """
   IAo=
   """
 
-fn send(port: net.Port, text: Str) -> Text {
-  connect_to("client", port)
-  write_bytes("client", text, 1s).bytes().utf8_lossy()
-}
-
 // The server isn't started yet.
 fn with_folder(snapshot_base64: Str, matrix_rows: Str, scenario: fn()) {
-  settings = ["--tape=127.0.0.1:7001", "--query=127.0.0.1:8090", "--matrix=m.csv", "--data=data"]
-  scenarios.run(main.main, autostart: false, settings: settings, () => {
+  without_server("code,last,high_low,volume\n{matrix_rows}", () => {
     snapshot = codec.from_base64(snapshot_base64.replace("\n", "")) else panic("it isn't base64")
-    io.save("m.csv", "code,last,high_low,volume\n{matrix_rows}")
     io.make_folders("data")
     io.save("data/state_machine.0", "\n{"-".repeat(62)}\n")
     io.save("data/state_machine.1", snapshot)
@@ -60,39 +52,39 @@ test "an older folder opens with the same figures, and its messages are accounte
     figures = "STAT ACME last=9 high=12 low=9 volume=61\nEND\n"
 
     start([])
-    expect send(8090, "LIST\nSTATUS\n") == "{figures}STATUS complete=2 missing=3 waiting=0\n"
-    expect send(7001, "CANCEL 6 3\nSYNC\n") == "SAVED 9\n"
+    expect send_analyst("LIST\nSTATUS\n") == "{figures}STATUS complete=2 missing=3 waiting=0\n"
+    expect send_tape("CANCEL 6 3\nSYNC\n") == "SAVED 9\n"
 
     start([])
-    expect send(8090, "LIST\nSTATUS\n") == "{figures}STATUS complete=2 missing=2 waiting=1\n"
+    expect send_analyst("LIST\nSTATUS\n") == "{figures}STATUS complete=2 missing=2 waiting=1\n"
   })
 }
 
 test "a folder from before `first` opens with the same figures, and its rights stay as they were" {
   with_folder(before_first, "P,first,yes,yes\n", () => {
     start([])
-    expect send(8090, "GET OLD\n") == "STAT OLD last=- high=20 low=20 volume=100\n"
-    expect send(8090, "GET ACME\n") == "STAT ACME last=10 high=10 low=10 volume=1\n"
-    expect send(7001, "PRINT 1 OLD 20 100 in P\nPRINT 6 NEW 5 5 in P\nSYNC\n") == "SAVED 7\n"
-    expect send(8090, "LIST NEW\n")
+    expect send_analyst("GET OLD\n") == "STAT OLD last=- high=20 low=20 volume=100\n"
+    expect send_analyst("GET ACME\n") == "STAT ACME last=10 high=10 low=10 volume=1\n"
+    expect send_tape("PRINT 1 OLD 20 100 in P\nPRINT 6 NEW 5 5 in P\nSYNC\n") == "SAVED 7\n"
+    expect send_analyst("LIST NEW\n")
       == "STAT NEW last=- high=12 low=12 volume=10\nSTAT OLD last=- high=20 low=20 volume=100\nEND\n"
-    expect send(7001, "PRINT 2 OLD 21 100 in P\nSYNC\n") == "SAVED 7\n"
-    expect send(8090, "GET OLD\n") == "STAT OLD last=21 high=21 low=20 volume=200\n"
+    expect send_tape("PRINT 2 OLD 21 100 in P\nSYNC\n") == "SAVED 7\n"
+    expect send_analyst("GET OLD\n") == "STAT OLD last=21 high=21 low=20 volume=200\n"
 
     start([])
-    expect send(8090, "GET OLD\n") == "STAT OLD last=21 high=21 low=20 volume=200\n"
+    expect send_analyst("GET OLD\n") == "STAT OLD last=21 high=21 low=20 volume=200\n"
   })
 }
 
 test "a message that was saved with a flag among its codes keeps its effect, until it's corrected" {
   with_folder(with_flag_as_code, "", () => {
     start([])
-    expect send(8090, "GET OLD\n") == "STAT OLD last=- high=- low=- volume=0\n"
+    expect send_analyst("GET OLD\n") == "STAT OLD last=- high=- low=- volume=0\n"
 
     start([])
-    expect send(8090, "GET OLD\n") == "STAT OLD last=- high=- low=- volume=0\n"
-    expect send(7001, "CORRECT 2 1 11 100 in\nCORRECT 3 1 11 100\nSYNC\n")
+    expect send_analyst("GET OLD\n") == "STAT OLD last=- high=- low=- volume=0\n"
+    expect send_tape("CORRECT 2 1 11 100 in\nCORRECT 3 1 11 100\nSYNC\n")
       == "ERR malformed\nSAVED 3\n"
-    expect send(8090, "GET OLD\n") == "STAT OLD last=11 high=11 low=11 volume=100\n"
+    expect send_analyst("GET OLD\n") == "STAT OLD last=11 high=11 low=11 volume=100\n"
   })
 }
