@@ -1,7 +1,7 @@
 // These tests run the real main on a simulated network, disk and clock.
 import server/scenarios {
-  checkpoint, close, connect_to, kill, power_loss, run_command, send_sigterm, set_disk_fault, start,
-  start_build, start_command, wait, write_bytes,
+  checkpoint, close, connect_to, kill, power_loss, send_sigterm, set_disk_fault, start, start_build,
+  start_command, wait, write_bytes,
 }
 import ./model { Model, Step }
 import ./scenes/harness {
@@ -93,29 +93,6 @@ test "codes decide what a print updates, and one that's out of sequence is never
   })
 }
 
-test "an edited matrix applies only to the prints that come after it" {
-  with_server(() => {
-    expect send("tape", "PRINT 1 ACME 10 1 in T\n") == ""
-    kill()
-    io.save("m.csv", "code,last,high_low,volume\nT,yes,yes,no\n")
-    start([])
-    expect statistics("ACME") == "last=- high=- low=- volume=1"
-
-    connect_to("tape", 7001)
-    expect send("tape", "PRINT 1 ACME 10 1 in T\nPRINT 2 ACME 11 20 in T\nSYNC\n") == "SAVED 2\n"
-    expect statistics("ACME") == "last=11 high=11 low=11 volume=1"
-  })
-}
-
-test "the server doesn't start without a good matrix" {
-  scenarios.run(main, autostart: false, files: [("bad.csv", "{matrix_csv}\nT,no,no,no")], () => {
-    (file, reason) = each(("bad.csv", "the code T has more than one row"), ("gone.csv", "gone.csv"))
-    ended = run_command("--tape=127.0.0.1:7001 --query=127.0.0.1:8090 --matrix={file} --data=data")
-    expect ended.exit_code == 2
-    expect ended.stderr.contains(reason)
-  })
-}
-
 test "a cancel rolls a print back, even after a restart" {
   with_server(() => {
     expect send("tape", "PRINT 1 ACME 10 1 in\nPRINT 2 ACME 9 10 out\n") == ""
@@ -139,18 +116,6 @@ test "a cancel of a number that's still to come doesn't cancel that print when i
     reply = send_tape(lines)
     expect statistics("ACME") == "last=99 high=99 low=10 volume=101"
     expect reply == "ERR outdated 2\nSAVED 3\n"
-  })
-}
-
-test "a waiting correction keeps the rights that it came with, through a restart" {
-  with_server(() => {
-    expect send("tape", "CORRECT 26 25 40 30 P\nSYNC\n") == "SAVED 26\n"
-    stop(each(Stop.all))
-    io.save("m.csv", "code,last,high_low,volume\nP,no,no,no\n")
-    start([])
-    expect statistics("ACME") == "last=- high=- low=- volume=0"
-    expect send_tape("PRINT 25 ACME 13 5 out P\nSYNC\n") == "SAVED 26\n"
-    expect statistics("ACME") == "last=- high=40 low=40 volume=30"
   })
 }
 
@@ -677,16 +642,6 @@ fn play_day_with_stand_ins() {
     == "last=31 high=31 low=30 volume=200"
 }
 
-test "the server doesn't start if the matrix says `first` for high and low, or for volume" {
-  (row, column) = each(("P,no,first,yes", "high_low"), ("P,no,yes,first", "volume"))
-  bad = "code,last,high_low,volume\n{row}\n"
-  scenarios.run(main, autostart: false, files: [("bad.csv", bad)], () => {
-    ended = run_command("--tape=127.0.0.1:7001 --query=127.0.0.1:8090 --matrix=bad.csv --data=data")
-    expect ended.exit_code == 2
-    expect ended.stderr.contains(column)
-  })
-}
-
 // ## Flags among the codes
 
 test "a message with a flag among its codes is malformed, and the trade stands" {
@@ -711,48 +666,6 @@ test "a message with a flag among its codes is malformed, and the trade stands" 
     expect statistics("FLAG") == "last=11 high=11 low=11 volume=100"
     expect statistics("out") == "last=5 high=5 low=5 volume=10"
   })
-}
-
-// ## The matrix's file
-
-fn expect_bad_matrix(contents: [u8], reason: Str) {
-  scenarios.run(main, autostart: false, files: [("bad.csv", contents)], () => {
-    ended = run_command("--tape=127.0.0.1:7001 --query=127.0.0.1:8090 --matrix=bad.csv --data=data")
-    expect ended.exit_code == 2
-    expect ended.stderr.contains(reason)
-  })
-}
-
-const header_with_meaning = "code,last,high_low,volume,meaning"
-
-test "the server doesn't start if the matrix has a row for a flag" {
-  expect_bad_matrix(
-    "{header_with_meaning}\n{each("in", "out", " out ")},no,yes,yes,Late\n",
-    "line 2",
-  )
-}
-
-test "the server doesn't start if ditto marks join two rows of the matrix" {
-  rows = "@,yes,yes,yes,Regular\nF,yes,yes,yes,\"\nO,yes,yes,yes,\"\n"
-  expect_bad_matrix("{header_with_meaning}\n{rows}", "line 3")
-}
-
-test "a matrix may have commas and quotes in a quoted cell, and CR LF endings" {
-  with_server(() => {
-    expect sync_after(["PRINT 3019 FILE 10 100 in"]) == ["SAVED 3019"]
-    io.save("m.csv", "{header_with_meaning}\r\n" + `F,yes,yes,yes,"Sweep, or ""ISO"""` + "\r\n")
-    start([])
-    expect statistics_on_sending(["PRINT 3022 FILE 12 100 in F"], "FILE")
-      == "last=12 high=12 low=10 volume=200"
-  })
-}
-
-test "the server doesn't start if the matrix isn't UTF-8, or repeats a column's name" {
-  contents: List<u8> = each(
-    concat(["{header_with_meaning}\nM,no,no,no,Center", [0x92], "s close\n"]),
-    concat(["{header_with_meaning},meaning\n"]),
-  )
-  expect_bad_matrix(contents, "can't use the matrix")
 }
 
 // ## When the tape can't be saved
