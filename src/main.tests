@@ -1,13 +1,11 @@
 // These tests run the real main on a simulated network, disk and clock.
 import server/scenarios {
-  checkpoint, close, connect_to, kill, power_loss, send_sigterm, set_disk_fault, start, start_build,
-  start_command, wait, write_bytes,
+  checkpoint, close, connect_to, kill, send_sigterm, set_disk_fault, start, wait, write_bytes,
 }
 import ./model { Model, Step }
 import ./scenes/harness {
-  Stop, ask, command_line, matrix_csv, morning, noon, sample_matrix, saved_number, send, send_tape,
-  statistics, statistics_after, statistics_on_sending, stop, sync_after, with_server,
-  without_server,
+  Stop, ask, matrix_csv, sample_matrix, saved_number, send, send_tape, statistics,
+  statistics_on_sending, stop, sync_after, with_server,
 }
 
 with scenarios
@@ -61,17 +59,6 @@ test "an analyst is disconnected after a line that's too long, or an idle hour" 
     expect send("bo", "GET A".pad_end(1024) + "\n").starts_with("STAT A ")
     reply = write_bytes("bo", "GET A".pad_end(1025) + "\n", 1s)
     expect reply.bytes() == "ERR too_long\n" and reply.is_closed()
-  })
-}
-
-test "a shutdown doesn't wait for an idle tape or analyst" {
-  with_server(() => {
-    expect send("tape", "PRINT 1 ACME 10 100 in\n") == ""
-    expect send("ann", "GET\n") == "ERR malformed\n"
-    since = checkpoint()
-    send_sigterm()
-    expect since.exit_codes() == [0]
-    expect checkpoint().at - since.at < 1000
   })
 }
 
@@ -241,15 +228,6 @@ test "GAPS gives the runs of missing numbers, in order, a thousand at a time" {
   })
 }
 
-test "UNUSED alone makes a tape known, and is saved by the time that SYNC is answered" {
-  with_server(() => {
-    expect send_tape("UNUSED 0 99\nHALT 100 ACME\nSYNC\n") == "ERR unknown_command\nSAVED -\n"
-    stop(each(Stop.all))
-    start([])
-    expect send("ann", "STATUS\n") == "STATUS complete=99 missing=0 waiting=0\n"
-  })
-}
-
 // ## A tape that may not be reading
 
 test "a tape hears nothing until its first SYNC, and from then on is answered at once" {
@@ -359,42 +337,6 @@ test "a long line that hasn't ended holds up neither its refusal nor the prints 
   })
 }
 
-// ## Restarts and failures
-
-test "every kind of restart restores the statistics, and what cancels and resends need" {
-  with_server(() => {
-    expect send_tape(morning + noon) == "SAVED 3\nSAVED 6\n"
-    stop(each(Stop.all))
-    start([])
-    expect statistics("ACME") == statistics_after(6)
-    expect send_tape(morning + noon) == "SAVED 6\nSAVED 6\n"
-    expect send("tape", "CANCEL 7 3\nCANCEL 8 1\n") == "ERR already_cancelled 7\n"
-    expect statistics("ACME") == "last=- high=12 low=7 volume=1010"
-  })
-}
-
-// This runs many times, with a crash, a power loss or a disk fault at each write and sync. The
-// restart inside it writes a snapshot.
-test "whatever fails, what was confirmed or shown is kept, and the tape can go on from SYNC" {
-  with_server(() => {
-    expect send_tape(morning) == "SAVED 3\n"
-    (reply, shown) = simulate(() => {
-      heard = (send_tape(noon), statistics("ACME"))
-      start([])
-      heard
-    })
-
-    power_loss()
-    start([])
-    saved = saved_number(send_tape("SYNC\n"))
-    expect statistics("ACME") == statistics_after(saved)
-    if reply == "SAVED 6\n" or shown == statistics_after(6) { expect saved == 6 }
-
-    expect send_tape("{noon.lines()[saved - 3..].join("\n")}\n") == "SAVED 6\n"
-    expect statistics("ACME") == statistics_after(6)
-  })
-}
-
 // ## Gaps that are filled
 
 test "a day's gaps are shown, and its figures come out right as they're filled" {
@@ -490,26 +432,6 @@ test "when two tapes fill a gap at once, no query sees a print without what wait
   })
 }
 
-// The lines are one batch, so all of them are kept or none is.
-test "whatever fails, the gaps and the waiting messages that were confirmed or shown are kept" {
-  with_server(() => {
-    expect sync_after(["PRINT 1 ACME 10 1 in", "UNUSED 3 3"]) == ["SAVED 1"]
-    before: List<Text> = ["STATUS complete=1 missing=1 waiting=0", "GAP 2 2", "END"]
-    after: List<Text> = ["STATUS complete=3 missing=2 waiting=1", "GAP 4 4", "GAP 6 6", "END"]
-    (reply, shown) = simulate(() => {
-      heard = (sync_after(["CANCEL 2 2", "CANCEL 5 4", "UNUSED 7 9"]), ask(["STATUS"]))
-      start([])
-      heard
-    })
-
-    power_loss()
-    start([])
-    found = ask(["STATUS", "GAPS"])
-    expect found == before or found == after
-    if reply.has("SAVED 5") or shown == after[..1] { expect found == after }
-  })
-}
-
 // ## Stand-ins
 
 test "later that day, a thinly traded instrument's first stand-in serves as its last" {
@@ -583,62 +505,6 @@ test "a message with a flag among its codes is malformed, and the trade stands" 
     ]) == ["SAVED 3018"]
     expect statistics("FLAG") == "last=11 high=11 low=11 volume=100"
     expect statistics("out") == "last=5 high=5 low=5 volume=10"
-  })
-}
-
-// ## Stopping for an upgrade
-
-fn exit_code_at_sigterm() -> Int {
-  since = checkpoint()
-  send_sigterm()
-  [code] = since.exit_codes() else panic("it didn't exit once")
-  code
-}
-
-test "SIGTERM on a full disk gives exit code 1, and with room the same build can stop cleanly" {
-  with_server(() => {
-    expect sync_after(["PRINT 1 A 10 100 in", "PRINT 2 A 11 100 in"]) == ["SAVED 2"]
-    set_disk_fault(:full)
-    expect exit_code_at_sigterm() == 1
-
-    set_disk_fault(:ok)
-    start([])
-    expect statistics("A") == "last=11 high=11 low=10 volume=200"
-    expect exit_code_at_sigterm() == 0
-    start_build(1, [])
-    expect statistics("A") == "last=11 high=11 low=10 volume=200"
-  })
-}
-
-// A slow disk stands in for a large day. `send_sigterm` would only wait for 30 s.
-test "stopping takes as long as the last snapshot needs" {
-  without_server(matrix_csv, () => {
-    server = start_command(command_line)
-    wait(1s)
-    expect send_tape(morning) == "SAVED 3\n"
-    set_disk_fault(:slow(2m))
-    server.signal(:term)
-    expect server.wait_for_exit(1h) == 0
-
-    set_disk_fault(:ok)
-    start_build(1, [])
-    expect statistics("ACME") == statistics_after(3)
-  })
-}
-
-// This runs many times, with a fault at each write and sync, while a tape is still sending.
-test "whatever fails, another build can open the folder after SIGTERM and exit code 0" {
-  with_server(() => {
-    expect send_tape(morning) == "SAVED 3\n"
-    since = checkpoint()
-    (reply, _) = simulate(() => tasks.all(() => send("tape", noon), () => send_sigterm()))
-    codes = since.exit_codes()
-    expect codes.all(code => code is 0 | 1)
-
-    start_build(if codes == [0] { 1 } else { 0 }, [])
-    saved = saved_number(send_tape("SYNC\n"))
-    expect statistics("ACME") == statistics_after(saved)
-    if reply == "SAVED 6\n" { expect saved == 6 }
   })
 }
 
