@@ -97,8 +97,12 @@ pub fn statistics_on_sending(lines: [Str], symbol: Str) -> Text {
 
 fn lines_of(text: Str) -> List<Text> { text.lines().map(line => "{line}") }
 
-// ## A short day, for the scenes in which something fails
+// ## Lines to send
 
+// A line that has to be skipped holds this, which would change the answers if it were counted.
+pub const stray_print = "PRINT 5000 A 99 1 in"
+
+// A short day, for the scenes in which something fails.
 pub const morning = "PRINT 1 ACME 10 1 in\nPRINT 2 ACME 12 10 out\nPRINT 3 ACME 8 100 in\nSYNC\n"
 pub const noon = "CORRECT 4 1 11 2\nCANCEL 5 3\nPRINT 6 ACME 7 1000 in P\nSYNC\n"
 
