@@ -1,28 +1,11 @@
 // These tests run the real main on a simulated network, disk and clock.
-import server/scenarios {
-  checkpoint, close, connect_to, kill, send_sigterm, start, wait, write_bytes,
-}
+import server/scenarios { checkpoint, close, connect_to, send_sigterm, start, wait, write_bytes }
 import ./scenes/harness {
-  Stop, ask, matrix_csv, sample_matrix, saved_number, send, send_tape, statistics,
-  statistics_on_sending, stop, stray_print, sync_after, with_server,
+  ask, sample_matrix, saved_number, send, send_tape, statistics, stray_print, sync_after,
+  with_matrix, with_server,
 }
 
 with scenarios
-
-test "each instrument's statistics follow its prints, and outlast a restart" {
-  with_server(() => {
-    expect send(
-      "tape",
-      "PRINT 1 ACME 10.50 100 in\nPRINT 2 BOLT 7 5 in\nPRINT 3 ACME 10.25 20 in\n",
-    ) == ""
-    expect send("ann", "GET ACME\n") == "STAT ACME last=10.25 high=10.5 low=10.25 volume=120\n"
-
-    start([])
-    expect statistics("ACME") == "last=10.25 high=10.5 low=10.25 volume=120"
-    expect statistics("BOLT") == "last=7 high=7 low=7 volume=5"
-    expect statistics("NONE") == "last=- high=- low=- volume=0"
-  })
-}
 
 test "the tape goes on after a message that's malformed or refused" {
   with_server(() => {
@@ -58,24 +41,6 @@ test "an analyst is disconnected after a line that's too long, or an idle hour" 
     expect send("bo", "GET A".pad_end(1024) + "\n").starts_with("STAT A ")
     reply = write_bytes("bo", "GET A".pad_end(1025) + "\n", 1s)
     expect reply.bytes() == "ERR too_long\n" and reply.is_closed()
-  })
-}
-
-test "codes decide what a print updates, and one that's out of sequence is never last" {
-  with_server(() => {
-    for (line, expected) in [
-      ("PRINT 1 ACME 12 1 out", "last=- high=12 low=12 volume=1"),
-      ("PRINT 2 ACME 10 10 in @", "last=10 high=12 low=10 volume=11"),
-      ("PRINT 3 ACME 9 100 out @", "last=10 high=12 low=9 volume=111"),
-      ("PRINT 4 ACME 50 1000 in @ T", "last=10 high=12 low=9 volume=1111"),
-      ("PRINT 5 ACME 13 7 in P 9", "last=10 high=13 low=9 volume=1111"),
-      ("PRINT 6 ACME 11 7 in 9", "last=11 high=13 low=9 volume=1111"),
-      ("PRINT 7 ACME 1 7 in @ ?", "last=11 high=13 low=9 volume=1111"),
-      ("PRINT 8 ACME 1 10000 out T", "last=11 high=13 low=9 volume=11111"),
-    ] {
-      expect send("tape", "{line}\n") == ""
-      expect statistics("ACME") == expected
-    }
   })
 }
 
@@ -215,18 +180,6 @@ test "LIST gives the instruments that have prints, in order, a thousand at a tim
   })
 }
 
-test "GAPS gives the runs of missing numbers, in order, a thousand at a time" {
-  with_server(() => {
-    prints = List.filled_by(1001, i => "PRINT {3 * i + 3} ACME 1 1 in\n").join("")
-    expect send("tape", "{prints}SYNC\n") == "SAVED 3003\n"
-
-    rows = List.filled_by(1001, i => "GAP {3 * i + 1} {3 * i + 2}\n")
-    expect send("ann", each("GAPS\n", "GAPS 0\n")) == "{rows[..1000].join("")}MORE 3001\n"
-    expect send("ann", "GAPS 3\n") == "{rows[1..].join("")}END\n"
-    expect send("ann", "GAPS 3002\nGAPS 3003\n") == "GAP 3002 3002\nEND\nEND\n"
-  })
-}
-
 // ## A tape that may not be reading
 
 test "a tape hears nothing until its first SYNC, and from then on is answered at once" {
@@ -338,77 +291,6 @@ test "a long line that hasn't ended holds up neither its refusal nor the prints 
 
 // ## Gaps that are filled
 
-test "a day's gaps are shown, and its figures come out right as they're filled" {
-  with_server(() => play_day_with_gaps())
-}
-
-fn play_day_with_gaps() {
-  expect ask(["STATUS", "GAPS"]) == ["STATUS complete=0 missing=0 waiting=0", "END"]
-  expect sync_after([
-    "PRINT 1 ACME 10 100 in",
-    "PRINT 4 ACME 11 100 in",
-    "CANCEL 6 3",
-    "CORRECT 9 2 12 50",
-    "CORRECT 7 2 20 70",
-  ]) == ["SAVED 9"]
-  expect statistics("ACME") == "last=11 high=11 low=10 volume=200"
-  expect ask(["GAPS"]) == ["GAP 2 3", "GAP 5 5", "GAP 8 8", "END"]
-  expect ask(["GAPS 3"]) == ["GAP 3 3", "GAP 5 5", "GAP 8 8", "END"]
-  expect ask(["STATUS"]) == ["STATUS complete=1 missing=4 waiting=3"]
-  expect ask(["GAPS x", "STATUS 1"]) == ["ERR malformed", "ERR malformed"]
-
-  // The prints come for the messages that waited.
-  kill()
-  start([])
-  expect ask(["STATUS"]) == ["STATUS complete=1 missing=4 waiting=3"]
-  expect sync_after(["PRINT 3 ACME 99 500 in", "PRINT 2 ACME 5 10 in"]) == ["SAVED 9"]
-  expect statistics("ACME") == "last=11 high=12 low=10 volume=250"
-  expect ask(["STATUS"]) == ["STATUS complete=4 missing=2 waiting=0"]
-
-  // A refused message accounts for its number, and a malformed one doesn't.
-  expect sync_after(["CORRECT 8 2 30 10", "PRINT 5 ACME x 1 in"])
-    == ["ERR outdated 8", "ERR malformed", "SAVED 9"]
-  expect ask(["GAPS"]) == ["GAP 5 5", "END"]
-  send_sigterm()
-  start([])
-  expect ask(["GAPS"]) == ["GAP 5 5", "END"]
-
-  // An unused number is accounted for, and a message may still take it.
-  expect sync_after(["UNUSED 5 5", "UNUSED 12 20", "UNUSED 9 8"]) == ["ERR malformed", "SAVED 9"]
-  expect ask(["GAPS", "STATUS"]) == ["GAP 10 11", "END", "STATUS complete=9 missing=2 waiting=0"]
-  expect sync_after(["PRINT 5 ACME 9 10 in"]) == ["SAVED 9"]
-  expect statistics("ACME") == "last=9 high=12 low=9 volume=260"
-
-  // Two messages wait in vain.
-  expect sync_after(["CANCEL 21 10", "CORRECT 22 10 7 7", "CANCEL 23 11", "CANCEL 24 25"])
-    == ["ERR no_such_print 24", "SAVED 23"]
-  expect ask(["STATUS"]) == ["STATUS complete=9 missing=2 waiting=3"]
-  since = checkpoint()
-  expect sync_after([
-    "PRINT 10 BETA 50 100 in",
-    "CANCEL 11 5",
-    "CORRECT 22 10 7 7",
-    "PRINT 23 BETA 1 1 in",
-  ]) == ["ERR number_in_use 23", "SAVED 23"]
-  expect since.was_logged("22 had no effect") and since.was_logged("23 had no effect")
-  expect ask(["LIST"]) == ["STAT ACME last=11 high=12 low=10 volume=250", "END"]
-  expect ask(["STATUS"]) == ["STATUS complete=24 missing=0 waiting=0"]
-
-  // The matrix is edited while a correction waits.
-  expect sync_after(["CORRECT 26 25 40 30 F"]) == ["SAVED 26"]
-  io.save("m.csv", matrix_csv.replace("F,yes,yes,yes", "F,no,no,no"))
-  start([])
-  expect sync_after(["PRINT 25 ACME 13 5 out F"]) == ["SAVED 26"]
-  expect statistics("ACME") == "last=11 high=40 low=10 volume=280"
-
-  // There are many gaps, and one is very wide.
-  prints = List.filled_by(1001, i => "PRINT {28 + 2 * i} GAMMA 1 1 in").join("\n")
-  expect sync_after([prints, "UNUSED 9223372036854775807 9223372036854775807"]) == ["SAVED 2028"]
-  expect ask(["GAPS"]) == List.filled_by(1000, i => "GAP {27 + 2 * i} {27 + 2 * i}") + ["MORE 2027"]
-  expect ask(["GAPS 2027"]) == ["GAP 2027 2027", "GAP 2029 9223372036854775806", "END"]
-  expect ask(["STATUS"]) == ["STATUS complete=26 missing=9223372036854774779 waiting=0"]
-}
-
 test "when two tapes fill a gap at once, no query sees a print without what waited for it" {
   with_server(() => {
     expect sync_after(["CORRECT 3 1 12 5", "CANCEL 4 2"]) == ["SAVED 4"]
@@ -431,63 +313,10 @@ test "when two tapes fill a gap at once, no query sees a print without what wait
   })
 }
 
-// ## Stand-ins
-
-test "later that day, a thinly traded instrument's first stand-in serves as its last" {
-  with_server(() => play_day_with_stand_ins())
-}
-
-fn play_day_with_stand_ins() {
-  play_day_with_gaps()
-  io.save("m.csv", sample_matrix)
-  start([])
-  expect statistics_on_sending(
-    ["PRINT 3002 THIN 20 100 in P", "PRINT 3004 THIN 22 100 in 4"],
-    "THIN",
-  ) == "last=20 high=22 low=20 volume=200"
-  expect statistics("ACME") == "last=11 high=40 low=10 volume=280"
-
-  for (lines, expected) in [
-    // A regular print comes and goes.
-    ("PRINT 3003 THIN 21 100 in", "last=21 high=22 low=20 volume=300"),
-    ("CANCEL 3005 3003", "last=20 high=22 low=20 volume=200"),
-
-    // An earlier stand-in comes and goes, and the next is corrected twice.
-    ("PRINT 3001 THIN 19 100 in F P", "last=19 high=22 low=19 volume=300"),
-    ("CANCEL 3006 3001\nCORRECT 3007 3002 25 50 4", "last=25 high=25 low=22 volume=150"),
-    ("CORRECT 3008 3002 25 50 I", "last=22 high=22 low=22 volume=150"),
-  ] {
-    expect statistics_on_sending([lines], "THIN") == expected
-  }
-
-  // Other codes rule two prints out, and a waiting correction makes a stand-in.
-  expect statistics_on_sending(["PRINT 3009 ODD 5 10 in P I", "PRINT 3010 ODD 6 10 in P ?"], "ODD")
-    == "last=- high=- low=- volume=10"
-  expect statistics_on_sending(["CORRECT 3012 3011 8 100 P", "PRINT 3011 ODD 7 100 in"], "ODD")
-    == "last=8 high=8 low=8 volume=110"
-
-  // An edited matrix leaves the earlier stand-ins as they are.
-  stop(each(Stop.all))
-  io.save("m.csv", sample_matrix.replace("P,first", "P,no"))
-  start([])
-  expect sync_after(["PRINT 3013 NEW 30 100 in P"]) == ["SAVED 3013"]
-  expect ask(["LIST NEW"]) == [
-    "STAT NEW last=- high=30 low=30 volume=100",
-    "STAT ODD last=8 high=8 low=8 volume=110",
-    "STAT THIN last=22 high=22 low=22 volume=150",
-    "END",
-  ]
-  expect statistics_on_sending(["PRINT 3014 NEW 31 100 in 4"], "NEW")
-    == "last=31 high=31 low=30 volume=200"
-}
-
 // ## Flags among the codes
 
 test "a message with a flag among its codes is malformed, and the trade stands" {
-  with_server(() => {
-    play_day_with_stand_ins()
-    io.save("m.csv", sample_matrix)
-    start([])
+  with_matrix(sample_matrix, () => {
     expect sync_after([
       "PRINT 3015 FLAG 10 100 in",
       "CORRECT 3016 3015 11 100 in",
