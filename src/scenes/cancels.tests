@@ -1,7 +1,9 @@
 // Cancels and corrections, and those that wait for their prints.
 import tasks
 import server/scenarios { checkpoint, connect_to, start }
-import ./harness { ask, send, send_tape, statistics, sync_after, with_server }
+import ./harness {
+  ask, sample_matrix, send, send_tape, statistics, sync_after, with_matrix, with_server,
+}
 
 with scenarios
 
@@ -62,5 +64,26 @@ test "when two tapes fill a gap at once, no query sees a print without what wait
       | "STATUS complete=4 missing=0 waiting=0"
     expect ask(["GET ACME", "STATUS"])
       == ["STAT ACME last=12 high=12 low=12 volume=5", "STATUS complete=4 missing=0 waiting=0"]
+  })
+}
+
+test "a correction with no codes makes its print regular, and a cancel can't name the correction" {
+  with_matrix(sample_matrix, () => {
+    expect sync_after(["PRINT 3023 LOT 10 100 in", "PRINT 3024 LOT 50 5 in I"]) == ["SAVED 3024"]
+    expect statistics("LOT") == "last=10 high=10 low=10 volume=105"
+    expect sync_after(["CORRECT 3025 3024 51 5", "CANCEL 3026 3025"])
+      == ["ERR no_such_print 3026", "SAVED 3025"]
+    expect statistics("LOT") == "last=51 high=51 low=10 volume=105"
+  })
+}
+
+test "a correction with a wrong, high number outdates later ones, but its print can be cancelled" {
+  with_server(() => {
+    expect sync_after(["PRINT 1 A 10 100 in", "CORRECT 800000000 1 12 100", "CORRECT 2 1 13 100"])
+      == ["ERR outdated 2", "SAVED 800000000"]
+    expect statistics("A") == "last=12 high=12 low=12 volume=100"
+    expect sync_after(["CANCEL 3 1", "PRINT 4 A 13 100 in"]) == ["SAVED 800000000"]
+    expect statistics("A") == "last=13 high=13 low=13 volume=100"
+    expect ask(["STATUS"]) == ["STATUS complete=4 missing=799999995 waiting=0"]
   })
 }

@@ -2,8 +2,8 @@
 import io
 import server/scenarios { connect_to, kill, run_command, start }
 import ./harness {
-  Stop, command_line, matrix_csv, send, send_tape, statistics, statistics_on_sending, stop,
-  sync_after, with_server, without_server,
+  Stop, ask, command_line, matrix_csv, send, send_tape, statistics, statistics_on_sending, stop,
+  sync_after, with_matrix, with_server, without_server,
 }
 
 with scenarios
@@ -19,6 +19,15 @@ test "a matrix may have commas and quotes in a quoted cell, and CR LF endings" {
     start([])
     expect statistics_on_sending(["PRINT 3022 FILE 12 100 in F"], "FILE")
       == "last=12 high=12 low=10 volume=200"
+  })
+}
+
+test "a matrix may have no rows, and then only a print with no codes counts" {
+  with_matrix("{header_with_meaning}\n", () => {
+    expect sync_after(["PRINT 1 A 10 100 in", "UNUSED 2 20000", "PRINT 9 A 11 100 in @"])
+      == ["SAVED 9"]
+    expect statistics("A") == "last=10 high=10 low=10 volume=100"
+    expect ask(["STATUS"]) == ["STATUS complete=20000 missing=0 waiting=0"]
   })
 }
 

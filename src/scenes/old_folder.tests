@@ -2,7 +2,7 @@
 import codec
 import io
 import server/scenarios { start }
-import ./harness { send_analyst, send_tape, without_server }
+import ./harness { ask, send_analyst, send_tape, sync_after, without_server }
 
 with scenarios
 
@@ -34,6 +34,16 @@ const with_flag_as_code = """
   NTY1IDAgUoIAAHxTAsFQHYKCIBYshAAAb0dTS/i7AgEBwA97glAtm8LBv5yDbz8qovtKz4NIF25O/PpgGwDKmjsYZENPTEQA
   AYIAAHxTAsFQHYKCIBYshAAAb0dTS/i7AgAAwMwNglAtm8LCEo8Bg0gXbk78+mFCaW4bAKuQQRhkAgoKMjE4NDIxMzQ5NiAx
   IAo=
+  """
+
+// And so was the last build that had all of the state in src/engine.stet, after these, of which it
+// refused the second:
+//   PRINT 1 THIN 20 100 in P, CANCEL 2 2, CORRECT 5 4 22 50, UNUSED 6 7
+const with_every_kind_of_row = """
+  CgoKCgoKCgoKCgoKCgoKCgoKCgoKCgoKCgoKCgoKCgoKCgoKCgoKCgoKCgoKCgo2NTI0NjIyMDggIzIgMjUwCgoyODA1NDIy
+  MzgzIDAgUoIAAHxTAsFQHYKCIBYshAAAb0dTS/i7AgEBwMCQglAtm8LBv5yDbz8qovtKz4NIF25O/PphQVAbAJQ1dxhkRFRI
+  SU4AAYIAAHxTAsFQHYKCIBYshAAAb0dTS/i7AgEBwA97glAtm8LCEo8Eg0gXbk78+mAbAFYhgxgyBYIAAHxTAsHAq4LAkPi7
+  AgKCAAB8UwLBwKuCwJD4uwYHCgoyMTg0MjEzNDk2IDEgCg==
   """
 
 // The server isn't started yet.
@@ -86,5 +96,16 @@ test "a message that was saved with a flag among its codes keeps its effect, unt
     expect send_tape("CORRECT 2 1 11 100 in\nCORRECT 3 1 11 100\nSYNC\n")
       == "ERR malformed\nSAVED 3\n"
     expect send_analyst("GET OLD\n") == "STAT OLD last=11 high=11 low=11 volume=100\n"
+  })
+}
+
+test "a folder opens with its stand-ins, its gaps and its waiting messages" {
+  with_folder(with_every_kind_of_row, "P,first,yes,yes\nI,no,no,yes\n", () => {
+    start([])
+    expect ask(["GET THIN", "STATUS"])
+      == ["STAT THIN last=20 high=20 low=20 volume=100", "STATUS complete=2 missing=2 waiting=1"]
+    expect sync_after(["PRINT 4 THIN 99 1 in I"]) == ["SAVED 5"]
+    expect ask(["GET THIN", "STATUS"])
+      == ["STAT THIN last=22 high=22 low=20 volume=150", "STATUS complete=2 missing=1 waiting=0"]
   })
 }

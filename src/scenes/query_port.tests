@@ -1,6 +1,6 @@
 // An analyst's connection, and LIST. missing_numbers.tests has GAPS and STATUS.
 import server/scenarios { write_bytes }
-import ./harness { send, with_server }
+import ./harness { ask, sample_matrix, send, sync_after, with_matrix, with_server }
 
 with scenarios
 
@@ -26,5 +26,12 @@ test "an analyst is disconnected after a line that's too long, or an idle hour" 
     expect send("bo", "GET A".pad_end(1024) + "\n").starts_with("STAT A ")
     reply = write_bytes("bo", "GET A".pad_end(1025) + "\n", 1s)
     expect reply.bytes() == "ERR too_long\n" and reply.is_closed()
+  })
+}
+
+test "a first line that asks for a symbol such as /ES isn't taken for HTTP" {
+  with_matrix(sample_matrix, () => {
+    expect sync_after(["PRINT 3028 /ES -0.25 10 in", "PRINT 3029 /ES -0 10 out"]) == ["SAVED 3029"]
+    expect ask(["GET /ES"]) == ["STAT /ES last=-0.25 high=0 low=-0.25 volume=20"]
   })
 }

@@ -2,7 +2,9 @@
 import tasks
 import test_peers { Client, Step }
 import server/scenarios { checkpoint, close, connect_to, wait, write_bytes }
-import ./harness { saved_number, send, statistics, with_server }
+import ./harness {
+  sample_matrix, saved_number, send, statistics, sync_after, with_matrix, with_server,
+}
 import ./peers { dial, lines_heard }
 
 with scenarios
@@ -94,5 +96,15 @@ test "when two tapes send the same messages at once, each counts once" {
     expect statistics("ACME") == "last=11 high=11 low=11 volume=10"
     expect seen is "last=- high=- low=- volume=0" | "last=10 high=10 low=10 volume=1"
       | "last=11 high=11 low=11 volume=10"
+  })
+}
+
+test "a message is a repeat however its numbers are spelled, but not with its codes reordered" {
+  with_matrix(sample_matrix, () => {
+    expect sync_after(["PRINT 3027 TWO 10.5 100 in @ F", "PRINT 03027 TWO 010.50 0100 in @ F"])
+      == ["SAVED 3027"]
+    expect sync_after(["PRINT 3027 TWO 10.5 100 in F @"])
+      == ["ERR number_in_use 3027", "SAVED 3027"]
+    expect statistics("TWO") == "last=10.5 high=10.5 low=10.5 volume=100"
   })
 }
