@@ -1,45 +1,13 @@
 #!/usr/bin/env python3
-"""Gives the built server a million gaps, and 100,000 messages that wait. PROGRAM is the server, and
-PORT is the first of two free ports."""
-import os
-import socket
-import subprocess
+"""Gives the built server a million gaps, and 200,000 messages that wait."""
 import time
-from contextlib import contextmanager
-from pathlib import Path
 
-TAPE_PORT = int(os.environ["PORT"])
-QUERY_PORT = TAPE_PORT + 1
-MATRIX_FILE = Path(__file__).resolve().parent.parent / "matrix.csv"
-LOG = Path("server.log")
-
-
-@contextmanager
-def server(folder):
-    process = subprocess.Popen(
-        [os.environ["PROGRAM"], f"--tape=127.0.0.1:{TAPE_PORT}", f"--query=127.0.0.1:{QUERY_PORT}",
-         f"--matrix={MATRIX_FILE}", f"--data={folder}"],
-        stdout=subprocess.PIPE, stderr=LOG.open("w"))
-    try:
-        assert process.stdout.readline() and process.stdout.readline(), "the server didn't start"
-        yield process
-    finally:
-        process.kill()
-        process.wait()
-
-
-def exchange(port, lines):
-    with socket.create_connection(("127.0.0.1", port), timeout=120) as connection:
-        connection.sendall("".join(f"{line}\n" for line in lines).encode())
-        connection.shutdown(socket.SHUT_WR)
-        return connection.makefile().read().splitlines()
+from harness import QUERY_PORT, TAPE_PORT, exchange, log, server, stop, timed
 
 
 def sync_after(lines):
-    began = time.monotonic()
-    replies = exchange(TAPE_PORT, [*lines, "SYNC"])
-    print(f"{len(lines)} lines in {time.monotonic() - began:.2f} s")
-    return replies
+    with timed(f"sending {len(lines)} lines"):
+        return exchange(TAPE_PORT, "\n".join([*lines, "SYNC\n"])).splitlines()
 
 
 def expect_at_once(query, reply):
@@ -47,7 +15,7 @@ def expect_at_once(query, reply):
     times = []
     for _ in range(5):
         began = time.monotonic()
-        assert exchange(QUERY_PORT, [query] * 20) == reply * 20, query
+        assert exchange(QUERY_PORT, f"{query}\n" * 20).splitlines() == reply * 20, query
         times.append((time.monotonic() - began) / 20)
     print(f"{query} in {min(times) * 1000:.2f} ms")
     assert min(times) < 0.005, times
@@ -66,8 +34,7 @@ def a_million_gaps():
                  for seq in range(top, 0, -2)]
         assert sync_after(lines) == [f"SAVED {top}"]
         expect_gaps()
-        process.terminate()
-        assert process.wait(60) == 0
+        assert stop(process) == 0
     with server("gaps"):
         expect_gaps()
         assert sync_after([f"UNUSED 1 {top - 2}"]) == [f"SAVED {top}"]
@@ -94,7 +61,7 @@ def many_messages_wait():
         target = 4 * count
         cancels = [f"CANCEL {target + 1 + i} {target}" for i in range(count)]
         assert sync_after(cancels + [f"PRINT {target} B 10 1 in"]) == [f"SAVED {target + count}"]
-        assert LOG.read_text().count("had no effect") == count - 1
+        assert log().count("had no effect") == count - 1
 
 
 a_million_gaps()
