@@ -1,22 +1,16 @@
 #!/usr/bin/env python3
 """Feeds the built server a long tape, kills it partway, and compares every instrument's statistics
-with those worked out here. PROGRAM is the server, PORT is the first of two free ports, and an
-argument sets the number of messages."""
+with those worked out here. An argument sets the number of messages."""
 import csv
-import os
 import random
-import socket
-import subprocess
 import sys
 import threading
 import time
 from decimal import Decimal
-from pathlib import Path
+
+from harness import MATRIX_FILE, QUERY_PORT, TAPE_PORT, Client, ask, saved_number, server, stop
 
 COUNT = int(sys.argv[1]) if len(sys.argv) > 1 else 300_000
-TAPE_PORT = int(os.environ["PORT"])
-QUERY_PORT = TAPE_PORT + 1
-MATRIX_FILE = Path(__file__).resolve().parent.parent / "matrix.csv"
 MATRIX = {row["code"]: row for row in csv.DictReader(MATRIX_FILE.open())}
 
 
@@ -76,16 +70,6 @@ def expected_listing(standing):
     return listing
 
 
-class Client:
-    def __init__(self, port):
-        self.socket = socket.create_connection(("127.0.0.1", port), timeout=120)
-        self.replies = self.socket.makefile()
-
-    def ask(self, text):
-        self.socket.sendall(text.encode())
-        return self.replies.readline()
-
-
 def listing():
     analyst, rows, start = Client(QUERY_PORT), [], ""
     while True:
@@ -96,16 +80,6 @@ def listing():
         if line == "END\n":
             return rows
         start = line.split()[1]
-
-
-def start_server(folder="data"):
-    global server
-    began = time.monotonic()
-    server = subprocess.Popen(
-        [os.environ["PROGRAM"], f"--tape=127.0.0.1:{TAPE_PORT}", f"--query=127.0.0.1:{QUERY_PORT}",
-         f"--matrix={MATRIX_FILE}", f"--data={folder}"], stdout=subprocess.PIPE)
-    assert server.stdout.readline() and server.stdout.readline(), "the server didn't start"
-    print(f"started in {time.monotonic() - began:.1f} s")
 
 
 def send_while_analysts_ask(lines):
@@ -119,7 +93,7 @@ def send_while_analysts_ask(lines):
     while sender.is_alive():
         asked = time.monotonic()
         for analyst in analysts:
-            analyst.socket.sendall(b"GET HOT\n")
+            analyst.send("GET HOT\n")
         assert all(analyst.replies.readline().startswith("STAT HOT ") for analyst in analysts)
         slowest = max(slowest, time.monotonic() - asked)
     assert replies == [f"SAVED {COUNT - 1}\n"], replies
@@ -132,13 +106,35 @@ def try_widest_lines():
     symbols = [f"~{i:063}" for i in range(5000)]
     prints = [f"PRINT {largest - i} {symbol} {price} {largest} in @ F O 6".ljust(1024) + "\n"
               for i, symbol in enumerate(symbols * 2)]
-    assert Client(TAPE_PORT).ask("".join(prints) + "SYNC\n") == f"SAVED {largest}\n"
+    assert ask(TAPE_PORT, "".join(prints) + "SYNC\n") == f"SAVED {largest}\n"
     assert listing()[-len(symbols):] == [
         f"STAT {symbol} last={price} high={price} low={price} volume={2 * largest}\n"
         for symbol in symbols]
 
 
-def try_late_messages():
+def try_restarts(lines, expected):
+    """Sends the day through a kill, and then all of it again after a stop."""
+    confirmed = COUNT // 4
+    with server("data"):
+        tape = Client(TAPE_PORT)
+        assert tape.ask("".join(lines[:confirmed + 1]) + "SYNC\n") == f"SAVED {confirmed}\n"
+        tape.send("".join(lines[confirmed + 1:COUNT // 2]))  # It's killed as it takes these in.
+
+    with server("data") as process:
+        saved = saved_number()
+        assert saved >= confirmed
+        send_while_analysts_ask(lines[saved + 1:])
+        assert listing() == expected
+        assert stop(process) == 0
+
+    with server("data"):
+        assert listing() == expected
+        send_while_analysts_ask(lines)  # The whole day again, which has to change nothing.
+        assert listing() == expected
+        try_widest_lines()
+
+
+def try_late_messages(lines, expected):
     """Holds back one message in forty, and sends those at the end, in any order."""
     late = random.Random(2).sample(range(1, COUNT - 1), COUNT // 40)
     tape, analyst, held = Client(TAPE_PORT), Client(QUERY_PORT), set(late)
@@ -169,39 +165,14 @@ def try_many_stand_ins():
     assert analyst.ask("GET THIN\n") == f"STAT THIN last={COUNT} high={COUNT} low={COUNT} volume=1\n"
 
 
-lines, standing = make_tape()
-expected = expected_listing(standing)
-try:
-    start_server()
-    tape, confirmed = Client(TAPE_PORT), COUNT // 4
-    assert tape.ask("".join(lines[:confirmed + 1]) + "SYNC\n") == f"SAVED {confirmed}\n"
-    tape.socket.sendall("".join(lines[confirmed + 1:COUNT // 2]).encode())
-    server.kill()
-    server.wait()
+def main():
+    lines, standing = make_tape()
+    expected = expected_listing(standing)
+    try_restarts(lines, expected)
+    with server("late"):
+        try_late_messages(lines, expected)
+    with server("thin"):
+        try_many_stand_ins()
 
-    start_server()
-    saved = int(Client(TAPE_PORT).ask("SYNC\n").split()[1])
-    assert saved >= confirmed
-    send_while_analysts_ask(lines[saved + 1:])
-    assert listing() == expected
-    server.terminate()
-    assert server.wait(60) == 0
 
-    start_server()
-    assert listing() == expected
-    send_while_analysts_ask(lines)  # The whole day again, which has to change nothing.
-    assert listing() == expected
-    try_widest_lines()
-    server.kill()
-    server.wait()
-
-    start_server("late")
-    try_late_messages()
-    server.kill()
-    server.wait()
-
-    start_server("thin")
-    try_many_stand_ins()
-finally:
-    server.kill()
-    server.wait()
+main()
