@@ -4,15 +4,14 @@ import bytes { Bytes }
 import error
 import server/config
 import server/state_machine
-import ./gaps { GapPage, Gaps, counts_the_missing }
+import ./gaps { GapPage, Gaps }
 import ./history { refusal_after, with_entries, with_entry }
-import ./instrument { Statistics, are_official }
+import ./instrument { Statistics }
 import ./market { Page }
 import ./message { Seq, Span, Symbol }
+import ./query { Finding, Query, Status, look_up }
 import ./saving { Saving }
 import ./tape { Dropped, Entry, Refusal, Tape }
-
-const max_page_rows = 1000  // The tape waits while a page is made.
 
 pub type State {
   pub readonly tape: Tape,
@@ -112,17 +111,6 @@ pub data Refused { position: Size, seq: Seq, reason: Refusal }  // Its position 
 pub data Outcome { refused: List<Refused> = [], dropped: List<Dropped> = [] }
 pub data NoRefusal {}  // A batch as a whole is never refused.
 
-pub data Status { complete: Seq, missing: Int, waiting: Size }
-
-pub type Query = statistics(Symbol) | page(start: Symbol?) | highest_seq | status | gaps(start: Seq)
-
-pub type Finding =
-  | statistics(Statistics)
-  | page(Page)
-  | highest_seq(Seq?)
-  | status(Status)
-  | gaps(GapPage)
-
 pub shared port Engine = state_machine.Machine<State, Batch, Query, Outcome, NoRefusal, Finding>
 
 // Restores what's in the folder, and then keeps it up to date for as long as `serve` runs. It only
@@ -192,37 +180,6 @@ spec fn refusals(history: [Entry], entries: [Entry]) -> [Refused] {
   reason =
     refusal_after(with_entries(history, earlier), last) else return refusals(history, earlier)
   refusals(history, earlier) + [Refused { position: earlier.size, seq: last.message.seq, reason }]
-}
-
-fn look_up(state: State, query: Query) -> Finding {
-  spec market = state.tape.market
-  claim match query {
-    :statistics(symbol) => {
-      result is :statistics(found) and are_official(found, market.standing(symbol))
-    }
-    :page(start) => result is :page(found) and market.is_page(found, start, 1000)
-    :highest_seq => result == :highest_seq(state.tape.highest_seq)
-    :status => {
-      result is :status(found)
-        and (every number in 1..=found.complete { state.gaps.is_accounted_for(number) })
-        and not state.gaps.is_accounted_for(found.complete + 1)
-        and found.missing == state.gaps.missing_up_to(Int.max_value())
-        and found.waiting == state.tape.waiting.size()
-    }
-    :gaps(start) => result is :gaps(found) and state.gaps.is_page(found, start, 1000)
-  }
-
-  match query {
-    :statistics(symbol) => :statistics(state.tape.market.statistics(symbol))
-    :page(start) => :page(state.tape.market.page(start, max_page_rows))
-    :highest_seq => :highest_seq(state.tape.highest_seq)
-    :status => {
-      proof counts_the_missing(state.gaps)
-      waiting = state.tape.waiting.size()
-      :status(Status { complete: state.gaps.complete(), missing: state.gaps.missing, waiting })
-    }
-    :gaps(start) => :gaps(state.gaps.page(start, max_page_rows))
-  }
 }
 
 // Applies the batch's entries in order, and accounts for its numbers.

@@ -1,9 +1,9 @@
 // The lines that the two ports read and write. README.md describes them.
-import ./engine { Status }
 import ./gaps { GapPage }
 import ./instrument { Statistics }
 import ./market { Page }
 import ./message { Code, Codes, Message, NewCode, Price, Print, Quantity, Seq, Span, Symbol, Trade }
+import ./query { Status }
 import ./tape { Refusal }
 
 pub const max_line_size = 1024
