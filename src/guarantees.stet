@@ -1,6 +1,5 @@
 // What must never go wrong for an analyst, stated on the statistics that they're shown. The server
 // doesn't call these functions. Each is proved to return true for every tape and every instrument.
-import ./engine { Batch, State }
 import ./history {
   amended_by, is_accepted_after, is_cancelled, latest_amendment, numbered, sale_after, with_entry,
 }
@@ -9,6 +8,7 @@ import ./instrument {
 }
 import ./matrix { Matrix }
 import ./message { Message, Seq, Symbol }
+import ./state { Batch, State, execute, refused_on_restore }
 import ./tape { Entry, Tape }
 
 // A new print and its later cancel leave every statistic as it was. Both are accepted, unless
@@ -162,12 +162,12 @@ pub fn snapshot_restores_tape(
   batches: [Batch],
   symbol: Symbol,
 ) -> ProofOnly<Bool> {
-  claim engine.refused_on_restore never called
+  claim refused_on_restore never called
   claim result
 
   original = copy state.tape
   spec saved = original.journal.values()
-  spec spans = state.spans
+  spec spans = state.unused_or_refused
   spec gaps = state.gaps
   var restored = State.new()
   state.begin_rows()
@@ -175,7 +175,7 @@ pub fn snapshot_restores_tape(
     invariant state.snapshot_entries == saved.size
     invariant saved.is_prefix_of(state.tape.journal.values())
     invariant restored.tape.journal.values() == saved[..min(state.snapshot_position, saved.size)]
-    invariant state.snapshot_spans == spans.size and spans.is_prefix_of(state.spans)
+    invariant state.snapshot_spans == spans.size and spans.is_prefix_of(state.unused_or_refused)
     invariant every number: Seq {
       if restored.gaps.is_accounted_for(number) { gaps.is_accounted_for(number) }
     }
@@ -186,9 +186,7 @@ pub fn snapshot_restores_tape(
       }
     }
 
-    if batches.get(state.snapshot_position - 1) is some(batch) {
-      _ = engine.execute(edit state, batch)
-    }
+    if batches.get(state.snapshot_position - 1) is some(batch) { _ = execute(edit state, batch) }
 
     restored.restore(row)
   }

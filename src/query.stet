@@ -1,9 +1,9 @@
 // What can be asked of the State, and how it's answered.
-import ./engine { State }
 import ./gaps { GapPage, counts_the_missing }
 import ./instrument { Statistics, are_official }
 import ./market { Page }
 import ./message { Seq, Symbol }
+import ./state { State }
 
 const max_page_rows = 1000  // The tape waits while a page is made.
 

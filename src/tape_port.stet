@@ -3,11 +3,12 @@
 import error
 import server/listener
 import ./burst { Burst, Reader }
-import ./engine { Batch }
+import ./engine
 import ./matrix { Matrix }
 import ./message { Code, Seq, Span }
 import ./protocol
 import ./replies { Replies }
+import ./state { Batch }
 import ./tape { Entry }
 
 pub const options: listener.Options = listener.Options {

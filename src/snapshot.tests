@@ -1,7 +1,9 @@
 import sim
 import tasks
+import ./instrument { Statistics }
 import ./matrix
 import ./protocol
+import ./query { Status, look_up }
 
 fn batch(lines: [Str]) -> Batch {
   entries = lines.map(line => {
@@ -29,7 +31,7 @@ test "a snapshot holds the tape as it was at its start, though messages come whi
 test "a snapshot holds the gaps and the waiting messages as they were at its start" {
   var state = State.new(), restored = State.new()
   _ = execute(edit state, batch(["CANCEL 3 2", "CANCEL 5 5", "CANCEL 5 5", "CANCEL 7 7"]))
-  expect state.spans.size == 2  // A refusal that's repeated adds nothing to save.
+  expect state.unused_or_refused.size == 2  // A refusal that's repeated adds nothing to save.
   state.begin_rows()
   while state.next_row() is some(row) {
     restored.restore(row)
