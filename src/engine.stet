@@ -3,11 +3,8 @@
 import error
 import server/config
 import server/state_machine
-import ./gaps { GapPage }
-import ./instrument { Statistics }
-import ./market { Page }
-import ./message { Seq, Symbol }
-import ./query { Finding, Query, Status, look_up }
+import ./message { Seq }
+import ./query { Finding, Query, look_up }
 import ./saving { Saving }
 import ./state { Batch, Outcome, State, execute }
 
@@ -54,51 +51,14 @@ pub fn record(take batch: Batch) -> Outcome {
   outcome
 }
 
-pub fn statistics(symbol: Symbol) -> Statistics {
-  claim if succeeds {
-    last ask(:statistics(symbol)) returned found and found == :statistics(result)
-  }
+pub fn ask(query: Query) -> Finding { state_machine.look_up(Engine, query) }
 
-  :statistics(found) = ask(:statistics(symbol)) else wrong_finding()
-  found
-}
-
-pub fn page(start: Symbol?) -> Page {
-  claim if succeeds {
-    last ask(:page(start)) returned found and found == :page(result)
-  }
-
-  :page(found) = ask(:page(start)) else wrong_finding()
-  found
-}
-
+// SYNC's number.
 pub fn highest_seq() -> Seq? {
   claim if succeeds {
     last ask(Query.highest_seq) returned found and found == :highest_seq(result)
   }
 
-  :highest_seq(found) = ask(:highest_seq) else wrong_finding()
+  :highest_seq(found) = ask(:highest_seq) else panic("a finding has the same case as its query")
   found
 }
-
-pub fn status() -> Status {
-  claim if succeeds {
-    last ask(Query.status) returned found and found == :status(result)
-  }
-
-  :status(found) = ask(:status) else wrong_finding()
-  found
-}
-
-pub fn gap_page(start: Seq) -> GapPage {
-  claim if succeeds {
-    last ask(:gaps(start)) returned found and found == :gaps(result)
-  }
-
-  :gaps(found) = ask(:gaps(start)) else wrong_finding()
-  found
-}
-
-fn ask(query: Query) -> Finding { state_machine.look_up(Engine, query) }
-
-fn wrong_finding() -> never { panic("a query's finding has the same case as the query") }

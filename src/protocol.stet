@@ -3,7 +3,7 @@ import ./gaps { GapPage }
 import ./instrument { Statistics }
 import ./market { Page }
 import ./message { Code, Codes, Message, NewCode, Price, Print, Quantity, Seq, Span, Symbol, Trade }
-import ./query { Status }
+import ./query { Finding, Query, Status }
 import ./tape { Refusal }
 
 pub const max_line_size = 1024
@@ -16,15 +16,7 @@ pub fn can_read_line(buffered: [u8]) -> Bool {
 // A line is :malformed if it starts with a command and goes wrong later. It's :foreign if it
 // doesn't start with one, and then its sender may be speaking some other protocol.
 pub type TapeLine = message(Message) | unused(Span) | sync | blank | malformed | foreign
-
-pub type AnalystLine =
-  | get(Symbol)
-  | list(start: Symbol?)
-  | gaps(start: Seq)
-  | status
-  | blank
-  | malformed
-  | foreign
+pub type AnalystLine = query(Query) | blank | malformed | foreign
 
 pub fn parse_tape_line(line: [u8]) -> TapeLine {
   // A flag is never taken for a code, which would take the trade out of every figure.
@@ -108,16 +100,28 @@ fn parse_seq(word: Str) -> Seq? { Seq.of(try word.parse_digits(10)) }
 
 pub fn parse_analyst_line(line: [u8]) -> AnalystLine {
   text = line.utf8_lossy()
-  match text.words().list() {
-    ["GET", symbol] => :get(Symbol.of(symbol) else return :malformed)
-    ["LIST"] => :list(none)
-    ["LIST", start] => :list(Symbol.of(start) else return :malformed)
+  query: Query = match text.words().list() {
+    ["GET", symbol] => :statistics(Symbol.of(symbol) else return :malformed)
+    ["LIST"] => :page(none)
+    ["LIST", start] => :page(Symbol.of(start) else return :malformed)
     ["GAPS"] => :gaps(1)
     ["GAPS", start] => :gaps(parse_seq(start) else return :malformed)
     ["STATUS"] => :status
-    ["GET" | "LIST" | "GAPS" | "STATUS", ..] => :malformed
-    [] => :blank
-    else => :foreign
+    ["GET" | "LIST" | "GAPS" | "STATUS", ..] => return :malformed
+    [] => return :blank
+    else => return :foreign
+  }
+
+  :query(query)
+}
+
+pub fn finding_lines(finding: Finding, has_saving_failed: Bool) -> Text {
+  match finding {
+    :statistics(symbol, statistics) => statistics_line(symbol, statistics)
+    :page(page) => page_lines(page)
+    :highest_seq(highest) => saved_line(highest)
+    :status(status) => status_line(status, has_saving_failed)
+    :gaps(page) => gap_lines(page)
   }
 }
 
@@ -138,12 +142,12 @@ pub fn page_lines(page: Page) -> Text {
   if page.next is some(symbol) { "{lines}MORE {symbol}\n" } else { "{lines}END\n" }
 }
 
-pub fn gap_lines(page: GapPage) -> Text {
+fn gap_lines(page: GapPage) -> Text {
   lines = page.runs.map(run => "GAP {run.first} {run.last}\n").join("")
   if page.next is some(seq) { "{lines}MORE {seq}\n" } else { "{lines}END\n" }
 }
 
-pub fn status_line(status: Status, has_saving_failed: Bool) -> Text {
+fn status_line(status: Status, has_saving_failed: Bool) -> Text {
   mark = if has_saving_failed { " saving=failed" } else { "" }
   "STATUS complete={status.complete} missing={status.missing} waiting={status.waiting}{mark}\n"
 }

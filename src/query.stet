@@ -10,7 +10,7 @@ const max_page_rows = 1000  // The tape waits while a page is made.
 pub type Query = statistics(Symbol) | page(start: Symbol?) | highest_seq | status | gaps(start: Seq)
 
 pub type Finding =
-  | statistics(Statistics)
+  | statistics(Symbol, Statistics)
   | page(Page)
   | highest_seq(Seq?)
   | status(Status)
@@ -24,7 +24,9 @@ pub fn look_up(state: State, query: Query) -> Finding {
   spec market = state.tape.market
   claim match query {
     :statistics(symbol) => {
-      result is :statistics(found) and are_official(found, market.standing(symbol))
+      result is :statistics(named, found)
+        and named == symbol
+        and are_official(found, market.standing(symbol))
     }
     :page(start) => result is :page(found) and market.is_page(found, start, 1000)
     :highest_seq => result == :highest_seq(state.tape.highest_seq)
@@ -39,7 +41,7 @@ pub fn look_up(state: State, query: Query) -> Finding {
   }
 
   match query {
-    :statistics(symbol) => :statistics(state.tape.market.statistics(symbol))
+    :statistics(symbol) => :statistics(symbol, state.tape.market.statistics(symbol))
     :page(start) => :page(state.tape.market.page(start, max_page_rows))
     :highest_seq => :highest_seq(state.tape.highest_seq)
     :status => {

@@ -12,28 +12,21 @@ pub const options: listener.Options = listener.Options {
 }
 
 pub fn handle_connection(edit connection: listener.Connection) {
-  // The engine is asked just what the analyst asked.
-  claim before engine.statistics(symbol) {
-    last protocol.parse_analyst_line returned line and line == :get(symbol)
+  // The engine is asked just what the analyst asked, and the reply is made from what it found.
+  claim before engine.ask(query) {
+    last protocol.parse_analyst_line returned line and line == :query(query)
   }
 
-  claim before engine.page(start) {
-    last protocol.parse_analyst_line returned line and line == :list(start)
-  }
-
-  claim before engine.gap_page(start) {
-    last protocol.parse_analyst_line returned line and line == :gaps(start)
+  claim before protocol.finding_lines(finding, _) {
+    last engine.ask returned found and found == finding
   }
 
   loop {
     connection.mark_idle()
     reply = match protocol.parse_analyst_line(connection.read_line(protocol.max_line_size)) {
-      :get(symbol) => protocol.statistics_line(symbol, engine.statistics(symbol))
-      :list(start) => protocol.page_lines(engine.page(start))
-      :gaps(start) => protocol.gap_lines(engine.gap_page(start))
-      :status => {
-        status = engine.status()  // This may wait for a save, which then decides the mark.
-        protocol.status_line(status, Saving.has_failed())
+      :query(query) => {
+        finding = engine.ask(query)  // This may wait for a save, which then decides STATUS's mark.
+        protocol.finding_lines(finding, Saving.has_failed())
       }
       :blank => continue
       :malformed => "ERR malformed\n"
