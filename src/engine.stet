@@ -15,19 +15,14 @@ pub shared port Engine = state_machine.Machine<State, Batch, Query, Outcome, NoR
 // Restores what's in the folder, and then keeps it up to date for as long as `serve` runs. It only
 // succeeds if it has left the folder ready for another build.
 pub fn run(folder: Path, serve: concurrent fn() fails error.Error) {
-  // When its `serve` returns, the library takes a last snapshot, but only logs that it failed or
-  // ran out of time. So that's taken here, and `stopped` keeps the library from writing the day
-  // again.
-  stopped = config.exit_error(1, "the last snapshot is saved")
   state_machine.run(Engine, folder, State.new, execute: execute, look_up: look_up, serve: () => {
     serve()
     save_last_snapshot()
-    fail stopped
-  }) catch failure {
-    if failure.reason != stopped.reason { fail failure }
-  }
+    skip_library_snapshot()
+  }) catch error.Error { source: :app, code: "snapshot_skipped", .. } {}
 }
 
+// The library would take this snapshot too, but only logs that it failed or ran out of time.
 fn save_last_snapshot() {
   if state_machine.snapshot_now(Engine) { return }
   fail config.exit_error(
@@ -35,6 +30,12 @@ fn save_last_snapshot() {
     "couldn't save a last snapshot, so another build may refuse the data folder. Mend the cause, start this build again, and stop it with SIGTERM",
   )
 }
+
+// Ends the library's `serve` with a failure that `run` catches, so that the library doesn't write
+// the whole day a second time. That it takes no snapshot after a failure is only observed, and not
+// documented. If that changes, stops get slower, and a test in scenes/stopping.tests fails. Setting
+// `last_snapshot_timeout` to 0s won't do, since that also lets any build replay a crash's log.
+fn skip_library_snapshot() -> never { fail error.new(503, code: "snapshot_skipped") }
 
 // Applies the batch's entries in order, and accounts for its numbers.
 pub fn record(take batch: Batch) -> Outcome {

@@ -59,6 +59,19 @@ test "stopping takes as long as the last snapshot needs" {
   })
 }
 
+// engine.stet's `skip_library_snapshot` rests on what this checks. On this slow disk a stop takes
+// 8 s with one snapshot, and 15 s with two.
+test "a stop writes the day only once" {
+  with_server(() => {
+    expect send_tape(morning) == "SAVED 3\n"
+    set_disk_fault(:slow(1s))
+    since = checkpoint()
+    send_sigterm()
+    expect since.exit_codes() == [0]
+    expect checkpoint().at - since.at < 12_000
+  })
+}
+
 // This runs many times, with a fault at each write and sync, while a tape is still sending.
 test "whatever fails, another build can open the folder after SIGTERM and exit code 0" {
   with_server(() => {
