@@ -11,6 +11,7 @@ import server/listener
 import server/state_machine
 import ./engine { Engine }
 import ./matrix { Matrix }
+import ./protocol
 import ./query_port
 import ./saving { Attempts, Saving }
 import ./tape_port
@@ -70,8 +71,8 @@ fn serve_analysts(address: net.Address) {
 
 fn send_goodbye(socket: net.Conn, reason: listener.EndReason) {
   match reason {
-    :full => _ = Net.write(socket, "ERR busy\n")
-    :too_long => _ = Net.write(socket, "ERR too_long\n")
+    :full => _ = Net.write(socket, protocol.error_line(:busy))
+    :too_long => _ = Net.write(socket, protocol.error_line(:too_long))
     :draining | :idle | :stopped(_) | :closed | :aborted => {}
   }
 }

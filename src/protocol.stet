@@ -8,6 +8,8 @@ import ./tape { Refusal }
 
 pub const max_line_size = 1024
 
+// ## Reading lines
+
 // Says whether the next line can be read, or found to be too long, without waiting.
 pub fn can_read_line(buffered: [u8]) -> Bool {
   buffered.size >= max_line_size + "\r\n".size or buffered.has('\n')
@@ -115,6 +117,18 @@ pub fn parse_analyst_line(line: [u8]) -> AnalystLine {
   :query(query)
 }
 
+// ## Writing lines
+
+// What an ERR line can say, other than why a message was refused.
+pub type Problem = malformed | unknown_command | too_long | unfinished | busy | down
+
+pub fn error_line(problem: Problem) -> Text { "ERR {problem.name}\n" }
+
+pub fn refusal_line(seq: Seq, refusal: Refusal) -> Text { "ERR {refusal.name} {seq}\n" }
+
+// Stands for the refusals that were only counted.
+pub fn more_refusals_line(count: Int) -> Text { "ERR more {count}\n" }
+
 pub fn finding_lines(finding: Finding, has_saving_failed: Bool) -> Text {
   match finding {
     :statistics(symbol, statistics) => statistics_line(symbol, statistics)
@@ -124,8 +138,6 @@ pub fn finding_lines(finding: Finding, has_saving_failed: Bool) -> Text {
     :gaps(page) => gap_lines(page)
   }
 }
-
-pub fn refusal_line(seq: Seq, refusal: Refusal) -> Text { "ERR {refusal.name} {seq}\n" }
 
 pub fn saved_line(highest: Seq?) -> Text {
   if highest is some(seq) { "SAVED {seq}\n" } else { "SAVED -\n" }

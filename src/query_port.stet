@@ -29,11 +29,11 @@ pub fn handle_connection(edit connection: listener.Connection) {
         protocol.finding_lines(finding, Saving.has_failed())
       }
       :blank => continue
-      :malformed => "ERR malformed\n"
-      :foreign => return connection.send("ERR unknown_command\n")
+      :malformed => protocol.error_line(:malformed)
+      :foreign => return connection.send(protocol.error_line(:unknown_command))
     } catch error.Error(failure) {
       Log.line("can't answer an analyst: {failure}")
-      return connection.send("ERR down\n")
+      return connection.send(protocol.error_line(:down))
     }
 
     connection.send(reply)

@@ -4,6 +4,7 @@
 // drops the prints that it had yet to transmit. So a tape is sent nothing until it shows by a SYNC
 // that it reads, or until no more of its lines will be read.
 import server/listener
+import ./protocol
 
 const max_held_refusals = 1000
 
@@ -34,7 +35,7 @@ pub fn Replies.add_refusals(
 // Sends what was held back, and then `last`. From now on, nothing is held back.
 pub fn Replies.release(edit self, edit connection: listener.Connection, last: Str) {
   held = replace(edit @held, []).join("")
-  more = if @only_counted > 0 { "ERR more {@only_counted}\n" } else { "" }
+  more = if @only_counted > 0 { protocol.more_refusals_line(@only_counted) } else { "" }
   @only_counted = 0
   @is_holding = false
   @send(edit connection, "{held}{more}{last}")

@@ -50,9 +50,9 @@ pub fn handle_connection(edit connection: listener.Connection, matrix: Matrix) {
     match failure {
       error.Error(cause) => {
         Log.line("can't save the tape: {cause}")
-        session.replies.release(edit connection, "ERR down\n")
+        session.replies.release(edit connection, protocol.error_line(:down))
       }
-      NotATape(_) => session.replies.release(edit connection, "ERR unknown_command\n")
+      NotATape(_) => session.replies.release(edit connection, protocol.error_line(:unknown_command))
       listener.EndReason(reason) => {
         is_mid_line = connection.buffered_size() > 0 or session.reader.is_skipping
         if reason is not :closed or is_mid_line { session.log_cut_off(reason) }
@@ -60,7 +60,7 @@ pub fn handle_connection(edit connection: listener.Connection, matrix: Matrix) {
           is_unfinished = reason is :closed and session.reader.has_unfinished_line(edit connection)
           session.replies.release(
             edit connection,
-            if is_unfinished { "ERR unfinished\n" } else { "" },
+            if is_unfinished { protocol.error_line(:unfinished) } else { "" },
           )
           connection.mark_idle()  // Otherwise the listener takes them for half a reply, and resets.
         }
@@ -128,7 +128,7 @@ fn Session.serve(edit self, edit connection: listener.Connection, matrix: Matrix
         :too_long(_) if not @is_known_tape => fail listener.EndReason.too_long
         :too_long(start) => {
           Log.line("skipped a line from the tape that's too long, and starts: {start.utf8_lossy()}")
-          pending.skip("ERR too_long\n")
+          pending.skip(protocol.error_line(:too_long))
           continue
         }
       }
@@ -141,7 +141,7 @@ fn Session.serve(edit self, edit connection: listener.Connection, matrix: Matrix
         :blank => {}
         :malformed => {
           Log.line("skipped a malformed line from the tape: {text.utf8_lossy()}")
-          pending.skip("ERR malformed\n")
+          pending.skip(protocol.error_line(:malformed))
         }
         :sync => {
           @save(edit connection, replace(edit pending, Pending {}), matrix)
@@ -149,7 +149,7 @@ fn Session.serve(edit self, edit connection: listener.Connection, matrix: Matrix
         }
         :foreign if @is_known_tape => {
           Log.line("skipped a line from the tape that isn't a command: {text.utf8_lossy()}")
-          pending.skip("ERR unknown_command\n")
+          pending.skip(protocol.error_line(:unknown_command))
         }
         :foreign => {
           Log.line(
