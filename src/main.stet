@@ -9,9 +9,9 @@ import tasks
 import server/config
 import server/listener
 import server/state_machine
+import ./closing
 import ./engine { Engine }
 import ./matrix { Matrix }
-import ./protocol
 import ./query_port
 import ./saving { Attempts, Saving }
 import ./tape_port
@@ -52,7 +52,7 @@ fn serve_tape(address: net.Address, eligibility: Matrix) {
     tape_port.options,
     port => Console.line("tape on {address.line_with_port(port)}"),
     connection => tape_port.handle_connection(edit connection, eligibility),
-    send_goodbye,
+    closing.send_goodbye,
   )
   if not has_listened { tasks.quit(1) }
 }
@@ -64,15 +64,7 @@ fn serve_analysts(address: net.Address) {
     query_port.options,
     port => Console.line("queries on {address.line_with_port(port)}"),
     connection => query_port.handle_connection(edit connection),
-    send_goodbye,
+    closing.send_goodbye,
   )
   if not has_listened { tasks.quit(1) }
-}
-
-fn send_goodbye(socket: net.Conn, reason: listener.EndReason) {
-  match reason {
-    :full => _ = Net.write(socket, protocol.error_line(:busy))
-    :too_long => _ = Net.write(socket, protocol.error_line(:too_long))
-    :draining | :idle | :stopped(_) | :closed | :aborted => {}
-  }
 }

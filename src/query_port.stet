@@ -1,6 +1,7 @@
 // Handles a connection from an analyst, who can only read.
 import error
 import server/listener
+import ./closing
 import ./engine
 import ./protocol
 import ./saving { Saving }
@@ -30,10 +31,10 @@ pub fn handle_connection(edit connection: listener.Connection) {
       }
       :blank => continue
       :malformed => protocol.error_line(:malformed)
-      :foreign => return connection.send(protocol.error_line(:unknown_command))
+      :foreign => return connection.send(closing.last_line(:not_a_command))
     } catch error.Error(failure) {
       Log.line("can't answer an analyst: {failure}")
-      return connection.send(protocol.error_line(:down))
+      return connection.send(closing.last_line(:cant_save))
     }
 
     connection.send(reply)

@@ -3,6 +3,7 @@
 import error
 import server/listener
 import ./burst { Burst, Reader }
+import ./closing { Ending }
 import ./engine
 import ./matrix { Matrix }
 import ./message { Code, Seq, Span }
@@ -50,25 +51,35 @@ pub fn handle_connection(edit connection: listener.Connection, matrix: Matrix) {
     match failure {
       error.Error(cause) => {
         Log.line("can't save the tape: {cause}")
-        session.replies.release(edit connection, protocol.error_line(:down))
+        session.send_last(edit connection, :cant_save)
       }
-      NotATape(_) => session.replies.release(edit connection, protocol.error_line(:unknown_command))
+      NotATape(_) => session.send_last(edit connection, :not_a_command)
       listener.EndReason(reason) => {
-        is_mid_line = connection.buffered_size() > 0 or session.reader.is_skipping
-        if reason is not :closed or is_mid_line { session.log_cut_off(reason) }
-        if reason is not :aborted {
-          is_unfinished = reason is :closed and session.reader.has_unfinished_line(edit connection)
-          session.replies.release(
-            edit connection,
-            if is_unfinished { protocol.error_line(:unfinished) } else { "" },
-          )
-          connection.mark_idle()  // Otherwise the listener takes them for half a reply, and resets.
-        }
-
+        session.wind_up(edit connection, reason)
         fail reason
       }
     }
   }
+}
+
+// Sends the refusals that were held back, and then the closing error.
+fn Session.send_last(edit self, edit connection: listener.Connection, ending: Ending) {
+  @replies.release(edit connection, closing.last_line(ending))
+}
+
+// Does what's left to do before one of the listener's reasons is passed on to it.
+fn Session.wind_up(edit self, edit connection: listener.Connection, reason: listener.EndReason) {
+  is_mid_line = connection.buffered_size() > 0 or @reader.is_skipping
+  if reason is not :closed or is_mid_line { @log_cut_off(reason) }
+  match reason {
+    :aborted => return  // Nothing can be sent.
+    :closed if @reader.has_unfinished_line(edit connection) => {
+      @send_last(edit connection, :unfinished_line)
+    }
+    else => @replies.release(edit connection, "")  // Any closing error follows, as the goodbye.
+  }
+
+  connection.mark_idle()  // Otherwise the listener takes those lines for half a reply, and resets.
 }
 
 // There's no telling how much was lost, since a reset also drops what the tape had yet to transmit.
