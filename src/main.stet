@@ -32,8 +32,10 @@ fn main() {
   with Engine = state_machine.new(), Saving = Attempts.new() {
     engine.run(options.data.path(), () => {
       _ = tasks.all(
-        () => serve_tape(options.tape, eligibility),
-        () => serve_analysts(options.query),
+        () => listen("tape", options.tape, tape_port.options, connection => {
+          tape_port.handle_connection(edit connection, eligibility)
+        }),
+        () => listen("queries", options.query, query_port.options, query_port.handle_connection),
       )
     })
   }
@@ -45,25 +47,19 @@ fn load_matrix(file: cli.File) -> Matrix {
   }
 }
 
-fn serve_tape(address: net.Address, eligibility: Matrix) {
+// Serves one of the two ports until SIGTERM. If it can't be opened, the program ends.
+fn listen(
+  name: LogLine,
+  address: net.Address,
+  options: listener.Options,
+  handle: concurrent fn(edit listener.Connection) fails listener.EndReason,
+) {
   has_listened = listener.serve(
     address.host,
     address.port,
-    tape_port.options,
-    port => Console.line("tape on {address.line_with_port(port)}"),
-    connection => tape_port.handle_connection(edit connection, eligibility),
-    closing.send_goodbye,
-  )
-  if not has_listened { tasks.quit(1) }
-}
-
-fn serve_analysts(address: net.Address) {
-  has_listened = listener.serve(
-    address.host,
-    address.port,
-    query_port.options,
-    port => Console.line("queries on {address.line_with_port(port)}"),
-    connection => query_port.handle_connection(edit connection),
+    options,
+    port => Console.line("{name} on {address.line_with_port(port)}"),
+    handle,
     closing.send_goodbye,
   )
   if not has_listened { tasks.quit(1) }
