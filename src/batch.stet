@@ -6,6 +6,8 @@ part of state
 pub data Batch { entries: List<Entry>, unused: List<Span> = [] }
 pub Batch is Bytes { is_saved = true }
 
+pub fn Batch.is_empty(self) -> Bool { @entries.is_empty() and @unused.is_empty() }
+
 pub data Refused { position: Size, seq: Seq, reason: Refusal }  // Its position is in the batch.
 pub data Outcome { refused: List<Refused> = [], dropped: List<Dropped> = [] }
 

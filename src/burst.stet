@@ -8,6 +8,13 @@ const logged_size = 80           // How much of a line that's too long is kept f
 
 pub type Line = whole(List<u8>) | too_long(start: List<u8>)
 
+// For the log.
+pub fn Line.text(self) -> Text {
+  match self {
+    :whole(bytes) | :too_long(bytes) => bytes.utf8_lossy()
+  }
+}
+
 // If the connection failed after these lines, `ending` says why.
 pub data Burst { lines: List<Line>, ending: listener.EndReason? = none }
 

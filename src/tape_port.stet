@@ -6,11 +6,12 @@ import ./burst { Burst, Reader }
 import ./closing { Ending }
 import ./engine
 import ./matrix { Matrix }
-import ./message { Code, Seq, Span }
+import ./message { Seq }
+import ./pending { Pending, replies_in_order }
 import ./protocol
 import ./replies { Replies }
-import ./state { Batch }
 import ./tape { Entry }
+import ./tape_log
 
 pub const options: listener.Options = listener.Options {
   idle_timeout: forever,  // A market can be quiet for any length of time.
@@ -50,7 +51,7 @@ pub fn handle_connection(edit connection: listener.Connection, matrix: Matrix) {
   session.serve(edit connection, matrix) catch failure {
     match failure {
       error.Error(cause) => {
-        Log.line("can't save the tape: {cause}")
+        tape_log.cant_save(cause)
         session.send_last(edit connection, :cant_save)
       }
       NotATape(_) => session.send_last(edit connection, :not_a_command)
@@ -70,7 +71,7 @@ fn Session.send_last(edit self, edit connection: listener.Connection, ending: En
 // Does what's left to do before one of the listener's reasons is passed on to it.
 fn Session.wind_up(edit self, edit connection: listener.Connection, reason: listener.EndReason) {
   is_mid_line = connection.buffered_size() > 0 or @reader.is_skipping
-  if reason is not :closed or is_mid_line { @log_cut_off(reason) }
+  if reason is not :closed or is_mid_line { tape_log.cut_off(reason, @last_seq) }
   match reason {
     :aborted => return  // Nothing can be sent.
     :closed if @reader.has_unfinished_line(edit connection) => {
@@ -81,24 +82,6 @@ fn Session.wind_up(edit self, edit connection: listener.Connection, reason: list
 
   connection.mark_idle()  // Otherwise the listener takes those lines for half a reply, and resets.
 }
-
-// There's no telling how much was lost, since a reset also drops what the tape had yet to transmit.
-fn Session.log_cut_off(self, reason: listener.EndReason) {
-  if @last_seq is some(seq) {
-    Log.line("the tape was cut off ({reason}), and nothing after its message {seq} was counted")
-  } else {
-    Log.line("the tape was cut off ({reason}) before its first message")
-  }
-}
-
-// The lines that have been read, and are still to be saved and answered.
-type Pending {
-  entries: List<Entry> = [],
-  unused: List<Span> = [],
-  answers: List<(Size, Text)> = [],  // Each skipped line's, with how many entries came before it.
-}
-
-fn Pending.skip(edit self, answer: Str) { @answers.push((@entries.size, answer)) }
 
 // Messages that arrive together are saved together, so that they share one wait for the disk. Only
 // a SYNC between them makes another.
@@ -126,20 +109,20 @@ fn Session.serve(edit self, edit connection: listener.Connection, matrix: Matrix
     var pending = Pending {}
     for line in lines {
       invariant @replies.is_holding or protocol.parse_tape_line returned :sync
-      invariant if pending.entries.is_empty() {
+      invariant if pending.batch.entries.is_empty() {
         after Entry.of(_, _) returned _ { engine.record returned _ }
       }
 
-      invariant if pending.unused.is_empty() {
+      invariant if pending.batch.unused.is_empty() {
         after protocol.parse_tape_line(_) returned :unused(_) { engine.record returned _ }
       }
 
       text = match line {
         :whole(whole) => whole
         :too_long(_) if not @is_known_tape => fail listener.EndReason.too_long
-        :too_long(start) => {
-          Log.line("skipped a line from the tape that's too long, and starts: {start.utf8_lossy()}")
-          pending.skip(protocol.error_line(:too_long))
+        :too_long(_) => {
+          tape_log.skipped(line, :too_long)
+          pending.skip(:too_long)
           continue
         }
       }
@@ -147,25 +130,23 @@ fn Session.serve(edit self, edit connection: listener.Connection, matrix: Matrix
       parsed = protocol.parse_tape_line(text)
       if parsed is :message(_) | :unused(_) | :malformed | :sync { @is_known_tape = true }
       match parsed {
-        :message(message) => pending.entries.push(Entry.of(message, matrix))
-        :unused(span) => pending.unused.push(span)
+        :message(message) => pending.batch.entries.push(Entry.of(message, matrix))
+        :unused(span) => pending.batch.unused.push(span)
         :blank => {}
         :malformed => {
-          Log.line("skipped a malformed line from the tape: {text.utf8_lossy()}")
-          pending.skip(protocol.error_line(:malformed))
+          tape_log.skipped(line, :malformed)
+          pending.skip(:malformed)
         }
         :sync => {
           @save(edit connection, replace(edit pending, Pending {}), matrix)
           @replies.release(edit connection, protocol.saved_line(engine.highest_seq()))
         }
         :foreign if @is_known_tape => {
-          Log.line("skipped a line from the tape that isn't a command: {text.utf8_lossy()}")
-          pending.skip(protocol.error_line(:unknown_command))
+          tape_log.skipped(line, :unknown_command)
+          pending.skip(:unknown_command)
         }
         :foreign => {
-          Log.line(
-            "closed the tape's connection at a line that isn't a command: {text.utf8_lossy()}"
-          )
+          tape_log.not_a_tape(line)
           fail NotATape {}
         }
       }
@@ -176,49 +157,26 @@ fn Session.serve(edit self, edit connection: listener.Connection, matrix: Matrix
   }
 }
 
-// Saves what's pending, and then answers the lines that weren't accepted, in the order they came.
+// Saves what's pending, and then answers the lines that weren't accepted.
 fn Session.save(
   edit self,
   edit connection: listener.Connection,
   take pending: Pending,
   matrix: Matrix,
 ) {
-  var answers = take pending.answers
-  if not pending.entries.is_empty() or not pending.unused.is_empty() {
-    last_seq = pending.entries.last()?.message.seq else @last_seq
-    log_unlisted_codes(pending.entries, matrix)
-    batch = Batch { entries: take pending.entries, unused: take pending.unused }
-    outcome = engine.record(batch) catch failure {
-      @replies.add_refusals(edit connection, answers.map(answer => answer.1))
-      fail failure
-    }
-
-    for refused in outcome.refused {
-      Log.line("refused message {refused.seq} from the tape: {refused.reason.name}")
-      answers.push((refused.position, protocol.refusal_line(refused.seq, refused.reason)))
-    }
-
-    for dropped in outcome.dropped {
-      Log.line("message {dropped.seq} had no effect, after waiting: {dropped.reason.name}")
-    }
-
-    @last_seq = last_seq
+  Pending { batch, skipped } = take pending
+  if batch.is_empty() {
+    return @replies.add_refusals(edit connection, replies_in_order(skipped, []))
   }
 
-  // The sort is stable, so a skipped line stays ahead of the entry that came next.
-  answers.sort_by(answer => answer.0)
-  @replies.add_refusals(edit connection, answers.map(answer => answer.1))
-}
-
-fn log_unlisted_codes(batch: [Entry], matrix: Matrix) {
-  var logged = Set<Code>()
-  for entry in batch {
-    for code in entry.message.codes() {
-      if not matrix.has(code) and logged.add(code) {
-        Log.line(
-          "code {code} of message {entry.message.seq} isn't in the matrix, and grants nothing"
-        )
-      }
-    }
+  last_seq = batch.entries.last()?.message.seq else @last_seq
+  tape_log.unlisted_codes(batch.entries, matrix)
+  outcome = engine.record(batch) catch failure {
+    @replies.add_refusals(edit connection, replies_in_order(skipped, []))
+    fail failure
   }
+
+  @last_seq = last_seq
+  tape_log.messages_without_effect(outcome)
+  @replies.add_refusals(edit connection, replies_in_order(skipped, outcome.refused))
 }
