@@ -1,12 +1,19 @@
 // Reads the lines of a tape that have arrived together, so that they can be saved together.
 import tasks
 import server/listener
-import ./protocol { can_read_line, max_line_size }
+import ./protocol { TapeLine, can_read_line, max_line_size }
 
 const max_burst_size = 64 << 10  // In bytes. Analysts wait while a burst is applied.
 const logged_size = 80           // How much of a line that's too long is kept for the log.
 
 pub type Line = whole(List<u8>) | too_long(start: List<u8>)
+
+pub fn Line.parse(self) -> TapeLine {
+  match self {
+    :whole(bytes) => protocol.parse_tape_line(bytes)
+    :too_long(_) => :too_long
+  }
+}
 
 // For the log.
 pub fn Line.text(self) -> Text {

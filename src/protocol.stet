@@ -16,8 +16,9 @@ pub fn can_read_line(buffered: [u8]) -> Bool {
 }
 
 // A line is :malformed if it starts with a command and goes wrong later. It's :foreign if it
-// doesn't start with one, and then its sender may be speaking some other protocol.
-pub type TapeLine = message(Message) | unused(Span) | sync | blank | malformed | foreign
+// doesn't start with one, and then its sender may be speaking some other protocol. One that's
+// :too_long is found as it's read, and is never parsed.
+pub type TapeLine = message(Message) | unused(Span) | sync | blank | malformed | foreign | too_long
 pub type AnalystLine = query(Query) | blank | malformed | foreign
 
 pub fn parse_tape_line(line: [u8]) -> TapeLine {

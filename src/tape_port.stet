@@ -2,13 +2,13 @@
 // to know what's saved sends SYNC.
 import error
 import server/listener
-import ./burst { Burst, Reader }
+import ./burst { Burst, Line, Reader }
 import ./closing { Ending }
 import ./engine
 import ./matrix { Matrix }
 import ./message { Seq }
-import ./pending { Pending, replies_in_order }
-import ./protocol
+import ./pending { Pending, Skip, replies_in_order }
+import ./protocol { TapeLine }
 import ./replies { Replies }
 import ./tape { Entry }
 import ./tape_log
@@ -21,7 +21,7 @@ pub const options: listener.Options = listener.Options {
 type Session {
   reader: Reader = Reader.new(),
   replies: Replies = Replies.new(),
-  is_known_tape: Bool = false,  // Whether one of its lines has started with a command.
+  is_known_tape: Bool = false,
   last_seq: Seq? = none,  // The latest message of this connection that was accepted or refused.
 }
 
@@ -63,28 +63,9 @@ pub fn handle_connection(edit connection: listener.Connection, matrix: Matrix) {
   }
 }
 
-// Sends the refusals that were held back, and then the closing error.
-fn Session.send_last(edit self, edit connection: listener.Connection, ending: Ending) {
-  @replies.release(edit connection, closing.last_line(ending))
-}
+// ## Its lines
 
-// Does what's left to do before one of the listener's reasons is passed on to it.
-fn Session.wind_up(edit self, edit connection: listener.Connection, reason: listener.EndReason) {
-  is_mid_line = connection.buffered_size() > 0 or @reader.is_skipping
-  if reason is not :closed or is_mid_line { tape_log.cut_off(reason, @last_seq) }
-  match reason {
-    :aborted => return  // Nothing can be sent.
-    :closed if @reader.has_unfinished_line(edit connection) => {
-      @send_last(edit connection, :unfinished_line)
-    }
-    else => @replies.release(edit connection, "")  // Any closing error follows, as the goodbye.
-  }
-
-  connection.mark_idle()  // Otherwise the listener takes those lines for half a reply, and resets.
-}
-
-// Messages that arrive together are saved together, so that they share one wait for the disk. Only
-// a SYNC between them makes another.
+// Reads one burst of lines after another, until it fails with why the connection ends.
 fn Session.serve(edit self, edit connection: listener.Connection, matrix: Matrix) {
   proved require identical(self, Session {})
 
@@ -100,61 +81,76 @@ fn Session.serve(edit self, edit connection: listener.Connection, matrix: Matrix
   loop {
     invariant if is_new { @reader.is_in_step(connection) }
     invariant @replies.is_holding or protocol.parse_tape_line returned :sync
+    invariant after Entry.of(_, _) returned _ { engine.record returned _ }
+    invariant after protocol.parse_tape_line(_) returned :unused(_) { engine.record returned _ }
 
     connection.mark_idle()
     if @replies.failure is some(reason) { fail reason }
 
     // All of them are read before any is answered, since reads fail once a reply has.
     Burst { lines, ending } = @reader.read(edit connection)
-    var pending = Pending {}
-    for line in lines {
-      invariant @replies.is_holding or protocol.parse_tape_line returned :sync
-      invariant if pending.batch.entries.is_empty() {
-        after Entry.of(_, _) returned _ { engine.record returned _ }
-      }
-
-      invariant if pending.batch.unused.is_empty() {
-        after protocol.parse_tape_line(_) returned :unused(_) { engine.record returned _ }
-      }
-
-      text = match line {
-        :whole(whole) => whole
-        :too_long(_) if not @is_known_tape => fail listener.EndReason.too_long
-        :too_long(_) => {
-          tape_log.skipped(line, :too_long)
-          pending.skip(:too_long)
-          continue
-        }
-      }
-
-      parsed = protocol.parse_tape_line(text)
-      if parsed is :message(_) | :unused(_) | :malformed | :sync { @is_known_tape = true }
-      match parsed {
-        :message(message) => pending.batch.entries.push(Entry.of(message, matrix))
-        :unused(span) => pending.batch.unused.push(span)
-        :blank => {}
-        :malformed => {
-          tape_log.skipped(line, :malformed)
-          pending.skip(:malformed)
-        }
-        :sync => {
-          @save(edit connection, replace(edit pending, Pending {}), matrix)
-          @replies.release(edit connection, protocol.saved_line(engine.highest_seq()))
-        }
-        :foreign if @is_known_tape => {
-          tape_log.skipped(line, :unknown_command)
-          pending.skip(:unknown_command)
-        }
-        :foreign => {
-          tape_log.not_a_tape(line)
-          fail NotATape {}
-        }
-      }
-    }
-
-    @save(edit connection, pending, matrix)
+    @take_burst(edit connection, lines, matrix)
     if ending is some(reason) { fail reason }
   }
+}
+
+// Messages that arrive together are saved together, so that they share one wait for the disk. Only
+// a SYNC between them makes another.
+fn Session.take_burst(
+  edit self,
+  edit connection: listener.Connection,
+  lines: [Line],
+  matrix: Matrix,
+) {
+  var pending = Pending {}
+  for line in lines {
+    invariant @replies.is_holding == old @replies.is_holding
+      or protocol.parse_tape_line returned :sync
+    invariant if pending.batch.entries.is_empty() {
+      after Entry.of(_, _) returned _ { engine.record returned _ }
+    }
+
+    invariant if pending.batch.unused.is_empty() {
+      after protocol.parse_tape_line(_) returned :unused(_) { engine.record returned _ }
+    }
+
+    parsed = line.parse()
+    @admit(line, parsed)
+    match parsed {
+      :message(message) => pending.batch.entries.push(Entry.of(message, matrix))
+      :unused(span) => pending.batch.unused.push(span)
+      :blank => {}
+      :malformed => skip(edit pending, line, :malformed)
+      :foreign => skip(edit pending, line, :unknown_command)
+      :too_long => skip(edit pending, line, :too_long)
+      :sync => {
+        @save(edit connection, replace(edit pending, Pending {}), matrix)
+        @replies.release(edit connection, protocol.saved_line(engine.highest_seq()))
+      }
+    }
+  }
+
+  @save(edit connection, pending, matrix)
+}
+
+// A connection is known to be a tape once one of its lines has started with a command. Until then,
+// any other line but a blank one ends it, so that another protocol's request can't report trades.
+fn Session.admit(edit self, line: Line, parsed: TapeLine) {
+  if @is_known_tape { return }
+  match parsed {
+    :message(_) | :unused(_) | :sync | :malformed => @is_known_tape = true
+    :blank => {}
+    :too_long => fail listener.EndReason.too_long
+    :foreign => {
+      tape_log.not_a_tape(line)
+      fail NotATape {}
+    }
+  }
+}
+
+fn skip(edit pending: Pending, line: Line, why: Skip) {
+  tape_log.skipped(line, why)
+  pending.skip(why)
 }
 
 // Saves what's pending, and then answers the lines that weren't accepted.
@@ -179,4 +175,26 @@ fn Session.save(
   @last_seq = last_seq
   tape_log.messages_without_effect(outcome)
   @replies.add_refusals(edit connection, replies_in_order(skipped, outcome.refused))
+}
+
+// ## Its end
+
+// Sends the refusals that were held back, and then the closing error.
+fn Session.send_last(edit self, edit connection: listener.Connection, ending: Ending) {
+  @replies.release(edit connection, closing.last_line(ending))
+}
+
+// Does what's left to do before one of the listener's reasons is passed on to it.
+fn Session.wind_up(edit self, edit connection: listener.Connection, reason: listener.EndReason) {
+  is_mid_line = connection.buffered_size() > 0 or @reader.is_skipping
+  if reason is not :closed or is_mid_line { tape_log.cut_off(reason, @last_seq) }
+  match reason {
+    :aborted => return  // Nothing can be sent.
+    :closed if @reader.has_unfinished_line(edit connection) => {
+      @send_last(edit connection, :unfinished_line)
+    }
+    else => @replies.release(edit connection, "")  // Any closing error follows, as the goodbye.
+  }
+
+  connection.mark_idle()  // Otherwise the listener takes those lines for half a reply, and resets.
 }
