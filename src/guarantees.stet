@@ -1,10 +1,11 @@
 // What must never go wrong for an analyst, stated on the statistics that they're shown. The server
-// doesn't call these functions. Each is proved to return true for every tape and every instrument.
+// doesn't call these functions. Each one's claims are proved for every tape and every instrument.
+// Most of them play something out, and claim that they return true.
 import ./history {
   amended_by, is_accepted_after, is_cancelled, latest_amendment, numbered, sale_after, with_entry,
 }
 import ./instrument {
-  Sale, Statistics, are_official, eligible_volume, is_last, is_regular_last, is_stand_in, sets_last,
+  Sale, Statistics, are_official, is_last, is_regular, is_regular_last, is_stand_in,
 }
 import ./matrix { Matrix }
 import ./message { Message, Seq, Symbol }
@@ -217,11 +218,11 @@ pub fn snapshot_restores_tape(
 proof fn same_last(a: Statistics, a_sales: Map<Seq, Sale>, b: Statistics, b_sales: Map<Seq, Sale>) {
   require is_last(a.last, a_sales) and is_last(b.last, b_sales)
   require every seq, sale in a_sales {
-    if sets_last(sale) or is_stand_in(sale) { b_sales.get(seq) == sale }
+    if is_regular(sale) or is_stand_in(sale) { b_sales.get(seq) == sale }
   }
 
   require every seq, sale in b_sales {
-    if sets_last(sale) or is_stand_in(sale) { a_sales.get(seq) == sale }
+    if is_regular(sale) or is_stand_in(sale) { a_sales.get(seq) == sale }
   }
 
   claim a.last == b.last

@@ -12,8 +12,10 @@ pub data Sale {
   as_of: Seq,  // The print's own number, or that of its latest correction.
 }
 
-fn Sale.may_be_last(self) -> Bool { @rights.last is :yes and not @is_out_of_sequence }
-fn Sale.may_stand_in(self) -> Bool { @rights.last is :first and not @is_out_of_sequence }
+// Either kind can set last, but a stand-in only while its instrument has no regular print. The spec
+// functions below say this again on purpose, so that one slip can't change both code and claims.
+fn Sale.is_regular(self) -> Bool { @rights.last is :yes and not @is_out_of_sequence }
+fn Sale.is_stand_in(self) -> Bool { @rights.last is :first and not @is_out_of_sequence }
 
 // A price is none if no print is eligible to set it.
 pub data Statistics {
@@ -32,7 +34,7 @@ pub spec fn are_official(statistics: Statistics, sales: Map<Seq, Sale>) -> Bool 
     and statistics.volume == eligible_volume(sales)
 }
 
-pub spec fn sets_last(sale: Sale) -> Bool {
+pub spec fn is_regular(sale: Sale) -> Bool {
   sale.rights.last is :yes and not sale.is_out_of_sequence
 }
 
@@ -41,7 +43,7 @@ pub spec fn is_stand_in(sale: Sale) -> Bool {
 }
 
 pub spec fn is_last(last: Price?, sales: Map<Seq, Sale>) -> Bool {
-  if any _, sale in sales { sets_last(sale) } {
+  if any _, sale in sales { is_regular(sale) } {
     is_regular_last(last, sales)
   } else {
     is_first_stand_in(last, sales)
@@ -50,11 +52,11 @@ pub spec fn is_last(last: Price?, sales: Map<Seq, Sale>) -> Bool {
 
 // What last would be if there were no stand-ins.
 pub spec fn is_regular_last(last: Price?, sales: Map<Seq, Sale>) -> Bool {
-  price = last else return every _, sale in sales { not sets_last(sale) }
+  price = last else return every _, sale in sales { not is_regular(sale) }
   any seq, sale in sales {
-    sets_last(sale)
+    is_regular(sale)
       and sale.price == price
-      and every later, other in sales { later <= seq or not sets_last(other) }
+      and every later, other in sales { later <= seq or not is_regular(other) }
   }
 }
 
@@ -93,17 +95,17 @@ pub spec fn eligible_volume(sales: Map<Seq, Sale>) -> Int {
 // That's what lets any print be taken out again without going through the others.
 pub type Instrument {
   pub readonly sales: Map<Seq, Sale> = Map(),  // The prints that still stand.
-  last_prices: SortedMap<Seq, Price> = SortedMap.new(),
+  regular_prices: SortedMap<Seq, Price> = SortedMap.new(),
   stand_in_prices: SortedMap<Seq, Price> = SortedMap.new(),
   range_prices: SortedMap<(Price, Seq), ()> = SortedMap.new(),
   volume: i128 = 0,
 }
-  claim @last_prices.is_valid() and @stand_in_prices.is_valid() and @range_prices.is_valid()
+  claim @regular_prices.is_valid() and @stand_in_prices.is_valid() and @range_prices.is_valid()
   claim every seq, sale in @sales {
-    if sets_last(sale) { @last_prices.get(seq) == sale.price }
+    if is_regular(sale) { @regular_prices.get(seq) == sale.price }
   }
-  claim every entry in @last_prices.entries() {
-    @sales.get(entry.key) is some(sale) and sets_last(sale)
+  claim every entry in @regular_prices.entries() {
+    @sales.get(entry.key) is some(sale) and is_regular(sale)
   }
   claim every seq, sale in @sales {
     if is_stand_in(sale) { @stand_in_prices.get(seq) == sale.price }
@@ -129,7 +131,7 @@ pub fn Instrument.statistics(self) -> Statistics {
   claim are_official(result, @sales)
 
   Statistics {
-    last: @last_prices.last()?.value else @stand_in_prices.first()?.value,
+    last: @regular_prices.last()?.value else @stand_in_prices.first()?.value,
     high: @range_prices.last().map(entry => entry.key.0),
     low: @range_prices.first().map(entry => entry.key.0),
     volume: @volume,
@@ -149,15 +151,15 @@ fn Instrument.add(edit self, seq: Seq, sale: Sale) {
   proved require not @sales.has(seq)
 
   @sales[seq] = sale
-  if sale.may_be_last() { _ = @last_prices.put(seq, sale.price) }
-  if sale.may_stand_in() { _ = @stand_in_prices.put(seq, sale.price) }
+  if sale.is_regular() { _ = @regular_prices.put(seq, sale.price) }
+  if sale.is_stand_in() { _ = @stand_in_prices.put(seq, sale.price) }
   if sale.rights.high_low { _ = @range_prices.put((sale.price, seq), ()) }
   if sale.rights.volume { @volume += sale.size }
 }
 
 fn Instrument.remove(edit self, seq: Seq) {
   sale = @sales.swap_remove(seq) else return
-  _ = @last_prices.remove(seq)
+  _ = @regular_prices.remove(seq)
   _ = @stand_in_prices.remove(seq)
   _ = @range_prices.remove((sale.price, seq))
   if sale.rights.volume { @volume -= sale.size }

@@ -1,7 +1,7 @@
 // The eligibility matrix, which says what a print with each condition code may update.
 import bytes { Bytes }
 import csv
-import ./message { Code, NewCode }
+import ./message { Code, NonFlagCode }
 
 // With `first`, a print can only stand in for last, while its instrument has no other.
 pub type LastRight = yes | first | no
@@ -59,7 +59,7 @@ table weaker(one: LastRight, other: LastRight) -> LastRight {
 // ## The file
 
 type Cell = yes | no
-data Row is csv.Csv { code: NewCode, last: LastRight, high_low: Cell, volume: Cell }
+data Row is csv.Csv { code: NonFlagCode, last: LastRight, high_low: Cell, volume: Cell }
 
 pub data RepeatedCode { code: Code }
 

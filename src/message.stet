@@ -7,8 +7,9 @@ pub type Codes = List<Code> where it.size <= 4
 pub type Price = Decimal(8)
 pub type Quantity = Int where it >= 1
 
-// A code on the tape or in the matrix. A message that an older build saved may have any Code.
-pub type NewCode = Code where it != "in" and it != "out", "can't be in or out, which are flags"
+// What a line or the matrix may give as a code. A message holds plain Codes, since an older build
+// may have saved a flag among them.
+pub type NonFlagCode = Code where it != "in" and it != "out", "can't be in or out, which are flags"
 
 fn is_word(text: Str) -> Bool {
   1 <= text.size <= 64 and text.bytes.all(byte => byte is '!'..='~')
@@ -17,7 +18,7 @@ fn is_word(text: Str) -> Bool {
 pub data Trade { price: Price, size: Quantity, codes: Codes }
 pub data Print { symbol: Symbol, is_out_of_sequence: Bool, trade: Trade }
 
-// A `target` is the sequence number of an earlier print.
+// A `target` is the sequence number of the print to cancel or correct, which may not have come yet.
 pub type Report = print(Print) | cancel(target: Seq) | correct(target: Seq, trade: Trade)
 
 // The numbers from `first` to `last`, both included.

@@ -2,7 +2,9 @@
 import ./gaps { GapPage }
 import ./instrument { Statistics }
 import ./market { Page }
-import ./message { Code, Codes, Message, NewCode, Price, Print, Quantity, Seq, Span, Symbol, Trade }
+import ./message {
+  Code, Codes, Message, NonFlagCode, Price, Print, Quantity, Seq, Span, Symbol, Trade,
+}
 import ./query { Finding, Query, Status }
 import ./tape { Refusal }
 
@@ -78,7 +80,7 @@ fn parse_span(fields: [Str]) -> Span? {
 
 fn parse_trade(price: Str, size: Str, code_words: [Str]) -> Trade? {
   var codes = List<Code>()
-  for word in code_words { codes.push(try NewCode.of(word)) }
+  for word in code_words { codes.push(try NonFlagCode.of(word)) }
 
   Trade {
     price: try parse_price(price),

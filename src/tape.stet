@@ -142,10 +142,10 @@ pub fn Tape.apply(edit self, entry: Entry) -> List<Dropped> fails Refusal {
 
   dropped = match entry.message.report {
     :print(print) => {
-      early = @waiting.release(seq)
-      (sale, too_late) = settle(entry, print, early, @journal)
+      waited = @waiting.release(seq)
+      (sale, after_cancel) = settle(entry, print, waited, @journal)
       @market.set(print.symbol, seq, sale)
-      too_late.map(late => Dropped { seq: late, reason: :already_cancelled })
+      after_cancel.map(waiter => Dropped { seq: waiter, reason: :already_cancelled })
     }
     :cancel(target) | :correct(target, _) => {
       if target < seq and not @journal.has(target) {
@@ -155,7 +155,7 @@ pub fn Tape.apply(edit self, entry: Entry) -> List<Dropped> fails Refusal {
         @market.set(print.symbol, target, entry.sale(print))
       }
 
-      @waiting.release(seq).map(early => Dropped { seq: early, reason: :no_such_print })
+      @waiting.release(seq).map(waiter => Dropped { seq: waiter, reason: :no_such_print })
     }
   }
 
@@ -173,38 +173,38 @@ pub fn Tape.apply(edit self, entry: Entry) -> List<Dropped> fails Refusal {
 
 // Takes a new print through the messages that waited for it, which are in rising order. Returns how
 // it then counts, and those that follow a cancel.
-fn settle(entry: Entry, print: Print, early: [Seq], journal: Map<Seq, Entry>) -> (Sale?, [Seq]) {
+fn settle(entry: Entry, print: Print, waited: [Seq], journal: Map<Seq, Entry>) -> (Sale?, [Seq]) {
   proved require entry.message.report == :print(print)
   proved require every seq, saved in journal { saved.message.seq == seq }
   proved require not journal.has(entry.message.seq)
   proved require every seq: Seq {
-    early.has(seq) == (journal.get(seq) is some(saved) and amended_by(saved) == entry.message.seq)
+    waited.has(seq) == (journal.get(seq) is some(saved) and amended_by(saved) == entry.message.seq)
   }
 
-  proved require every j in 0..early.size {
-    every i in 0..j { early[i] < early[j] }
+  proved require every j in 0..waited.size {
+    every i in 0..j { waited[i] < waited[j] }
   }
 
   claim result.0 == sale_after(journal.values() + [entry], print.symbol, entry.message.seq)
 
   spec number = entry.message.seq
   spec history = journal.values() + [entry]
-  prove every seq in early {
+  prove every seq in waited {
     journal.get(seq) is some(saved) and history.has(saved) and amended_by(saved) == number
   }
 
   // The messages that waited are all of this print's cancels and corrections.
   prove is_cancelled(history, number)
-    == any seq in early { journal[seq].message.report is :cancel(_) }
+    == any seq in waited { journal[seq].message.report is :cancel(_) }
   prove latest_amendment(history, number)
-    == if early.last() is some(seq) { journal.get(seq) } else { none }
+    == if waited.last() is some(seq) { journal.get(seq) } else { none }
 
   var sale = entry.sale(print)
-  for at, seq in early {
-    invariant sale == if at == 0 { entry.sale(print) } else { journal[early[at - 1]].sale(print) }
-    invariant every i in 0..at - 1 { journal[early[i]].message.report is not :cancel(_) }
+  for at, seq in waited {
+    invariant sale == if at == 0 { entry.sale(print) } else { journal[waited[at - 1]].sale(print) }
+    invariant every i in 0..at - 1 { journal[waited[i]].message.report is not :cancel(_) }
 
-    if sale is none { return (none, early[at..]) }
+    if sale is none { return (none, waited[at..]) }
     sale = journal[seq].sale(print)
   }
 

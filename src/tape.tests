@@ -214,7 +214,7 @@ test "the tape agrees with a plain model after every message" (steps: List<Step>
       []
     }
 
-    for early in dropped { without_effect.push(early.seq) }
+    for waiter in dropped { without_effect.push(waiter.seq) }
 
     expect reply == expected_reply and without_effect == model.without_effect
     expect protocol.saved_line(tape.highest_seq) == model.reply_to_sync()
