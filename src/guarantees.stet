@@ -1,6 +1,7 @@
 // What must never go wrong for an analyst, stated on the statistics that they're shown. The server
 // doesn't call these functions. Each one's claims are proved for every tape and every instrument.
 // Most of them play something out, and claim that they return true.
+import ./entry { Entry }
 import ./history {
   amended_by, is_accepted_after, is_cancelled, latest_amendment, numbered, sale_after, with_entry,
 }
@@ -10,7 +11,7 @@ import ./instrument {
 import ./matrix { Matrix }
 import ./message { Message, Seq, Symbol }
 import ./state { Batch, State, execute, refused_on_restore }
-import ./tape { Entry, Tape }
+import ./tape { Tape }
 
 // A new print and its later cancel leave every statistic as it was. Both are accepted, unless
 // another cancel was waiting for that print.

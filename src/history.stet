@@ -1,8 +1,12 @@
-// What a history means, for the claims to refer to. A history is the list of the messages that were
-// accepted, in the order they came. None of this is built into the server.
+// What messages mean, for the claims to refer to. A history is the list of the messages that were
+// accepted, in the order they came. None of this is built into the server, and it restates the code
+// in tape.stet on purpose, so that one slip can't change both.
+import ./entry { Entry, Refusal }
 import ./instrument { Sale }
-import ./message { Seq, Symbol }
-import ./tape { Entry, Refusal, sale_of }
+import ./market { Market, differs_only_by }
+import ./message { Seq, Symbol, Trade }
+
+// ## The prints that a history leaves
 
 pub spec fn numbered(history: [Entry], seq: Seq) -> Entry? {
   claim if result is some(found) { found.message.seq == seq and history.has(found) }
@@ -57,6 +61,18 @@ pub spec fn sale_after(history: [Entry], symbol: Symbol, seq: Seq) -> Sale? {
   }
 }
 
+spec fn sale_of(entry: Entry, trade: Trade, is_out_of_sequence: Bool) -> Sale {
+  Sale {
+    price: trade.price,
+    size: trade.size,
+    rights: entry.rights,
+    is_out_of_sequence,
+    as_of: entry.message.seq,
+  }
+}
+
+// ## What the next message does
+
 // Why the entry is refused if it comes next, or none if it's accepted or is a repeat.
 pub spec fn refusal_after(history: [Entry], entry: Entry) -> Refusal? {
   if numbered(history, entry.message.seq) is some(earlier) {
@@ -97,6 +113,44 @@ pub spec fn with_entries(history: [Entry], entries: [Entry]) -> [Entry] {
 // Says that each message would be accepted again, if they all came again in the same order.
 pub spec fn can_be_replayed(history: [Entry]) -> Bool {
   every at in 0..history.size { is_accepted_after(history[..at], history[at]) }
+}
+
+// Says when a message with a new number is accepted, and what it then does to the market. The
+// journal is the history before it, by number.
+pub spec fn takes_effect(
+  journal: Map<Seq, Entry>,
+  before: Market,
+  after: Market,
+  entry: Entry,
+  is_accepted: Bool,
+) -> Bool {
+  seq = entry.message.seq
+  if amended_by(entry) is some(target) and not journal.has(target) {
+    return is_accepted and identical(after, before)
+  }
+
+  match entry.message.report {
+    :print(print) => {
+      sale = sale_after(journal.values() + [entry], print.symbol, seq)
+      is_accepted and differs_only_by(before, after, print.symbol, seq, sale)
+    }
+    :cancel(target) => {
+      (symbol, _) = standing_print(journal, before, target) else return not is_accepted
+      if seq < target { return not is_accepted }
+      is_accepted and differs_only_by(before, after, symbol, target, none)
+    }
+    :correct(target, trade) => {
+      (symbol, earlier) = standing_print(journal, before, target) else return not is_accepted
+      if seq < earlier.as_of { return not is_accepted }
+      sale = sale_of(entry, trade, earlier.is_out_of_sequence)
+      is_accepted and differs_only_by(before, after, symbol, target, sale)
+    }
+  }
+}
+
+spec fn standing_print(journal: Map<Seq, Entry>, market: Market, seq: Seq) -> (Symbol, Sale)? {
+  :print(print) = (try journal.get(seq)).message.report else return none
+  (print.symbol, try market.standing(print.symbol).get(seq))
 }
 
 // ## Lemmas

@@ -1,4 +1,5 @@
 // The lines that the two ports read and write. README.md describes them.
+import ./entry { Refusal }
 import ./gaps { GapPage }
 import ./instrument { Statistics }
 import ./market { Page }
@@ -6,7 +7,6 @@ import ./message {
   Code, Codes, Message, NonFlagCode, Price, Print, Quantity, Seq, Span, Symbol, Trade,
 }
 import ./query { Finding, Query, Status }
-import ./tape { Refusal }
 
 pub const max_line_size = 1024
 

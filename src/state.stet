@@ -1,10 +1,11 @@
 // All that the server keeps of the day: the Tape, and which sequence numbers are accounted for.
 import bytes { Bytes }
 import server/state_machine
+import ./entry { Entry, Refusal }
 import ./gaps { Gaps }
 import ./history { refusal_after, with_entries }
 import ./message { Seq, Span }
-import ./tape { Dropped, Entry, Refusal, Tape }
+import ./tape { Dropped, Tape }
 
 part batch, snapshot
 

@@ -1,45 +1,13 @@
 // Everything that the tape has reported, and the rules for taking in one more message.
-import bytes { Bytes }
+import ./entry { Entry, Refusal }
 import ./history {
   amended_by, can_be_replayed, follows_step, is_cancelled, latest_amendment, numbered, one_more,
-  refusal_after, sale_after, with_entry,
+  refusal_after, sale_after, takes_effect, with_entry,
 }
 import ./instrument { Sale }
-import ./market { Market, differs_only_by }
-import ./matrix { Matrix, Rights }
-import ./message { Message, Print, Seq, Symbol, Trade }
+import ./market { Market }
+import ./message { Message, Print, Seq, Symbol }
 import ./waiting { Waiting }
-
-// A message, with the rights that its codes had when it arrived. They're saved with it, so that an
-// edit to the matrix can't change what a restart restores.
-pub data Entry { message: Message, rights: Rights }
-pub Entry is Bytes { is_saved = true }
-
-pub fn Entry.of(take message: Message, matrix: Matrix) -> Entry {
-  claim result.message == old message
-  claim if result.message.report is :print(Print { trade, .. }) | :correct(_, trade) {
-    result.rights == matrix.rights(trade.codes)
-  }
-
-  rights = matrix.rights(message.codes())
-  Entry { message, rights }
-}
-
-// How `print` counts after this entry, which is that print, its cancel or its correction.
-fn Entry.sale(self, print: Print) -> Sale? {
-  trade = match @message.report {
-    :print(Print { trade, .. }) | :correct(_, trade) => trade
-    :cancel(_) => return none
-  }
-
-  Sale {
-    price: trade.price,
-    size: trade.size,
-    rights: @rights,
-    is_out_of_sequence: print.is_out_of_sequence,
-    as_of: @message.seq,
-  }
-}
 
 pub type Tape {
   // The messages that were accepted, in the order they came.
@@ -87,13 +55,6 @@ pub type Tape {
     }
   }
 
-// Why a message was refused.
-pub type Refusal =
-  | number_in_use
-  | no_such_print
-  | already_cancelled
-  | outdated  // It has a lower number than its print, or than the correction that it would replace.
-
 // A message that stopped waiting, and couldn't apply. It keeps its number.
 pub data Dropped { seq: Seq, reason: Refusal }
 
@@ -108,18 +69,32 @@ pub fn Tape.new() -> Tape {
 // messages that waited for this one's number in vain.
 pub fn Tape.apply(edit self, entry: Entry) -> List<Dropped> fails Refusal {
   spec number = entry.message.seq
+
+  // A message that's refused or repeated changes nothing.
   claim if fails or (old @journal).has(number) { identical(self, old self) }
-  claim if not (old @journal).has(number) { takes_effect(old self, self, entry, succeeds) }
+
+  // One with a new number changes only the print that it's about, and no figure while it waits.
+  claim if not (old @journal).has(number) {
+    takes_effect(old @journal, old @market, @market, entry, succeeds)
+  }
+
+  // A number that's in use is only accepted again with the same message.
   claim if (old @journal).get(number) is some(earlier) {
     succeeds == (earlier.message == entry.message)
   }
 
+  // An accepted message is kept under its number.
   claim if succeeds { @journal.get(number)?.message == entry.message }
+
+  // No other number's message is added, changed or lost.
   claim every other: Seq {
     other == number or @journal.get(other) == (old @journal).get(other)
   }
 
+  // The journal keeps the order in which messages were accepted, which a restart replays.
   claim @journal.values() == with_entry((old @journal).values(), entry)
+
+  // A message is refused just when README.md's table says so, and for that reason.
   claim if refusal_after((old @journal).values(), entry) is some(reason) {
     fails e and e == reason
   } else {
@@ -219,47 +194,4 @@ fn Tape.print_to_amend(self, message: Message, target: Seq) -> Print fails Refus
   lowest = if message.report is :cancel(_) { target } else { sale.as_of }
   if message.seq < lowest { fail Refusal.outdated }
   print
-}
-
-// ## What a message means
-
-// Says when a message with a new number is accepted, and what it then does.
-pub spec fn takes_effect(before: Tape, after: Tape, entry: Entry, is_accepted: Bool) -> Bool {
-  seq = entry.message.seq
-  if amended_by(entry) is some(target) and not before.journal.has(target) {
-    return is_accepted and identical(after.market, before.market)
-  }
-
-  match entry.message.report {
-    :print(print) => {
-      sale = sale_after(before.journal.values() + [entry], print.symbol, seq)
-      is_accepted and differs_only_by(before.market, after.market, print.symbol, seq, sale)
-    }
-    :cancel(target) => {
-      (symbol, _) = standing_print(before, target) else return not is_accepted
-      if seq < target { return not is_accepted }
-      is_accepted and differs_only_by(before.market, after.market, symbol, target, none)
-    }
-    :correct(target, trade) => {
-      (symbol, earlier) = standing_print(before, target) else return not is_accepted
-      if seq < earlier.as_of { return not is_accepted }
-      sale = sale_of(entry, trade, earlier.is_out_of_sequence)
-      is_accepted and differs_only_by(before.market, after.market, symbol, target, sale)
-    }
-  }
-}
-
-pub spec fn sale_of(entry: Entry, trade: Trade, is_out_of_sequence: Bool) -> Sale {
-  Sale {
-    price: trade.price,
-    size: trade.size,
-    rights: entry.rights,
-    is_out_of_sequence,
-    as_of: entry.message.seq,
-  }
-}
-
-spec fn standing_print(tape: Tape, seq: Seq) -> (Symbol, Sale)? {
-  :print(print) = (try tape.journal.get(seq)).message.report else return none
-  (print.symbol, try tape.market.standing(print.symbol).get(seq))
 }

@@ -2,11 +2,11 @@
 import error
 import server/listener
 import ./burst { Line }
+import ./entry { Entry }
 import ./matrix { Matrix }
 import ./message { Code, Seq }
 import ./pending { Skip }
 import ./state { Outcome }
-import ./tape { Entry }
 
 pub fn skipped(line: Line, skip: Skip) {
   match skip {

@@ -5,12 +5,12 @@ import server/listener
 import ./burst { Burst, Line, Reader }
 import ./closing { Ending }
 import ./engine
+import ./entry { Entry }
 import ./matrix { Matrix }
 import ./message { Seq }
 import ./pending { Pending, Skip, replies_in_order }
 import ./protocol { TapeLine }
 import ./replies { Replies }
-import ./tape { Entry }
 import ./tape_log
 
 pub const options: listener.Options = listener.Options {
