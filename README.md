@@ -1,16 +1,25 @@
 # Last Sale Eligibility
 
-A server that listens to a tape of trades, and keeps each instrument's official last price, high,
-low and volume. Each print's condition codes decide which of those it may update. Cancels and
-corrections are applied exactly, even if they come ahead of their prints. Analysts can ask which
-sequence numbers are missing, and a restart restores everything.
+This server listens to a market's trades, and keeps each instrument's official last price, high, low
+and volume, so that a surveillance analyst can ask for them at any time.
+
+The trades come from a *tape*, which is a feed that connects over TCP and sends one message on each
+line. A message that reports a trade is a *print*. Every message has a *sequence number*, by which a
+later one can cancel or correct a print. A print may have up to four condition *codes*, such as `I`
+for an odd lot, and a file called the *matrix* says which figures each code lets it update. A print
+that's marked `out` was reported out of sequence, so it may move high and low, but never last.
+
+Cancels and corrections are applied exactly, even if they come ahead of their prints. Analysts can
+ask which sequence numbers are missing, and a restart restores everything.
 
 ## Running it
+Build the server, and start it with the sample matrix and a folder for its data:
 
     stet build
     tmp/main --tape 127.0.0.1:7001 --query 127.0.0.1:7002 --matrix matrix.csv --data data
 
-Then, in bash, play the tape and ask as an analyst:
+Then, in bash in another terminal, play the tape on the first port and ask as an analyst on the
+second:
 
     exec 3<>/dev/tcp/127.0.0.1/7001 4<>/dev/tcp/127.0.0.1/7002
     printf '%s\n' 'PRINT 1 ACME 10.25 100 in' 'PRINT 2 ACME 11 50 out' \
@@ -19,35 +28,26 @@ Then, in bash, play the tape and ask as an analyst:
     echo 'GET ACME' >&4
     head -1 <&4          # STAT ACME last=10.25 high=11 low=10.25 volume=150
 
-- There's no sign-in. Whoever can reach the tape port can report trades, so keep it private.
-- A data folder holds one trading day. Start each day with a new one.
-- Every message stays in memory, at about 250 bytes each. On the machine that this was written on,
-  a day of five million messages came in at about 70,000 a second, and took 18 s to restore.
-- `STET_MEMORY` sets the memory limit, as in `STET_MEMORY=16G tmp/main …`. Without it, the limit is
-  the container's, or else the machine's memory. Saving stops at about three quarters of the limit,
-  so allow 500 bytes for each message of the day. If it stops, start again with a higher one.
-- **Before you upgrade, stop it with SIGTERM, and check that the exit code is 0.** It then has saved
-  the whole day as a *snapshot*, and another build can open the folder. That takes as long as the
-  day needs, so don't let a service manager kill it meanwhile. A day of 36 million prints took 47 s.
-- **Exit code 1 after SIGTERM** means that the snapshot couldn't be saved, as on a full disk.
-  Nothing that was confirmed is lost. Mend the cause, which the log gives, and leave room for a
-  second copy of the folder. Then start the same build, and once it's listening, stop it with
-  SIGTERM again.
-- Another build won't start on the log of a crash, or of a stop that failed. `DATA_NEW_RULES=1`
-  overrides that, and judges the logged messages again by the new build's rules, which may give
-  other figures.
-- A folder from before `first`, or from before GAPS and STATUS, opens with the same figures. Once
-  this build has run on it, the older one can't.
-- A message that an older build saved with `in` or `out` among its codes keeps its effect. It's
-  malformed if it's sent again, so mend the trade with a new correction.
-- A folder in which an older build saved a cancel with a lower number than its print doesn't open.
-  It's left as it was, for that build to finish the day.
+The first print is for 100 shares at 10.25. The second is out of sequence, so it raises the high
+and leaves last alone. The third is cancelled, and counts for nothing. SYNC asks the server to
+confirm that all of that is on disk.
+
+There's no sign-in. Whoever can reach the tape port can report trades, so keep it private. A data
+folder holds one trading day, and nothing resets by itself, so start each day with a new one.
+
+The next three sections describe [the matrix](#the-matrix), [the tape port](#the-tape-port) and
+[the query port](#the-query-port). After them come [operating the server](#operating-the-server),
+[what's proved](#whats-proved) and [what's only tested](#whats-only-tested).
 
 ## The matrix
-It's a CSV file with the columns `code`, `last`, `high_low` and `volume`, and `yes` or `no` for each
-right. `last` alone may also be `first`. Other columns are ignored. It's read at startup, and a bad
-one ends the program with exit code 2. matrix.csv is a sample, and not any exchange's official
-table.
+The matrix is a CSV file with the columns `code`, `last`, `high_low` and `volume`. Each row says
+`yes` or `no` to a code's three *rights*, which are to update last, to update high and low, and to
+add to volume. `last` alone may also be `first`. Other columns are ignored. matrix.csv is a sample,
+and not any exchange's official table.
+
+The file is read at startup, and a bad one ends the program with exit code 2. An edited one applies
+only to later messages, since each keeps the rights that it was given when it arrived. That goes
+for a correction too, even if it then waits for its print.
 
 The file must be UTF-8, with no column name repeated. Each row, and the header, must be on one line.
 A line break inside any cell is bad, even in quotes, and the error names the line where that row
@@ -65,6 +65,7 @@ Otherwise stand-ins make no difference to last. A cancelled one doesn't count, a
 make a print a stand-in, at the print's own number, or stop it being one.
 
 ## The tape port
+A tape sends these lines:
 
     PRINT seq symbol price size in|out [code …]     out means out of sequence
     CANCEL seq print-seq
@@ -72,17 +73,23 @@ make a print a stand-in, at the print's own number, or stop it being one.
     UNUSED first last                               no message is due with these numbers
     SYNC                                            answers SAVED seq, or SAVED - if there's none
 
-Each message has a sequence number of its own. A price is plain digits with up to eight decimal
-places, such as `10` or `-0.25`. A size is a whole number from 1 up, and there are at most four
-codes. Last is the price of the regular print with the highest sequence number, or else of the first
-stand-in. A PRINT or a CORRECT with `in` or `out` among its codes is malformed, though either can be
-a symbol.
+Each message has a sequence number of its own. The numbers start anywhere from 0, may have gaps and
+may arrive in any order. A price is plain digits with up to eight decimal places, such as `10` or
+`-0.25`. A size is a whole number from 1 up, and there are at most four codes. Last is the price of
+the regular print with the highest sequence number, or else of the first stand-in. A PRINT or a
+CORRECT with `in` or `out` among its codes is malformed, though either can be a symbol.
+
+A cancel or a correction names the print's own number, and never that of an earlier correction. A
+correction can't change the print's symbol, its flag or its place on the tape. It does replace all
+of the codes, so **a correction with no codes makes its print regular,** unless that's marked `out`.
+After `PRINT 2 A 50 5 in I`, `CORRECT 3 2 51 5` lets that odd lot set last and high.
 
 A message that's accepted gets no reply. SYNC is answered once everything before it is on disk, with
 the highest number that was accepted. After a disconnect, send SYNC and go on from there. It's safe
 to go back further: a message that was accepted is ignored, and one that was refused is refused
-again. A tape whose numbers don't always rise, or that shares them with another, has to go back to
-its own last confirmed SYNC, or to the number after STATUS's `complete`, which skips no gap.
+again. SYNC's number doesn't say that every lower one has come. So a tape whose numbers don't always
+rise, or that shares them with another, has to go back to its own last confirmed SYNC, or to the
+number after STATUS's `complete`, which skips no gap.
 
 **A cancel or a correction waits** if it refers to a number below its own that no accepted message
 has. It's accepted and saved, and changes no figure yet. When the print comes, it and all that
@@ -96,6 +103,7 @@ of its own, gets no reply, and changes neither the figures nor SYNC's number, th
 that it's saved. It may overlap anything, and a message with one of its numbers is treated as any
 other. It's malformed if `first` is above `last`.
 
+### Wrong numbers
 **A sequence number is believed, however high.** A print with a wrong one that's far too high stays
 last, if it's regular, whatever comes after it. To take it out, cancel it with a still higher
 number that the tape won't use: `CANCEL 900000001 900000000` for `PRINT 900000000 …`. Then send the
@@ -106,6 +114,16 @@ go back to its own last confirmed SYNC instead. A print with the largest number,
 mend the figures. The numbers below a wrong one are reported as missing until they come, even if its
 message was refused. STATUS's `complete` is still safe to resume from.
 
+**A wrong, high number on a correction makes later corrections of that print `outdated`.** After
+`CORRECT 800000000 1 12 100`, the real `CORRECT 2 1 13 100` is refused. To mend the trade, cancel
+the print and send it again with a new number.
+
+**A wrong UNUSED hides real gaps** for the rest of the day, since it can't be taken back. After
+print 1 and `UNUSED 2 20000`, STATUS says `complete=20000 missing=0`, and a tape that resumed from
+there would skip its prints. Nothing is logged when a message comes with one of those numbers. A
+refused message with a wrong number hides that one number in the same way.
+
+### Refusals and replies
 A line that's refused changes no figure, takes no sequence number, is logged, and gets one of these
 replies:
 
@@ -143,6 +161,7 @@ a minute later. Either way the log says that it was cut off, and after which mes
 everything, end with SYNC, and read up to `SAVED` before you close.
 
 ## The query port
+An analyst sends these lines:
 
     GET symbol        answers STAT symbol last=… high=… low=… volume=…, with - for no price
     LIST [symbol]     answers a STAT line for each instrument in order, from that symbol on
@@ -168,6 +187,59 @@ connection is closed after `ERR unknown_command` or `ERR too_long` (a line of ov
 Either port closes the connection after `ERR busy` (too many connections) or `ERR down` (it can't
 save, as when the disk or memory is full). After `ERR down`, a tape should connect again and send
 SYNC.
+
+## Operating the server
+
+### Memory and disk
+Every message stays in memory, and large days have taken 300 to 330 bytes for each. On the machine
+that this was written on, a day of five million messages came in at about 70,000 a second, and took
+18 s to restore.
+
+`STET_MEMORY` sets the memory limit, as in `STET_MEMORY=16G tmp/main …`. Without it, the limit is
+the container's, or else the machine's memory. Saving stops at about three quarters of the limit, so
+allow 500 bytes for each message of the day. If it stops, start again with a higher one.
+
+**Confirmed prints can be lost if something else changes the data folder.** If a killed server's log
+is cut short, the folder opens without the prints that were cut, and only one logged line says so.
+If the folder is replaced while it's in use, the tape gets `ERR down`, but for a few milliseconds
+SYNC may still confirm prints that are only in the old folder.
+
+### Exit codes
+
+| Code | What it means |
+|-|-|
+| 0 | It was stopped with SIGTERM, and another build can open the folder |
+| 1 | A port couldn't be opened, the last snapshot couldn't be saved, or something else failed |
+| 2 | An option or the matrix is bad, or another build left the folder without a clean stop |
+| 3 | Another server is using the data folder |
+| 4 | The data folder is damaged |
+
+### Upgrading
+**Before you upgrade, stop the server with SIGTERM, and check that the exit code is 0.** It then has
+saved the whole day as a *snapshot*, and another build can open the folder. That takes as long as
+the day needs, so don't let a service manager kill it meanwhile. A day of 36 million prints took
+47 s.
+
+Exit code 1 after SIGTERM means that the snapshot couldn't be saved, as on a full disk. Nothing that
+was confirmed is lost. Mend the cause, which the log gives, and leave room for a second copy of the
+folder. Then start the same build, and once it's listening, stop it with SIGTERM again.
+
+Another build won't start on the log of a crash, or of a stop that failed. `DATA_NEW_RULES=1`
+overrides that, and judges the logged messages again by the new build's rules, which may give other
+figures.
+
+**Older builds limit their stop to 20 seconds,** which is too little for a very large day. Such a
+build logs that its snapshot ran out of time but still exits with 0, and the new one then refuses
+the folder with exit code 2. Nothing is lost. Start the old build again, leave it idle until it logs
+`the log was rewritten`, and only then stop it with SIGTERM.
+
+A folder from an older build opens with the same figures, with these things to know:
+- Once this build has run on a folder from before `first`, or from before GAPS and STATUS, the older
+  one can't.
+- A message that an older build saved with `in` or `out` among its codes keeps its effect. It's
+  malformed if it's sent again, so mend the trade with a new correction.
+- A folder in which an older build saved a cancel with a lower number than its print doesn't open.
+  It's left as it was, for that build to finish the day.
 
 ## What's proved
 The proofs are mostly about the figures in memory. Those begin once a line has been parsed, and end
@@ -252,6 +324,7 @@ Each connection to the tape port, however its bytes arrive:
   slow disk, and that a full disk gives exit code 1.
 - That the whole server agrees with a plain model on random tapes, with repeated, late and unused
   numbers, restarts and edits to the matrix.
+- That a folder that's in use or damaged, or a port that's taken, gives its exit code.
 - That STATUS says `saving=failed` just while the latest attempt to save has failed.
 - That too many analysts get `ERR busy` and don't shut the tape out, and that full memory gives the
   tape `ERR down` and loses nothing that was confirmed.
