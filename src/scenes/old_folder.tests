@@ -36,7 +36,7 @@ const with_flag_as_code = """
   IAo=
   """
 
-// And so was the last build that had all of the state in src/engine.stet, after these, of which it
+// And so was a build from before the saved types moved to other modules, after these, of which it
 // refused the second:
 //   PRINT 1 THIN 20 100 in P, CANCEL 2 2, CORRECT 5 4 22 50, UNUSED 6 7
 const with_every_kind_of_row = """
