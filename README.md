@@ -228,8 +228,8 @@ Another build won't start on the log of a crash, or of a stop that failed. `DATA
 overrides that, and judges the logged messages again by the new build's rules, which may give other
 figures.
 
-**Older builds limit their stop to 20 seconds,** which is too little for a very large day. Such a
-build logs that its snapshot ran out of time but still exits with 0, and the new one then refuses
+**Some older builds limit their stop to 20 seconds,** which is too little for a very large day. Such
+a build logs that its snapshot ran out of time but still exits with 0, and the new one then refuses
 the folder with exit code 2. Nothing is lost. Start the old build again, leave it idle until it logs
 `the log was rewritten`, and only then stop it with SIGTERM.
 
